@@ -1,0 +1,36 @@
+// Logs for tests, made by the real C writer.
+import ./legacy { Scan, SnapshotInterval, Writer }
+import ./times { Time }
+
+// `bits` has a 1 for each open valve, and a 0 for each closed one.
+pub fn scan(time: Time, bits: Str) -> Scan { Scan { time, is_open: bits.bytes.map(b => b == '1') } }
+
+// Returns one frame for each scan.
+pub fn frames_of(scans: [Scan], snapshot_every: SnapshotInterval) -> List<List<u8>> {
+  first = scans.first() else return []
+  var writer = Writer.start(first.is_open.size, snapshot_every)
+  scans.map(each_scan => writer.write(each_scan))
+}
+
+pub fn joined(frames: [List<u8>]) -> List<u8> { frames.flat_map(frame => frame) }
+
+// A generated history of a lab's valves. There are enough of them to fill two bytes and start a
+// third.
+pub data History { valve_count: FewValves, snapshot_every: ShortInterval, steps: Steps }
+pub type FewValves = Int where 1 <= it <= 17
+pub type ShortInterval = Int where 1 <= it <= 5
+pub type Steps = List<Step> where 1 <= it.size <= 24
+pub data Step { wait: u8, flips: u32 }
+
+pub fn History.scans(self) -> List<Scan> {
+  var scans = List<Scan>(), time = -1, bits = u32(0)
+  for step in @steps {
+    time += 1 + Int(step.wait)
+    bits ^= step.flips
+    scans.push(Scan { time, is_open: List.filled_by(@valve_count, n => ((bits >> n) & 1) == 1) })
+  }
+
+  scans
+}
+
+pub fn History.frames(self) -> List<List<u8>> { frames_of(@scans(), @snapshot_every) }
