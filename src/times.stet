@@ -1,7 +1,28 @@
-// The times that a log can hold.
+// The times that a log can hold, and how people write them.
+import time { Timestamp }
 
 // A scan lasts for its millisecond, and this is the last one that ends within the year 9999.
 pub const max_time = 253_402_300_799_998
 
 // Milliseconds since 1970, in UTC.
 pub type Time = Int where 0 <= it <= max_time
+
+pub const expected_form = "a time from 1970 on, in whole milliseconds, such as 2027-01-08T09:30:00Z"
+
+// Reads an RFC 3339 timestamp. One that falls between milliseconds is refused, and not rounded.
+pub fn parse(text: Str) -> Time? {
+  timestamp = Timestamp.parse(text) catch _ { return none }
+  (seconds, nanoseconds) = timestamp.to_parts()
+  if nanoseconds % 1_000_000 != 0 { return none }
+  Time.of(seconds * 1000 + nanoseconds / 1_000_000)
+}
+
+test parse {
+  "1970-01-01T00:00:01.5Z"    => 1500
+  "1970-01-01T01:00:00+01:00" => 0
+  "9999-12-31T23:59:59.998Z"  => max_time
+  "9999-12-31T23:59:59.999Z"  => none
+  "1969-12-31T23:59:59.999Z"  => none
+  "1970-01-01T00:00:00.0005Z" => none
+  "1970-01-01T00:00:00"       => none
+}
