@@ -1,4 +1,5 @@
 // Logs for tests, made by the real C writer.
+import crc
 import ./legacy { Scan, SnapshotInterval, Writer }
 import ./times { Time }
 
@@ -34,3 +35,10 @@ pub fn History.scans(self) -> List<Scan> {
 }
 
 pub fn History.frames(self) -> List<List<u8>> { frames_of(@scans(), @snapshot_every) }
+
+// Frames any fields with a correct checksum, including ones that the C writer would never write.
+pub fn forged(kind: u8, sequence: u32, time: u64, body: [u8]) -> List<u8> {
+  var record = concat([[kind], sequence.le_bytes(), time.le_bytes()[..6], body])
+  record.put_le32(crc.crc32(0, record))
+  concat([[0xc0], record.replace([0xdb], [0xdb, 0xdd]).replace([0xc0], [0xdb, 0xdc]), [0xc0]])
+}
