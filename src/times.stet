@@ -26,3 +26,6 @@ test parse {
   "1970-01-01T00:00:00.0005Z" => none
   "1970-01-01T00:00:00"       => none
 }
+
+// The milliseconds from `start` up to `end`, which is left out.
+pub data Span { start: Int, end: Int }

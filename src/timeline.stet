@@ -1,0 +1,103 @@
+// The state of every valve at every time. Only changes are stored, so a timeline's size goes by the
+// size of its log, and not by the number of records times the number of valves.
+import ./times { Span }
+
+pub type State = closed | open | unknown
+
+pub fn State.of(is_open: Bool) -> State {
+  if is_open { :open } else { :closed }
+}
+
+pub table toggled(state: State) -> State {
+  :closed  => :open
+  :open    => :closed
+  :unknown => :unknown
+}
+
+pub data Change { time: Int, state: State }
+
+// One valve's history. It's unknown before the first change.
+type Track { changes: List<Change> = [] }
+  claim every j in 0..@changes.size {
+    every i in 0..j { @changes[i].time < @changes[j].time }
+  }
+
+// The number of changes at or before this time.
+fn Track.count_through(self, time: Int) -> Size {
+  claim result <= @changes.size
+  claim every i in 0..@changes.size { (i < result) == (@changes[i].time <= time) }
+
+  @changes.partition_point(change => change.time <= time)
+}
+
+fn Track.state_at(self, time: Int) -> State {
+  count = @count_through(time)
+  if count == 0 { :unknown } else { @changes[count - 1].state }
+}
+
+fn Track.set_from(edit self, start: Int, state: State) {
+  claim every time: Int {
+    @state_at(time) == if time < start { (old self).state_at(time) } else { state }
+  }
+
+  if @changes.last() is some(last) and last.time >= start {
+    @changes.truncate(@changes.partition_point(change => change.time < start))
+  }
+
+  if (@changes.last()?.state else :unknown) != state {
+    @changes.push(Change { time: start, state })
+  }
+}
+
+fn Track.steady_span(self, time: Int, period: Span) -> Span {
+  claim every other in result.start..result.end { @state_at(other) == @state_at(time) }
+
+  count = @count_through(time)
+  Span {
+    start: if count == 0 { period.start } else { max(period.start, @changes[count - 1].time) },
+    end: if count == @changes.size { period.end } else { min(period.end, @changes[count].time) },
+  }
+}
+
+pub type Timeline { tracks: List<Track> }
+
+// Every valve starts as unknown at all times.
+pub fn Timeline.new(valve_count: Size) -> Timeline {
+  claim result.valve_count() == valve_count
+  claim every valve: Size, time: Int { result.state_at(valve, time) == :unknown }
+
+  Timeline { tracks: List.filled(valve_count, Track {}) }
+}
+
+pub fn Timeline.valve_count(self) -> Size { @tracks.size }
+
+// A valve that the log doesn't have is always unknown.
+pub fn Timeline.state_at(self, valve: Size, time: Int) -> State {
+  if valve < @tracks.size { @tracks[valve].state_at(time) } else { :unknown }
+}
+
+pub fn Timeline.states_at(self, time: Int) -> List<State> {
+  List.filled_by(@valve_count(), valve => @state_at(valve, time))
+}
+
+// Gives the valve this state from `start` on.
+pub fn Timeline.set_from(edit self, valve: Size, start: Int, state: State) {
+  require valve < @valve_count()
+  claim @valve_count() == (old self).valve_count()
+  claim every other: Size, time: Int {
+    @state_at(other, time)
+      == if other == valve and time >= start { state } else { (old self).state_at(other, time) }
+  }
+
+  @tracks[valve].set_from(start, state)
+}
+
+// Returns the longest part of `period` around `time` in which the valve's state doesn't change.
+pub fn Timeline.steady_span(self, valve: Size, time: Int, period: Span) -> Span {
+  require valve < @valve_count()
+  claim every other in result.start..result.end {
+    @state_at(valve, other) == @state_at(valve, time)
+  }
+
+  @tracks[valve].steady_span(time, period)
+}
