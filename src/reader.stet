@@ -1,0 +1,128 @@
+// The new reader. Unlike the old one, it gets past damage, and starts again at the next snapshot.
+import ./records { Record }
+import ./timeline { State, Timeline, toggled }
+import ./times { Span, Time, max_time }
+
+// A run of damaged or missing records, which is first noticed at byte `offset`. A damaged record's
+// own time can't be trusted, so the valves are unknown right after the last good one.
+pub data Damage { offset: Size, last_good: Time?, next_snapshot: Time? }
+
+pub type ValveLog {
+  pub readonly timeline: Timeline,
+  pub readonly damage: List<Damage>,
+
+  // In order, the time of each record that was used, and a time for each damaged run.
+  pub readonly times: List<Int>,
+}
+
+// The time that the log covers, including a millisecond for any damage at either end.
+pub fn ValveLog.period(self) -> Span { Span { start: @times[0], end: @times[@times.size - 1] + 1 } }
+
+pub type NoSnapshot {}
+
+pub fn read(bytes: [u8]) -> ValveLog {
+  var reader = Reader.new(), offset = 0
+  for frame in bytes.split(records.frame_end) {
+    if not frame.is_empty() { reader.add(offset, records.decode(frame)) }
+    offset += frame.size + 1
+  }
+
+  reader.finish()
+}
+
+type Reader {
+  timeline: Timeline,
+  damage: List<Damage> = [],
+  times: List<Int> = [],
+
+  // The time of the last record that was used, or -1 before the first.
+  last_time: Int = -1,
+  next_sequence: u32 = 0,
+
+  // Where the damage began, if there has been any since that record.
+  damage_offset: Size? = none,
+} where -1 <= last_time <= max_time
+  claim if @damage_offset is not none {
+    every valve: Size, time: Int {
+      if time > @last_time { @timeline.state_at(valve, time) == :unknown }
+    }
+  }
+
+fn Reader.new() -> Reader { Reader { timeline: Timeline.new(0) } }
+
+// Whether the record can come after the last one that was used, perhaps with others lost between.
+fn Reader.can_follow(self, record: Record) -> Bool {
+  valve_count = @timeline.valve_count()
+  record.time > @last_time and match record.body {
+    :snapshot(is_open) => valve_count == 0 or is_open.size == valve_count
+    :toggles(valves) => valve_count > 0 and valves.all(valve => valve < valve_count)
+  }
+}
+
+// Takes the log's next record, which is none if it was damaged.
+fn Reader.add(edit self, offset: Size, decoded: Record?) {
+  if decoded is not some(record) or not @can_follow(record) {
+    @note_damage(offset)
+    return
+  }
+
+  if record.sequence != @next_sequence { @note_damage(offset) }
+  match record.body {
+    :snapshot(is_open) => {
+      @end_damage(record.time)
+      apply_snapshot(edit @timeline, record.time, is_open)
+    }
+    :toggles(valves) => {
+      if @damage_offset is not none { return }
+      apply_toggles(edit @timeline, record.time, valves)
+    }
+  }
+
+  @times.push(record.time)
+  @last_time = record.time
+  @next_sequence = record.sequence +% 1
+}
+
+fn Reader.note_damage(edit self, offset: Size) {
+  if @damage_offset is not none { return }
+  forget_from(edit @timeline, @last_time + 1)
+  @damage_offset = offset
+}
+
+fn Reader.end_damage(edit self, next_snapshot: Time?) {
+  offset = @damage_offset.take() else return
+  last_good = Time.of(@last_time)
+  @damage.push(Damage { offset, last_good, next_snapshot })
+
+  // Two records that are a millisecond apart leave no time unknown between them.
+  if last_good is some(time) {
+    if next_snapshot != time + 1 { @times.push(time + 1) }
+  } else if next_snapshot is some(time) {
+    @times.push(time - 1)
+  }
+}
+
+fn Reader.finish(take self) -> ValveLog {
+  if @timeline.valve_count() == 0 { fail NoSnapshot {} }
+  @end_damage(none)
+
+  // A log that was cut between two records looks whole, so nothing is known after its last one.
+  forget_from(edit @timeline, @last_time + 1)
+  ValveLog { timeline: take @timeline, damage: take @damage, times: take @times }
+}
+
+fn forget_from(edit timeline: Timeline, start: Int) {
+  for valve in 0..timeline.valve_count() { timeline.set_from(valve, start, :unknown) }
+}
+
+// The first snapshot says how many valves there are.
+fn apply_snapshot(edit timeline: Timeline, start: Time, is_open: [Bool]) {
+  if timeline.valve_count() == 0 { timeline = Timeline.new(is_open.size) }
+  for valve in 0..is_open.size { timeline.set_from(valve, start, State.of(is_open[valve])) }
+}
+
+fn apply_toggles(edit timeline: Timeline, start: Time, valves: [u16]) {
+  for valve in valves {
+    timeline.set_from(valve, start, toggled(timeline.state_at(valve, start - 1)))
+  }
+}
