@@ -4,20 +4,44 @@ import io
 import system
 import ./legacy { SnapshotInterval }
 import ./packing
+import ./reader { ValveLog }
+import ./report
+import ./timeline { State }
+import ./times { Time }
 
 // Reads packed valve logs, and follows where helium could have gone.
 type Command =
+  | states(log: cli.File, StatesOptions)  // print each valve: 1 open, 0 closed, ? unknown
+  | changes(log: cli.File, before: When, after: When)  // compare the valves at two times
   | pack(scans: cli.FileOrDash, log: cli.File, PackOptions)  // write a new log with the C writer
+
+// A time on the command line.
+type When { time: Time }
+
+When is Shown {
+  fn text(self) -> Text { times.format(@time) }
+}
+
+When is FromText {
+  misfit = "must be {times.expected_form}"
+  fn read(text: Str) -> When? { When { time: try times.parse(text) } }
+}
+
+data StatesOptions {
+  at: When?,  // print just this time, and not every record
+}
 
 data PackOptions {
   snapshot_every: SnapshotInterval = 100,  // make one record in every N a snapshot
 }
 
 Command is cli.Cli
+StatesOptions is cli.Cli { at as "--at TIME" }
 PackOptions is cli.Cli { snapshot_every as "--snapshot-every N" }
 
 table Exit    | code: u8 {
   ok          | 0
+  damaged     | 1
   bad_input   | 2
   output_lost | 3
 }
@@ -25,6 +49,51 @@ table Exit    | code: u8 {
 type Failure { exit: Exit, message: Text }
 
 fn bad_input(take message: Text) -> Failure { Failure { exit: :bad_input, message } }
+
+fn read_log(file: cli.File) -> ValveLog {
+  bytes = io.read(file.path()) catch e { fail bad_input("{e.unquoted()}") }
+  log = reader.read(bytes) catch _ {
+    fail bad_input("{file.text()}: it has no readable snapshot, so no valve's state is known")
+  }
+
+  for damage in log.damage { warn("{file.text()}: {report.damage(damage)}") }
+  log
+}
+
+fn states_at(log: ValveLog, when: When) -> List<State> {
+  if not log.period().has(when.time) {
+    warn("{when} is outside the log, so the valves are unknown")
+  }
+
+  log.timeline.states_at(when.time)
+}
+
+fn exit_for(log: ValveLog) -> Exit {
+  if log.damage.is_empty() { :ok } else { :damaged }
+}
+
+fn print(fill: fn(fn([u8]) fails io.Error) fails io.Error) {
+  io.with_stdout(fill) catch e {
+    fail Failure { exit: :output_lost, message: "the output is incomplete: {e.unquoted()}" }
+  }
+}
+
+fn states(file: cli.File, options: StatesOptions) -> Exit {
+  log = read_log(file)
+  print(add => match options.at {
+    some(at) => add(report.states(at.time, states_at(log, at)))
+    none => for time in log.times { add(report.states(time, log.timeline.states_at(time))) }
+  })
+
+  exit_for(log)
+}
+
+fn changes(file: cli.File, before: When, after: When) -> Exit {
+  log = read_log(file)
+  text = report.changes(states_at(log, before), states_at(log, after))
+  print(add => add(text))
+  exit_for(log)
+}
 
 fn pack(scans: cli.FileOrDash, log: cli.File, options: PackOptions) -> Exit {
   bytes = io.reader_or_stdin(scans.path()).read_all() catch e { fail bad_input("{e.unquoted()}") }
@@ -45,6 +114,8 @@ fn pack(scans: cli.FileOrDash, log: cli.File, options: PackOptions) -> Exit {
 
 fn run(command: Command) -> Exit {
   match command {
+    :states(log, options) => states(log, options)
+    :changes(log, before, after) => changes(log, before, after)
     :pack(scans, log, options) => pack(scans, log, options)
   }
 }

@@ -39,3 +39,69 @@ test "pack writes nothing if its input is wrong" with scenarios {
     expect read_file("log") is none
   })
 }
+
+// The tests' times are seconds into 1970.
+fn at(seconds: Int) -> Text { times.format(seconds * 1000) }
+
+// Writes `log`, which has a snapshot at seconds 1 and 4, and `damaged`, which lacks the record
+// at 2.
+fn with_logs(scene: fn()) {
+  scans = [scan(1000, "100"), scan(2000, "000"), scan(3000, "010"), scan(4000, "011")]
+  frames = frames_of(scans, 3)
+  with_tool(() => {
+    write_file("log", joined(frames))
+    write_file("damaged", joined([frames[0], frames[1][..9], frames[2], frames[3]]))
+    scene()
+  })
+}
+
+fn damaged_result(take stdout: Text) -> CommandResult {
+  stderr = "valvelog: damaged: a record is damaged or missing at byte 21, "
+    + "so the valves are unknown after {at(1)} until {at(4)}\n"
+  CommandResult { exit_code: 1, stdout, stderr }
+}
+
+test "states prints every record, or one time" with scenarios {
+  with_logs(() => {
+    expect run_command("states log")
+      == CommandResult { stdout: "{at(1)} 100\n{at(2)} 000\n{at(3)} 010\n{at(4)} 011\n" }
+    expect run_command("states log --at 1970-01-01T01:00:03.5+01:00")
+      == CommandResult { stdout: "1970-01-01T00:00:03.500Z 010\n" }
+    for outside in [at(0), at(5)] {
+      expect run_command("states log --at {outside}") == CommandResult {
+        stdout: "{outside} ???\n",
+        stderr: "valvelog: {outside} is outside the log, so the valves are unknown\n",
+      }
+    }
+  })
+}
+
+test "states goes on past damage, and exits with 1" with scenarios {
+  with_logs(() => {
+    expect run_command("states damaged")
+      == damaged_result("{at(1)} 100\n1970-01-01T00:00:01.001Z ???\n{at(4)} 011\n")
+  })
+}
+
+test "changes lists the valves that differ, or might" with scenarios {
+  with_logs(() => {
+    expect run_command("changes log {at(1)} {at(3)}")
+      == CommandResult { stdout: "valve 0: open -> closed\nvalve 1: closed -> open\n" }
+    expect run_command("changes log {at(1)} {at(1)}")
+      == CommandResult { stdout: "No valve differs.\n" }
+    expect run_command("changes damaged {at(2)} {at(3)}") == damaged_result(
+      "valve 0: unknown -> unknown\nvalve 1: unknown -> unknown\nvalve 2: unknown -> unknown\n"
+    )
+  })
+}
+
+test "a log or a time that can't be read is refused" with scenarios {
+  with_logs(() => {
+    write_file("notes", "not a log")
+    expect run_command("states nothing") == refusal("nothing: no such file or folder")
+    expect run_command("states notes")
+      == refusal("notes: it has no readable snapshot, so no valve's state is known")
+    late = run_command("states log --at noon")
+    expect late.exit_code == 2 and late.stderr.contains("--at must be a time from 1970 on")
+  })
+}

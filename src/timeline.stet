@@ -2,7 +2,11 @@
 // size of its log, and not by the number of records times the number of valves.
 import ./times { Span }
 
-pub type State = closed | open | unknown
+pub table State | symbol: u8 {
+  closed        | '0'
+  open          | '1'
+  unknown       | '?'
+}
 
 pub fn State.of(is_open: Bool) -> State {
   if is_open { :open } else { :closed }

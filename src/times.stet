@@ -17,6 +17,8 @@ pub fn parse(text: Str) -> Time? {
   Time.of(seconds * 1000 + nanoseconds / 1_000_000)
 }
 
+pub fn format(ms: Int) -> Text { time.format_ms(Moment.from_ms(ms)) }
+
 test parse {
   "1970-01-01T00:00:01.5Z"    => 1500
   "1970-01-01T01:00:00+01:00" => 0
@@ -29,3 +31,5 @@ test parse {
 
 // The milliseconds from `start` up to `end`, which is left out.
 pub data Span { start: Int, end: Int }
+
+pub fn Span.has(self, ms: Int) -> Bool { @start <= ms < @end }
