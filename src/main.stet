@@ -2,6 +2,7 @@
 import cli
 import io
 import system
+import ./comparison
 import ./legacy { SnapshotInterval }
 import ./packing
 import ./reader { ValveLog }
@@ -13,6 +14,7 @@ import ./times { Time }
 type Command =
   | states(log: cli.File, StatesOptions)  // print each valve: 1 open, 0 closed, ? unknown
   | changes(log: cli.File, before: When, after: When)  // compare the valves at two times
+  | compare(log: cli.File)  // check this reader against the old C one
   | pack(scans: cli.FileOrDash, log: cli.File, PackOptions)  // write a new log with the C writer
 
 // A time on the command line.
@@ -39,19 +41,25 @@ Command is cli.Cli
 StatesOptions is cli.Cli { at as "--at TIME" }
 PackOptions is cli.Cli { snapshot_every as "--snapshot-every N" }
 
-table Exit    | code: u8 {
-  ok          | 0
-  damaged     | 1
-  bad_input   | 2
-  output_lost | 3
+table Exit       | code: u8 {
+  ok             | 0
+  damaged        | 1
+  bad_input      | 2
+  output_lost    | 3
+  readers_differ | 4
 }
 
 type Failure { exit: Exit, message: Text }
 
 fn bad_input(take message: Text) -> Failure { Failure { exit: :bad_input, message } }
 
-fn read_log(file: cli.File) -> ValveLog {
-  bytes = io.read(file.path()) catch e { fail bad_input("{e.unquoted()}") }
+fn read_bytes(file: cli.File) -> List<u8> {
+  io.read(file.path()) catch e { fail bad_input("{e.unquoted()}") }
+}
+
+fn read_log(file: cli.File) -> ValveLog { decode_log(file, read_bytes(file)) }
+
+fn decode_log(file: cli.File, bytes: [u8]) -> ValveLog {
   log = reader.read(bytes) catch _ {
     fail bad_input("{file.text()}: it has no readable snapshot, so no valve's state is known")
   }
@@ -95,6 +103,14 @@ fn changes(file: cli.File, before: When, after: When) -> Exit {
   exit_for(log)
 }
 
+fn compare(file: cli.File) -> Exit {
+  bytes = read_bytes(file)
+  log = decode_log(file, bytes)
+  outcome = comparison.compare(bytes, log)
+  print(add => add(report.comparison(outcome)))
+  if outcome.agrees() { exit_for(log) } else { :readers_differ }
+}
+
 fn pack(scans: cli.FileOrDash, log: cli.File, options: PackOptions) -> Exit {
   bytes = io.reader_or_stdin(scans.path()).read_all() catch e { fail bad_input("{e.unquoted()}") }
   text = bytes.utf8() else fail bad_input("{scans.text()}: it isn't UTF-8 text")
@@ -116,6 +132,7 @@ fn run(command: Command) -> Exit {
   match command {
     :states(log, options) => states(log, options)
     :changes(log, before, after) => changes(log, before, after)
+    :compare(log) => compare(log)
     :pack(scans, log, options) => pack(scans, log, options)
   }
 }

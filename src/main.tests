@@ -105,3 +105,13 @@ test "a log or a time that can't be read is refused" with scenarios {
     expect late.exit_code == 2 and late.stderr.contains("--at must be a time from 1970 on")
   })
 }
+
+test "compare checks the new reader against the old one" with scenarios {
+  with_logs(() => {
+    expect run_command("compare log")
+      == CommandResult { stdout: "The readers agree on the whole log, which has 4 records.\n" }
+    expect run_command("compare damaged") == damaged_result(
+      "The readers agree on 1 record, up to the damage at byte 21 that stops the old one.\n"
+    )
+  })
+}

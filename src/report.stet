@@ -1,4 +1,5 @@
 // The text that the commands print.
+import ./comparison { Comparison, Finding }
 import ./reader { Damage }
 import ./timeline { State }
 import ./times
@@ -28,6 +29,36 @@ pub fn changes(before: [State], after: [State]) -> Text {
   }
 
   if text.is_empty() { "No valve differs.\n" } else { text }
+}
+
+pub fn comparison(outcome: Comparison) -> Text {
+  records = outcome.records.with_noun("record", "records")
+  if not outcome.agrees() {
+    "The readers differ after {records}.\n"
+      + "old: {finding(outcome.old_reader)}new: {finding(outcome.new_reader)}"
+  } else if outcome.old_reader is :damage(offset) {
+    "The readers agree on {records}, up to the damage at byte {offset} that stops the old one.\n"
+  } else {
+    "The readers agree on the whole log, which has {records}.\n"
+  }
+}
+
+fn finding(found: Finding) -> Text {
+  match found {
+    :scan(time, valves) => states(time, valves)
+    :damage(offset) => "damage at byte {offset}\n"
+    :end => "the end of the log\n"
+  }
+}
+
+test "a difference between the readers shows what each found" {
+  expect comparison(Comparison {
+    records: 2,
+    old_reader: :scan(0, [:open]),
+    new_reader: :damage(9),
+  })
+    == "The readers differ after 2 records.\nold: 1970-01-01T00:00:00.000Z 1\nnew: damage at byte 9\n"
+  expect finding(:end) == "the end of the log\n"
 }
 
 test "damage at either end of a log is described" {
