@@ -1,0 +1,118 @@
+// A plumbing diagram. Its lines can come in any order:
+//
+//   tank dewar
+//   pipe line
+//   vent roof
+//   valve 0 fill dewar line  # bit 0 of the log is the valve "fill", between dewar and line
+
+pub type Kind = tank | pipe | vent
+
+pub data Place { name: Text, kind: Kind }
+
+// `number` is the valve's bit in the log. Its two ends are indexes of places, and gas can go either
+// way between them.
+pub data Valve { number: Size, name: Text, one_end: Size, other_end: Size }
+
+pub fn Valve.across_from(self, place: Size) -> Size {
+  if place == @one_end { @other_end } else { @one_end }
+}
+
+pub type Diagram { pub readonly places: List<Place>, pub readonly valves: List<Valve> }
+
+pub data Error { line: Int?, message: Text }
+
+pub fn parse(text: Str, logged_valves: Size) -> Diagram {
+  var draft = Draft { logged_valves }
+  each_statement(text, words => if words[0] != "valve" { draft.add_place(words) })
+  each_statement(text, words => if words[0] == "valve" { draft.add_valve(words) })
+  for kind in [Kind.tank, :vent] {
+    if not draft.places.any(place => place.kind == kind) {
+      fail Error { line: none, message: "it has no {kind.name}" }
+    }
+  }
+
+  Diagram { places: take draft.places, valves: take draft.valves }
+}
+
+// The log's valves that the diagram leaves out, so that no route can use them.
+pub fn Diagram.unlisted_valves(self, logged_valves: Size) -> List<Size> {
+  var is_listed = List.filled(logged_valves, false), unlisted = List<Size>()
+  for valve in @valves { is_listed[valve.number] = true }
+  for number in 0..logged_valves {
+    if not is_listed[number] { unlisted.push(number) }
+  }
+
+  unlisted
+}
+
+type Mistake { message: Text }
+
+// Calls `handle` with the words of each line that has any.
+fn each_statement(text: Str, handle: fn([Str]) fails Mistake) {
+  for index, line in text.lines() {
+    (content, _comment) = line.cut('#')
+    words = content.words().list()
+    if words.is_empty() { continue }
+    handle(words) catch mistake { fail Error { line: index + 1, message: mistake.message } }
+  }
+}
+
+type Draft {
+  logged_valves: Size,
+  places: List<Place> = [],
+  valves: List<Valve> = [],
+  place_indexes: Map<Text, Size> = Map(),
+  valve_names: Set<Text> = Set(),
+  valve_numbers: Set<Size> = Set(),
+}
+
+fn Draft.add_place(edit self, words: [Str]) {
+  kind = Kind.from_name(words[0])
+    else fail Mistake { message: "expected tank, pipe, vent or valve" }
+  [_, name] = words else fail Mistake { message: "expected `{kind.name} NAME`" }
+  check_name(name)
+  if @place_indexes.has(name) {
+    fail Mistake { message: "there's already a place named {name}" }
+  }
+
+  @place_indexes[name] = @places.size
+  @places.push(Place { name, kind })
+}
+
+fn Draft.add_valve(edit self, words: [Str]) {
+  [_, digits, name, one_place, other_place] = words
+    else fail Mistake { message: "expected `valve NUMBER NAME PLACE PLACE`" }
+
+  number = @logged_number(digits)
+    else fail Mistake { message: "the log's valves are numbered from 0 to {@logged_valves - 1}" }
+
+  check_name(name)
+  if @valve_numbers.has(number) { fail Mistake { message: "there's already a valve {number}" } }
+  if @valve_names.has(name) {
+    fail Mistake { message: "there's already a valve named {name}" }
+  }
+
+  if one_place == other_place {
+    fail Mistake { message: "a valve needs two different places" }
+  }
+
+  @valves.push(Valve { number, name, one_end: @find(one_place), other_end: @find(other_place) })
+  @valve_numbers.add(number)
+  @valve_names.add(name)
+}
+
+fn Draft.logged_number(self, digits: Str) -> Size? {
+  number = try Size.of(try digits.parse_digits(10))
+  if number < @logged_valves { number } else { none }
+}
+
+fn Draft.find(self, name: Str) -> Size {
+  @place_indexes.get(name) else fail Mistake { message: "no tank, pipe or vent is named {name}" }
+}
+
+// Names are printed as they are.
+fn check_name(name: Str) {
+  if name.chars.any(c => c.is_unsafe_to_print()) {
+    fail Mistake { message: "a name can't have a control character" }
+  }
+}
