@@ -34,6 +34,8 @@ pub fn parse(text: Str, logged_valves: Size) -> Diagram {
   Diagram { places: take draft.places, valves: take draft.valves }
 }
 
+pub fn Diagram.is_vent(self, place: Size) -> Bool { @places[place].kind == :vent }
+
 // The log's valves that the diagram leaves out, so that no route can use them.
 pub fn Diagram.unlisted_valves(self, logged_valves: Size) -> List<Size> {
   var is_listed = List.filled(logged_valves, false), unlisted = List<Size>()

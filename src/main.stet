@@ -3,6 +3,8 @@ import cli
 import io
 import system
 import ./comparison
+import ./connections
+import ./diagram { Diagram }
 import ./legacy { SnapshotInterval }
 import ./packing
 import ./reader { ValveLog }
@@ -12,6 +14,7 @@ import ./times { Time }
 
 // Reads packed valve logs, and follows where helium could have gone.
 type Command =
+  | connections(log: cli.File, diagram: cli.File, at: When)  // list what was connected at a time
   | states(log: cli.File, StatesOptions)  // print each valve: 1 open, 0 closed, ? unknown
   | changes(log: cli.File, before: When, after: When)  // compare the valves at two times
   | compare(log: cli.File)  // check this reader against the old C one
@@ -68,6 +71,27 @@ fn decode_log(file: cli.File, bytes: [u8]) -> ValveLog {
   log
 }
 
+fn as_text(name: Str, bytes: [u8]) -> Text {
+  text = bytes.utf8() else fail bad_input("{name}: it isn't UTF-8 text")
+  text.trim_prefix("\u{feff}")
+}
+
+fn read_diagram(file: cli.File, log: ValveLog) -> Diagram {
+  valve_count = log.timeline.valve_count()
+  text = as_text(file.text(), read_bytes(file))
+  plumbing = diagram.parse(text, valve_count) catch e {
+    location = if e.line is some(line) { "line {line}: " } else { "" }
+    fail bad_input("{file.text()}: {location}{e.message}")
+  }
+
+  unlisted = plumbing.unlisted_valves(valve_count).map(number => "{number}")
+  if not unlisted.is_empty() {
+    warn("{file.text()}: it leaves out these valves, which are ignored: {unlisted.join(", ")}")
+  }
+
+  plumbing
+}
+
 fn states_at(log: ValveLog, when: When) -> List<State> {
   if not log.period().has(when.time) {
     warn("{when} is outside the log, so the valves are unknown")
@@ -84,6 +108,16 @@ fn print(fill: fn(fn([u8]) fails io.Error) fails io.Error) {
   io.with_stdout(fill) catch e {
     fail Failure { exit: :output_lost, message: "the output is incomplete: {e.unquoted()}" }
   }
+}
+
+fn connections(log_file: cli.File, diagram_file: cli.File, at: When) -> Exit {
+  log = read_log(log_file)
+  plumbing = read_diagram(diagram_file, log)
+  valves = states_at(log, at)
+  text =
+    report.connections(plumbing, connections.groups(plumbing, valves), not valves.has(:unknown))
+  print(add => add(text))
+  exit_for(log)
 }
 
 fn states(file: cli.File, options: StatesOptions) -> Exit {
@@ -113,8 +147,8 @@ fn compare(file: cli.File) -> Exit {
 
 fn pack(scans: cli.FileOrDash, log: cli.File, options: PackOptions) -> Exit {
   bytes = io.reader_or_stdin(scans.path()).read_all() catch e { fail bad_input("{e.unquoted()}") }
-  text = bytes.utf8() else fail bad_input("{scans.text()}: it isn't UTF-8 text")
-  packed = packing.pack(text.trim_prefix("\u{feff}"), options.snapshot_every) catch e {
+  text = as_text(scans.text(), bytes)
+  packed = packing.pack(text, options.snapshot_every) catch e {
     fail bad_input(match e {
       packing.Error(error) => "{scans.text()}: line {error.line}: {error.problem.message}"
       packing.NoScans(_) => "{scans.text()}: it has no scans"
@@ -130,6 +164,7 @@ fn pack(scans: cli.FileOrDash, log: cli.File, options: PackOptions) -> Exit {
 
 fn run(command: Command) -> Exit {
   match command {
+    :connections(log, diagram, at) => connections(log, diagram, at)
     :states(log, options) => states(log, options)
     :changes(log, before, after) => changes(log, before, after)
     :compare(log) => compare(log)

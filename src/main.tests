@@ -43,6 +43,16 @@ test "pack writes nothing if its input is wrong" with scenarios {
 // The tests' times are seconds into 1970.
 fn at(seconds: Int) -> Text { times.format(seconds * 1000) }
 
+const lab = """
+  tank dewar
+  pipe line
+  vent roof
+  tank spare
+  valve 0 fill dewar line
+  valve 1 relief line roof
+  valve 2 top-up spare line
+  """
+
 // Writes `log`, which has a snapshot at seconds 1 and 4, and `damaged`, which lacks the record
 // at 2.
 fn with_logs(scene: fn()) {
@@ -51,6 +61,7 @@ fn with_logs(scene: fn()) {
   with_tool(() => {
     write_file("log", joined(frames))
     write_file("damaged", joined([frames[0], frames[1][..9], frames[2], frames[3]]))
+    write_file("lab", lab)
     scene()
   })
 }
@@ -113,5 +124,33 @@ test "compare checks the new reader against the old one" with scenarios {
     expect run_command("compare damaged") == damaged_result(
       "The readers agree on 1 record, up to the damage at byte 21 that stops the old one.\n"
     )
+  })
+}
+
+test "connections lists each group, and whether it's vented" with scenarios {
+  with_logs(() => {
+    expect run_command("connections log lab {at(1)}")
+      == CommandResult { stdout: "dewar, line: not vented\nspare: not vented\n" }
+    expect run_command("connections log lab {at(4)}")
+      == CommandResult { stdout: "dewar: not vented\nline, spare: open to roof\n" }
+    expect run_command("connections damaged lab {at(3)}") == damaged_result(
+      "The valves are unknown, so this is what may be connected.\ndewar, line, spare: open to roof\n"
+    )
+  })
+}
+
+test "a wrong diagram is refused, and an incomplete one gets a warning" with scenarios {
+  with_logs(() => {
+    write_file("wrong", "{lab}\nvalve 3 drain line roof")
+    expect run_command("connections log wrong {at(1)}")
+      == refusal("wrong: line 8: the log's valves are numbered from 0 to 2")
+    write_file("empty", "")
+    expect run_command("connections log empty {at(1)}") == refusal("empty: it has no tank")
+
+    write_file("partial", "\u{feff}tank dewar\nvent roof\nvalve 1 relief dewar roof")
+    expect run_command("connections log partial {at(3)}") == CommandResult {
+      stdout: "dewar: open to roof\n",
+      stderr: "valvelog: partial: it leaves out these valves, which are ignored: 0, 2\n",
+    }
   })
 }

@@ -1,5 +1,7 @@
 // The text that the commands print.
 import ./comparison { Comparison, Finding }
+import ./connections { Group }
+import ./diagram { Diagram }
 import ./reader { Damage }
 import ./timeline { State }
 import ./times
@@ -49,6 +51,30 @@ fn finding(found: Finding) -> Text {
     :damage(offset) => "damage at byte {offset}\n"
     :end => "the end of the log\n"
   }
+}
+
+pub fn connections(diagram: Diagram, groups: [Group], is_known: Bool) -> Text {
+  var text = if is_known {
+    ""
+  } else {
+    "The valves are unknown, so this is what may be connected.\n"
+  }
+
+  for group in groups {
+    outlet = if group.vents.is_empty() {
+      "not vented"
+    } else {
+      "open to {names(diagram, group.vents)}"
+    }
+
+    text.add("{names(diagram, group.members)}: {outlet}\n")
+  }
+
+  text
+}
+
+fn names(diagram: Diagram, places: [Size]) -> Text {
+  places.map(place => diagram.places[place].name[..]).join(", ")
 }
 
 test "a difference between the readers shows what each found" {
