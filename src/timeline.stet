@@ -54,6 +54,7 @@ fn Track.set_from(edit self, start: Int, state: State) {
 }
 
 fn Track.steady_span(self, time: Int, period: Span) -> Span {
+  claim period.start <= result.start and result.end <= period.end
   claim every other in result.start..result.end { @state_at(other) == @state_at(time) }
 
   count = @count_through(time)
