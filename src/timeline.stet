@@ -85,6 +85,8 @@ pub fn Timeline.states_at(self, time: Int) -> List<State> {
   List.filled_by(@valve_count(), valve => @state_at(valve, time))
 }
 
+pub fn Timeline.changes(self, valve: Size) -> [Change] { @tracks[valve].changes }
+
 // Gives the valve this state from `start` on.
 pub fn Timeline.set_from(edit self, valve: Size, start: Int, state: State) {
   require valve < @valve_count()

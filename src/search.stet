@@ -1,0 +1,208 @@
+// Finds the routes from tanks to vents.
+//
+// The search replays the valves' changes, once for each tank. For each place it keeps the gas that
+// left the tank most recently, since older gas there can't go anywhere that the newer can't. A
+// route is reported when an outlet, which is a valve to a vent, passes gas that's newer than it has
+// passed before.
+import ./diagram { Diagram }
+import ./route { Hop, Route }
+import ./timeline { State, Timeline }
+import ./times { Span }
+
+// Returns the routes that lie within the period, in the order in which they reach a vent.
+pub fn find_routes(
+  diagram: Diagram,
+  timeline: Timeline,
+  tanks: [Size],
+  period: Span,
+) -> List<Route> {
+  require period.start < period.end
+  claim every found in result { route.is_possible(found.hops, diagram, timeline, period) }
+
+  plant = Plant { diagram, timeline, period, valves_at: valves_at_each_place(diagram) }
+  events = plant.events()
+  has_unknown = events.any(event => event.state == :unknown)
+  var routes = List<Route>()
+  for tank in tanks {
+    // Open valves get a search of their own, so that a mere possibility can't hide what the log
+    // shows.
+    routes.append(plant.follow(tank, events, crosses_unknown: false))
+    if has_unknown {
+      routes.extend(
+        plant.follow(tank, events, crosses_unknown: true).filter(r => not r.is_all_open())
+      )
+    }
+  }
+
+  routes.sort_by_int(found => found.last_hop().span.start)
+  if not routes.all(found => found.passes_check(diagram, timeline, period)) {
+    panic("the search made an impossible route")
+  }
+
+  routes
+}
+
+// What every search shares.
+type Plant {
+  diagram: read Diagram,
+  timeline: read Timeline,
+  period: Span,
+  valves_at: List<List<Size>>,
+}
+
+fn valves_at_each_place(diagram: Diagram) -> List<List<Size>> {
+  var valves_at = List.filled(diagram.places.size, List<Size>())
+  for index, valve in diagram.valves {
+    valves_at[valve.one_end].push(index)
+    valves_at[valve.other_end].push(index)
+  }
+
+  valves_at
+}
+
+// A valve takes a state. Here and below, a valve is an index in the diagram.
+data Event { time: Int, valve: Size, state: State }
+
+// Each valve's state at the start of the period, and then its changes, all in order of time.
+fn Plant.events(self) -> List<Event> {
+  var events = List<Event>()
+  for index, valve in @diagram.valves {
+    start = @period.start
+    events.push(Event { time: start, valve: index, state: @timeline.state_at(valve.number, start) })
+    for change in @timeline.changes(valve.number) {
+      if start < change.time < @period.end {
+        events.push(Event { time: change.time, valve: index, state: change.state })
+      }
+    }
+  }
+
+  events.sort_by_int(event => event.time)
+  events
+}
+
+fn Plant.follow(self, tank: Size, events: [Event], crosses_unknown: Bool) -> List<Route> {
+  var search = Search {
+    tank,
+    crosses_unknown,
+    states: List.filled(@diagram.valves.size, State.unknown),
+    gas: List.filled(@diagram.places.size, none),
+    reported_until: List.filled(@diagram.valves.size, @period.start),
+  }
+
+  for simultaneous in events.chunks_by(event => event.time) { search.advance(self, simultaneous) }
+  take search.routes
+}
+
+// Gas that could have left the tank at `left_at`, and the way it came. While a place stays
+// connected to the tank, its `left_at` is the tank's own, which is when those connections last
+// changed.
+data Gas { left_at: Int, trail: Frozen<Trail> }
+type Trail = start | after(Frozen<Trail>, Crossing)
+data Crossing { time: Int, valve: Size, source: Size }
+
+type Search {
+  tank: Size,
+  crosses_unknown: Bool,
+  states: List<State>,
+
+  // For each place. Between times, places that are connected have gas of the same age.
+  gas: List<Gas?>,
+
+  // For each outlet, gas that left the tank before this time has been reported.
+  reported_until: List<Int>,
+  routes: List<Route> = [],
+}
+
+fn Search.can_cross(self, valve: Size) -> Bool {
+  @states[valve] == :open or (@states[valve] == :unknown and @crosses_unknown)
+}
+
+// Applies all the changes of one time, and only then lets the gas move.
+fn Search.advance(edit self, plant: Plant, events: [Event]) {
+  now = events[0].time
+  tank_left_at = @gas[@tank]?.left_at
+  var reaches_tank = tank_left_at is none, sources = List<(Int, Size)>()
+  for event in events {
+    @states[event.valve] = event.state
+    valve = plant.diagram.valves[event.valve]
+    for place in [valve.one_end, valve.other_end] {
+      left_at = @gas[place]?.left_at else continue
+      if left_at == tank_left_at { reaches_tank = true }
+      if @can_cross(event.valve) { sources.push((left_at, place)) }
+    }
+  }
+
+  if reaches_tank {
+    @gas[@tank] = Gas { left_at: now, trail: Frozen.of(Trail.start) }
+    sources.push((now, @tank))
+  }
+
+  // The newest gas goes first, so each place is filled at most once, and older gas that it replaces
+  // isn't followed.
+  sources.sort()
+  sources.dedup()
+  for (left_at, place) in sources.reversed() {
+    if @gas[place]?.left_at == left_at { @spread(plant, place, now) }
+  }
+}
+
+// Moves a place's gas to everywhere that it can reach now, and that only has older gas or none.
+fn Search.spread(edit self, plant: Plant, origin: Size, now: Int) {
+  var waiting = Deque<Size>()
+  waiting.push_back(origin)
+  while waiting.pop_front() is some(source) {
+    gas = copy (@gas[source] else panic("only a place with gas is spread from"))
+    for valve in plant.valves_at[source] {
+      if not @can_cross(valve) { continue }
+      target = plant.diagram.valves[valve].across_from(source)
+      crossing = Crossing { time: now, valve, source }
+      if plant.diagram.is_vent(target) {
+        if gas.left_at >= @reported_until[valve] { @report(plant, gas.trail, crossing) }
+      } else if @gas[target] is not some(present) or present.left_at < gas.left_at {
+        @gas[target] = Gas { ..gas, trail: Frozen.of(Trail.after(gas.trail, crossing)) }
+        waiting.push_back(target)
+      }
+    }
+  }
+}
+
+fn Search.report(edit self, plant: Plant, trail: Frozen<Trail>, outlet: Crossing) {
+  var crossings: List<Crossing> = [outlet], rest = copy trail
+  while rest is :after(earlier, crossing) {
+    crossings.push(crossing)
+    rest = copy earlier
+  }
+
+  crossings.reverse()
+  found = plant.route_along(crossings)
+
+  // An outlet that's unknown may have been closed, so its next opening is reported too.
+  if @states[outlet.valve] == :open { @reported_until[outlet.valve] = found.first_hop().span.end }
+  @routes.push(found)
+}
+
+// Crossings at the same time become a stage, which lasts as long as none of its valves changes.
+fn Plant.route_along(self, crossings: [Crossing]) -> Route {
+  var hops = List<Hop>()
+  for stage in crossings.chunks_by(crossing => crossing.time) {
+    // Gas can leave the tank as soon as the first stage is open, but a later stage has to wait for
+    // it.
+    var span = if hops.is_empty() { @period } else { Span { ..@period, start: stage[0].time } }
+    for crossing in stage {
+      span = @timeline.steady_span(@diagram.valves[crossing.valve].number, crossing.time, span)
+    }
+
+    for crossing in stage {
+      valve = @diagram.valves[crossing.valve]
+      hops.push(Hop {
+        valve: crossing.valve,
+        source: crossing.source,
+        target: valve.across_from(crossing.source),
+        span,
+        state: @timeline.state_at(valve.number, crossing.time),
+      })
+    }
+  }
+
+  Route { hops }
+}

@@ -1,0 +1,78 @@
+// Each row has a symbol for each valve, and lasts for one millisecond.
+fn timeline_of(rows: [Str]) -> Timeline {
+  var states = Timeline.new(rows[0].size)
+  for time, row in rows {
+    for valve, symbol in row.bytes {
+      states.set_from(
+        valve,
+        time,
+        State.all.first_where(s => s.symbol == symbol) else panic("{row}"),
+      )
+    }
+  }
+
+  states
+}
+
+// Describes each route from the first place, by its valves and their spans.
+fn routes_in(plumbing: Str, rows: [Str], since: Int = 0) -> List<Text> {
+  lab = diagram.parse(plumbing, rows[0].size)
+  find_routes(lab, timeline_of(rows), [0], Span { start: since, end: rows.size }).map(found => {
+    found.hops
+      .map(hop => {
+        doubt = if hop.state == :unknown { "?" } else { "" }
+        "{lab.valves[hop.valve].name}{doubt} {hop.span.start}-{hop.span.end}"
+      })
+      .join(", ")
+  })
+}
+
+const one_pipe = "tank t\npipe p\nvent v\nvalve 0 fill t p\nvalve 1 out p v"
+
+test "a route that stays open is reported once" {
+  expect routes_in(one_pipe, ["10", "11", "11", "01"]) == ["fill 1-3, out 1-3"]
+}
+
+test "gas can wait in a sealed pipe" {
+  expect routes_in(one_pipe, ["10", "10", "00", "01"]) == ["fill 0-2, out 3-4"]
+}
+
+test "the same valves in the other order make no route" {
+  expect routes_in(one_pipe, ["01", "00", "10"]) == []
+}
+
+test "valves that change in one record are never open together" {
+  expect routes_in(one_pipe, ["01", "10"]) == []
+  expect routes_in(one_pipe, ["10", "01"]) == ["fill 0-1, out 1-2"]
+}
+
+test "a pipe is reported again only once it has been refilled" {
+  expect routes_in(one_pipe, ["10", "01", "00", "01", "10", "00", "10", "01"])
+    == ["fill 0-1, out 1-2", "fill 6-7, out 7-8"]
+}
+
+test "a route has to start within the period" {
+  expect routes_in(one_pipe, ["10", "10", "01"], since: 1) == ["fill 1-2, out 2-3"]
+  expect routes_in(one_pipe, ["10", "10", "01"], since: 2) == []
+}
+
+test "unknown valves add routes, and don't hide one through open valves" {
+  expect routes_in(one_pipe, ["10", "??", "00", "01"])
+    == ["fill? 1-2, out? 1-2", "fill 0-1, out 3-4", "fill? 1-2, out 3-4"]
+}
+
+test "gas can wait in several places, including another tank" {
+  plumbing = "tank t\npipe p\ntank u\nvent v\nvalve 0 a t p\nvalve 1 b u p\nvalve 2 c u v"
+  expect routes_in(plumbing, ["100", "010", "001"]) == ["a 0-1, b 1-2, c 2-3"]
+  expect routes_in(plumbing, ["010", "100", "001"]) == []
+}
+
+test "a bypass is reported when it takes over" {
+  expect routes_in("{one_pipe}\nvalve 2 bypass t p", ["110", "111", "011"])
+    == ["fill 0-2, out 0-2", "bypass 1-3, out 1-3"]
+}
+
+test "gas doesn't come back from a vent" {
+  plumbing = "tank t\npipe p\nvent v\nvent w\nvalve 0 a t v\nvalve 1 b v p\nvalve 2 c p w"
+  expect routes_in(plumbing, ["111"]) == ["a 0-1"]
+}
