@@ -17,6 +17,7 @@ pub fn find_routes(
   period: Span,
 ) -> List<Route> {
   require period.start < period.end
+  require tanks.all(tank => diagram.places.get(tank)?.kind == :tank)
   claim every found in result { route.is_possible(found.hops, diagram, timeline, period) }
 
   plant = Plant { diagram, timeline, period, valves_at: valves_at_each_place(diagram) }
