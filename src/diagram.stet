@@ -36,6 +36,15 @@ pub fn parse(text: Str, logged_valves: Size) -> Diagram {
 
 pub fn Diagram.is_vent(self, place: Size) -> Bool { @places[place].kind == :vent }
 
+pub fn Diagram.tanks(self) -> List<Size> {
+  var tanks = List<Size>()
+  for index, place in @places {
+    if place.kind == :tank { tanks.push(index) }
+  }
+
+  tanks
+}
+
 // The log's valves that the diagram leaves out, so that no route can use them.
 pub fn Diagram.unlisted_valves(self, logged_valves: Size) -> List<Size> {
   var is_listed = List.filled(logged_valves, false), unlisted = List<Size>()

@@ -9,11 +9,14 @@ import ./legacy { SnapshotInterval }
 import ./packing
 import ./reader { ValveLog }
 import ./report
+import ./search
 import ./timeline { State }
-import ./times { Time }
+import ./times { Span, Time }
 
 // Reads packed valve logs, and follows where helium could have gone.
 type Command =
+  // list the routes from tanks to the vent
+  | routes(log: cli.File, diagram: cli.File, RoutesOptions)
   | connections(log: cli.File, diagram: cli.File, at: When)  // list what was connected at a time
   | states(log: cli.File, StatesOptions)  // print each valve: 1 open, 0 closed, ? unknown
   | changes(log: cli.File, before: When, after: When)  // compare the valves at two times
@@ -32,6 +35,12 @@ When is FromText {
   fn read(text: Str) -> When? { When { time: try times.parse(text) } }
 }
 
+data RoutesOptions {
+  tank: Text?,   // follow only this tank's gas
+  since: When?,  // start here, and not at the log's first record
+  until: When?,  // stop here, and not at the log's last record
+}
+
 data StatesOptions {
   at: When?,  // print just this time, and not every record
 }
@@ -41,6 +50,11 @@ data PackOptions {
 }
 
 Command is cli.Cli
+
+RoutesOptions is cli.Cli {
+  tank as "--tank NAME", since as "--since TIME", until as "--until TIME"
+}
+
 StatesOptions is cli.Cli { at as "--at TIME" }
 PackOptions is cli.Cli { snapshot_every as "--snapshot-every N" }
 
@@ -110,6 +124,44 @@ fn print(fill: fn(fn([u8]) fails io.Error) fails io.Error) {
   }
 }
 
+fn chosen_tanks(plumbing: Diagram, name: Text?) -> List<Size> {
+  wanted = name else return plumbing.tanks()
+  tanks = plumbing.tanks().filter(tank => plumbing.places[tank].name == wanted)
+  if tanks.is_empty() { fail bad_input("the diagram has no tank named {wanted}") }
+  tanks
+}
+
+fn chosen_period(log: ValveLog, options: RoutesOptions) -> Span {
+  logged = log.period()
+  first = if options.since is some(since) { Int(since.time) } else { logged.start }
+  last = if options.until is some(until) { Int(until.time) } else { logged.end - 1 }
+  if first > last {
+    fail bad_input(
+      "the search would start at {times.format(first)}, and end earlier, at {times.format(last)}"
+    )
+  }
+
+  if not logged.has(first) or not logged.has(last) {
+    warn("the search goes outside the log, where the valves are unknown")
+  }
+
+  Span { start: first, end: last + 1 }
+}
+
+fn routes(log_file: cli.File, diagram_file: cli.File, options: RoutesOptions) -> Exit {
+  log = read_log(log_file)
+  plumbing = read_diagram(diagram_file, log)
+  tanks = chosen_tanks(plumbing, options.tank)
+  period = chosen_period(log, options)
+  found = search.find_routes(plumbing, log.timeline, tanks, period)
+  print(add => {
+    add(report.route_count(found, period))
+    for route in found { add(report.route(plumbing, route, period)) }
+  })
+
+  exit_for(log)
+}
+
 fn connections(log_file: cli.File, diagram_file: cli.File, at: When) -> Exit {
   log = read_log(log_file)
   plumbing = read_diagram(diagram_file, log)
@@ -164,6 +216,7 @@ fn pack(scans: cli.FileOrDash, log: cli.File, options: PackOptions) -> Exit {
 
 fn run(command: Command) -> Exit {
   match command {
+    :routes(log, diagram, options) => routes(log, diagram, options)
     :connections(log, diagram, at) => connections(log, diagram, at)
     :states(log, options) => states(log, options)
     :changes(log, before, after) => changes(log, before, after)

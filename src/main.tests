@@ -154,3 +154,66 @@ test "a wrong diagram is refused, and an incomplete one gets a warning" with sce
     }
   })
 }
+
+test "routes reports staged and direct routes" with scenarios {
+  with_logs(() => {
+    expect run_command("routes log lab") == CommandResult {
+      stdout: """
+        From {at(1)} through {at(4)}: 2 routes through open valves, and 0 through unknown ones.
+
+        dewar to roof, in 2 stages
+          from the start to {at(2)}: dewar -[fill]-> line
+            waits in line for 1s
+          from {at(3)} to the end: line -[relief]-> roof
+
+        spare to roof, directly
+          from {at(4)} to the end: spare -[top-up]-> line -[relief]-> roof
+
+        """,
+    }
+  })
+}
+
+test "routes marks the valves that damage leaves unknown" with scenarios {
+  with_logs(() => {
+    expect run_command("routes damaged lab --tank dewar") == damaged_result("""
+      From {at(1)} through {at(4)}: 1 route through open valves, and 2 through unknown ones.
+
+      dewar to roof, directly, if the valves marked ? were open
+        from 1970-01-01T00:00:01.001Z to {at(4)}: dewar -[fill?]-> line -[relief?]-> roof
+
+      dewar to roof, in 2 stages
+        from the start to 1970-01-01T00:00:01.001Z: dewar -[fill]-> line
+          waits in line for 2.999s
+        from {at(4)} to the end: line -[relief]-> roof
+
+      dewar to roof, in 2 stages, if the valves marked ? were open
+        from 1970-01-01T00:00:01.001Z to {at(4)}: dewar -[fill?]-> line
+        from {at(4)} to the end: line -[relief]-> roof
+
+      """)
+  })
+}
+
+test "routes keeps to the period that's asked for, including both of its ends" with scenarios {
+  with_logs(() => {
+    expect run_command("routes log lab --since {at(2)} --until {at(3)}") == CommandResult {
+      stdout: "From {at(2)} through {at(3)}: 0 routes through open valves, and 0 through unknown ones.\n",
+    }
+
+    expect run_command("routes log lab --until {at(3)}").stdout.contains(": 1 route through open")
+    beyond = run_command("routes log lab --since {at(5)} --until {at(6)}")
+    expect beyond.stdout.contains(": 0 routes through open valves, and 2 through unknown ones.")
+    expect beyond.stderr
+      == "valvelog: the search goes outside the log, where the valves are unknown\n"
+  })
+}
+
+test "routes refuses an empty period, and a place that isn't a tank" with scenarios {
+  with_logs(() => {
+    expect run_command("routes log lab --since {at(5)}")
+      == refusal("the search would start at {at(5)}, and end earlier, at {at(4)}")
+    expect run_command("routes log lab --tank line")
+      == refusal("the diagram has no tank named line")
+  })
+}

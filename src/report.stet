@@ -1,10 +1,12 @@
 // The text that the commands print.
+import time as calendar
 import ./comparison { Comparison, Finding }
 import ./connections { Group }
 import ./diagram { Diagram }
 import ./reader { Damage }
+import ./route { Hop, Route }
 import ./timeline { State }
-import ./times
+import ./times { Span }
 
 pub fn damage(run: Damage) -> Text {
   start = if run.last_good is some(time) { "after {times.format(time)}" } else { "from the start" }
@@ -75,6 +77,48 @@ pub fn connections(diagram: Diagram, groups: [Group], is_known: Bool) -> Text {
 
 fn names(diagram: Diagram, places: [Size]) -> Text {
   places.map(place => diagram.places[place].name[..]).join(", ")
+}
+
+pub fn route_count(routes: [Route], period: Span) -> Text {
+  uncertain = routes.count(found => not found.is_all_open())
+  "From {times.format(period.start)} through {times.format(period.end - 1)}: "
+    + "{(routes.size - uncertain).with_noun("route", "routes")} through open valves, "
+    + "and {uncertain} through unknown ones.\n"
+}
+
+// Prints a line for each stage, and says how long the gas waits between them.
+pub fn route(diagram: Diagram, found: Route, period: Span) -> Text {
+  stages = found.hops.chunks_by(hop => hop.span).list()
+  tank = diagram.places[found.first_hop().source].name
+  vent = diagram.places[found.last_hop().target].name
+  manner = if stages.size == 1 { "directly" } else { "in {stages.size} stages" }
+  doubt = if found.is_all_open() { "" } else { ", if the valves marked ? were open" }
+  var text = "\n{tank} to {vent}, {manner}{doubt}\n"
+  for index, stage in stages {
+    place = diagram.places[stage[0].source].name
+    wait = if index == 0 { 0 } else { stage[0].span.start - stages[index - 1][0].span.end }
+    if wait > 0 {
+      text.add("    waits in {place} for {calendar.format_duration(Duration.from_ms(wait))}\n")
+    }
+
+    text.add("  {stage_times(stage[0], period)}: {place}")
+    for hop in stage {
+      mark = if hop.state == :unknown { "?" } else { "" }
+      text.add(" -[{diagram.valves[hop.valve].name}{mark}]-> {diagram.places[hop.target].name}")
+    }
+
+    text.add("\n")
+  }
+
+  text
+}
+
+// The ends of the period aren't times at which a valve changed. In particular, damage at either end
+// of a log may cover any length of time.
+fn stage_times(hop: Hop, period: Span) -> Text {
+  start = if hop.span.start == period.start { "the start" } else { times.format(hop.span.start) }
+  end = if hop.span.end == period.end { "the end" } else { times.format(hop.span.end) }
+  "from {start} to {end}"
 }
 
 test "a difference between the readers shows what each found" {
