@@ -59,8 +59,47 @@ fn Reader.can_follow(self, record: Record) -> Bool {
   }
 }
 
+// Whether there's damage between the last record that was used and the end of this one.
+spec fn is_broken(reader: Reader, decoded: Record?) -> Bool {
+  record = decoded else return true
+  reader.damage_offset is not none
+    or record.sequence != reader.next_sequence
+    or not reader.can_follow(record)
+}
+
 // Takes the log's next record, which is none if it was damaged.
 fn Reader.add(edit self, offset: Size, decoded: Record?) {
+  spec before = old self
+
+  // No record rewrites what the earlier ones said.
+  claim @last_time >= before.last_time
+  claim every valve: Size, time: Int {
+    if time <= before.last_time {
+      @timeline.state_at(valve, time) == before.timeline.state_at(valve, time)
+    }
+  }
+
+  // After damage, every valve is unknown from the last good record on, and only a snapshot ends
+  // that.
+  claim if is_broken(before, decoded) {
+    if decoded is some(record) and record.body is :snapshot(_) and before.can_follow(record) {
+      every valve: Size, time: Int {
+        if before.last_time < time < record.time { @timeline.state_at(valve, time) == :unknown }
+      }
+    } else {
+      @damage_offset is not none and @last_time == before.last_time
+    }
+  }
+
+  // A snapshot gives the states, whatever came before it.
+  claim if decoded is some(record)
+      and record.body is :snapshot(is_open)
+      and before.can_follow(record) {
+    @damage_offset is none and @last_time == record.time and every valve in 0..is_open.size {
+      @timeline.state_at(valve, record.time) == if is_open[valve] { :open } else { :closed }
+    }
+  }
+
   if decoded is not some(record) or not @can_follow(record) {
     @note_damage(offset)
     return
@@ -103,6 +142,13 @@ fn Reader.end_damage(edit self, next_snapshot: Time?) {
 }
 
 fn Reader.finish(take self) -> ValveLog {
+  claim if succeeds {
+    every valve: Size, time: Int {
+      result.timeline.state_at(valve, time)
+        == if time <= old @last_time { (old @timeline).state_at(valve, time) } else { :unknown }
+    }
+  }
+
   if @timeline.valve_count() == 0 { fail NoSnapshot {} }
   @end_damage(none)
 
@@ -112,17 +158,67 @@ fn Reader.finish(take self) -> ValveLog {
 }
 
 fn forget_from(edit timeline: Timeline, start: Int) {
-  for valve in 0..timeline.valve_count() { timeline.set_from(valve, start, :unknown) }
+  claim timeline.valve_count() == (old timeline).valve_count()
+  claim every valve: Size, time: Int {
+    timeline.state_at(valve, time)
+      == if time < start { (old timeline).state_at(valve, time) } else { :unknown }
+  }
+
+  for next in 0..timeline.valve_count() {
+    invariant timeline.valve_count() == (old timeline).valve_count()
+    invariant every valve: Size, time: Int {
+      timeline.state_at(valve, time)
+        == if time < start or valve >= next {
+          (old timeline).state_at(valve, time)
+        } else {
+          :unknown
+        }
+    }
+
+    timeline.set_from(next, start, :unknown)
+  }
 }
 
 // The first snapshot says how many valves there are.
 fn apply_snapshot(edit timeline: Timeline, start: Time, is_open: [Bool]) {
+  claim every valve: Size, time: Int {
+    timeline.state_at(valve, time)
+      == if time < start or valve >= is_open.size {
+        (old timeline).state_at(valve, time)
+      } else {
+        State.of(is_open[valve])
+      }
+  }
+
   if timeline.valve_count() == 0 { timeline = Timeline.new(is_open.size) }
-  for valve in 0..is_open.size { timeline.set_from(valve, start, State.of(is_open[valve])) }
+  for next in 0..is_open.size {
+    invariant every valve: Size, time: Int {
+      timeline.state_at(valve, time)
+        == if time < start or valve >= next {
+          (old timeline).state_at(valve, time)
+        } else {
+          State.of(is_open[valve])
+        }
+    }
+
+    timeline.set_from(next, start, State.of(is_open[next]))
+  }
 }
 
 fn apply_toggles(edit timeline: Timeline, start: Time, valves: [u16]) {
-  for valve in valves {
-    timeline.set_from(valve, start, toggled(timeline.state_at(valve, start - 1)))
+  claim every valve: Size, time: Int {
+    if time < start {
+      timeline.state_at(valve, time) == (old timeline).state_at(valve, time)
+    }
+  }
+
+  for flipped in valves {
+    invariant every valve: Size, time: Int {
+      if time < start {
+        timeline.state_at(valve, time) == (old timeline).state_at(valve, time)
+      }
+    }
+
+    timeline.set_from(flipped, start, toggled(timeline.state_at(flipped, start - 1)))
   }
 }
