@@ -164,19 +164,7 @@ fn forget_from(edit timeline: Timeline, start: Int) {
       == if time < start { (old timeline).state_at(valve, time) } else { :unknown }
   }
 
-  for next in 0..timeline.valve_count() {
-    invariant timeline.valve_count() == (old timeline).valve_count()
-    invariant every valve: Size, time: Int {
-      timeline.state_at(valve, time)
-        == if time < start or valve >= next {
-          (old timeline).state_at(valve, time)
-        } else {
-          :unknown
-        }
-    }
-
-    timeline.set_from(next, start, :unknown)
-  }
+  for next in 0..timeline.valve_count() { timeline.set_from(next, start, :unknown) }
 }
 
 // The first snapshot says how many valves there are.
@@ -191,18 +179,7 @@ fn apply_snapshot(edit timeline: Timeline, start: Time, is_open: [Bool]) {
   }
 
   if timeline.valve_count() == 0 { timeline = Timeline.new(is_open.size) }
-  for next in 0..is_open.size {
-    invariant every valve: Size, time: Int {
-      timeline.state_at(valve, time)
-        == if time < start or valve >= next {
-          (old timeline).state_at(valve, time)
-        } else {
-          State.of(is_open[valve])
-        }
-    }
-
-    timeline.set_from(next, start, State.of(is_open[next]))
-  }
+  for next in 0..is_open.size { timeline.set_from(next, start, State.of(is_open[next])) }
 }
 
 fn apply_toggles(edit timeline: Timeline, start: Time, valves: [u16]) {
@@ -213,12 +190,6 @@ fn apply_toggles(edit timeline: Timeline, start: Time, valves: [u16]) {
   }
 
   for flipped in valves {
-    invariant every valve: Size, time: Int {
-      if time < start {
-        timeline.state_at(valve, time) == (old timeline).state_at(valve, time)
-      }
-    }
-
     timeline.set_from(flipped, start, toggled(timeline.state_at(flipped, start - 1)))
   }
 }
