@@ -215,6 +215,9 @@ fn pack(scans: cli.FileOrDash, log: cli.File, options: PackOptions) -> Exit {
 }
 
 fn run(command: Command) -> Exit {
+  // A log is evidence, so the only way to write is to make a file that isn't there yet.
+  claim never uses files except [files.read, io.save_new]
+
   match command {
     :routes(log, diagram, options) => routes(log, diagram, options)
     :connections(log, diagram, at) => connections(log, diagram, at)

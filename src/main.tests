@@ -29,6 +29,21 @@ test "pack never replaces a log" with scenarios {
   })
 }
 
+test "of two packs at once, only one writes the log" with scenarios {
+  with_tool(() => {
+    write_file("one", "1970-01-01T00:00:01Z 01")
+    write_file("other", "1970-01-01T00:00:01Z 10")
+    scenarios.check_concurrent("pack one log", "pack other log")
+  })
+}
+
+test "whatever fails, pack leaves a whole log or none" with scenarios {
+  with_tool(() => {
+    write_file("scans", "1970-01-01T00:00:01Z 01\n1970-01-01T00:00:02Z 11")
+    scenarios.check_all_or_nothing("pack scans log", reads: ["states log"])
+  })
+}
+
 test "pack writes nothing if its input is wrong" with scenarios {
   with_tool(() => {
     expect run_command("pack - log", input: "1970-01-01T00:00:01Z 01\n1970-01-01T00:00:01Z 11")
