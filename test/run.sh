@@ -18,10 +18,33 @@ expect_text() {
   grep -qF -- "$2" "$1" || { echo "expected '$2' in $1, but got: $(cat "$1")"; exit 1; }
 }
 
-printf '2027-01-08T09:00:00Z 01\n' > scans
-expect_exit 0 "$PROGRAM" pack scans log
-test -s log
-expect_exit 3 "$PROGRAM" pack scans log
+example=$(dirname "$0")/../example
+expect_exit 0 "$PROGRAM" pack "$example/scans.txt" log --snapshot-every 4
+expect_exit 3 "$PROGRAM" pack "$example/scans.txt" log
+
+expect_exit 0 "$PROGRAM" compare log
+expect_text out 'the whole log, which has 6 records'
+
+expect_exit 0 "$PROGRAM" routes log "$example/lab.txt"
+expect_text out '1 route through open valves, and 0 through unknown ones'
+expect_text out 'waits in transfer-line for 2m0s'
+
+# Overwrite a byte of the second record. The next snapshot is the fifth record.
+printf x | dd of=log bs=1 seek=25 conv=notrunc 2> /dev/null
+expect_exit 1 "$PROGRAM" states log
+cat > expected <<'END'
+2027-01-08T09:00:00.000Z 001100
+2027-01-08T09:00:00.001Z ??????
+2027-01-08T09:13:00.000Z 001100
+2027-01-08T10:00:00.000Z 001100
+END
+diff expected out
+
+expect_exit 1 "$PROGRAM" routes log "$example/lab.txt" --tank dewar
+expect_text out 'dewar -[supply?]-> transfer-line -[purge?]-> roof'
+
+expect_exit 2 "$PROGRAM" states missing
+expect_text err 'no such file or folder'
 
 expect_exit 0 "$PROGRAM" --help
 expect_text out usage

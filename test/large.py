@@ -1,0 +1,46 @@
+#!/usr/bin/env python3
+"""Runs the built program on a long log, and on one with as many valves as the format allows."""
+import os
+import subprocess
+from datetime import datetime, timedelta
+from pathlib import Path
+
+
+def run(*arguments):
+    command = [os.environ["PROGRAM"], *arguments]
+    return subprocess.run(command, check=True, stdout=subprocess.PIPE, text=True).stdout
+
+
+def at(second):
+    return (datetime(2027, 1, 1) + timedelta(seconds=second)).isoformat() + ".000Z"
+
+
+def pack(log, rows):
+    scans = "".join(f"{at(second)} {row}\n" for second, row in enumerate(rows))
+    Path("scans").write_text(scans)
+    run("pack", "scans", log)
+    assert run("states", log) == scans
+    assert f"the whole log, which has {len(rows):,} records" in run("compare", log)
+
+
+def write_chain(valve_count):
+    """Writes a diagram in which the valves are in a row, between a tank and the vent."""
+    lines = ["tank p0", f"vent p{valve_count}"]
+    lines += [f"pipe p{n}" for n in range(1, valve_count)]
+    lines += [f"valve {n} v{n} p{n} p{n + 1}" for n in range(valve_count)]
+    Path("lab").write_text("\n".join(lines))
+
+
+# One valve is open at a time, so each sweep along the row carries gas out in 50 stages.
+write_chain(50)
+sweep = ["0" * n + "1" + "0" * (49 - n) for n in range(50)]
+pack("long", sweep * 2000)
+assert run("routes", "long", "lab").count("p0 to p50, in 50 stages\n") == 2000
+
+# The whole row is filled and sealed before its last valve opens.
+write_chain(65535)
+pack("wide", ["1" * 65534 + "0", "0" * 65535, "0" * 65534 + "1"])
+routes = run("routes", "wide", "lab")
+assert routes.count("]->") == 65535 and "waits in p65534 for 1s" in routes
+assert run("connections", "wide", "lab", at(0)).count("\n") == 1
+assert run("changes", "wide", at(0), at(2)).count("\n") == 65535
