@@ -13,3 +13,17 @@
 4. Damage never makes a valve look open when it was closed, or closed when it was open.
 5. On an intact log, every state matches the old reader's exactly.
 6. A log that already exists is never changed.
+
+## Other rules
+- A record that's missing, repeated, no later than the one before, or wrong about the number of valves counts as damaged.
+- A damaged record's time can't be trusted, so the valves are unknown from a millisecond after the last good record. Damage at the start of a log is listed a millisecond before its first good snapshot.
+- A log with no readable snapshot is refused.
+- The valves in one record change at the same instant. A valve that opened and closed between two records can't be seen.
+- Gas crosses a valve either way and at once, and can wait in a pipe or another tank for any length of time. Pressure and volume aren't considered.
+- A diagram may have several vents. Gas never comes back from one, so sharing a vent doesn't connect two places.
+- A valve that the diagram leaves out is ignored, with a warning.
+- A pipe that's vented twice without being refilled is reported only the first time. Of several ways to the same vent valve at the same time, only one need be shown.
+- Routes through unknown valves are reported as well as those through open ones, and never in their place.
+- A route has to lie wholly between `--since` and `--until`, which are both included. Gas that left its tank before `--since` isn't followed.
+- Routes are listed in the order in which they reach the vent.
+- Times are whole milliseconds from 1970 to 9999, and are printed in UTC. A finer one is refused.
