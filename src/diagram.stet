@@ -18,6 +18,7 @@ pub fn Valve.across_from(self, place: Size) -> Size {
 }
 
 pub type Diagram { pub readonly places: List<Place>, pub readonly valves: List<Valve> }
+  where valves.all(valve => valve.one_end < places.size and valve.other_end < places.size)
 
 pub data Error { line: Int?, message: Text }
 

@@ -17,6 +17,7 @@ pub fn find_routes(
   period: Span,
 ) -> List<Route> {
   require period.start < period.end
+  require diagram.valves.all(valve => valve.number < timeline.valve_count())
   require tanks.all(tank => diagram.places.get(tank)?.kind == :tank)
   claim every found in result { route.is_possible(found.hops, diagram, timeline, period) }
 

@@ -43,6 +43,11 @@ diff expected out
 expect_exit 1 "$PROGRAM" routes log "$example/lab.txt" --tank dewar
 expect_text out 'dewar -[supply?]-> transfer-line -[purge?]-> roof'
 
+if [ -w /dev/full ]; then
+  expect_exit 3 sh -c '"$PROGRAM" states log > /dev/full'
+  expect_text err 'the output is incomplete'
+fi
+
 expect_exit 2 "$PROGRAM" states missing
 expect_text err 'no such file or folder'
 
