@@ -1,6 +1,7 @@
-import random
+import ./labs { Inquiry, Lab, Leak, random_lab }
 
-// Each row has a symbol for each valve, and lasts for one millisecond.
+// Each row has a symbol for each valve, and lasts for one millisecond. As in a log, nothing is
+// known after the last.
 fn timeline_of(rows: [Str]) -> Timeline {
   var states = Timeline.new(rows[0].size)
   for time, row in rows {
@@ -13,6 +14,7 @@ fn timeline_of(rows: [Str]) -> Timeline {
     }
   }
 
+  for valve in 0..rows[0].size { states.set_from(valve, rows.size, :unknown) }
   states
 }
 
@@ -85,133 +87,37 @@ test "gas doesn't come back from a vent" {
   expect routes_in(plumbing, ["111"]) == ["a 0-1"]
 }
 
-// A generated lab. Place 0 is the tank that's followed, 3 is another tank, and 4 and 5 are vents.
-// Each valve has one end at a place from 0 to 3, and the other `distance` places further on.
-data Lab { valves: [(Inner, Distance); 7], moments: Moments }
-type Inner = Int where 0 <= it <= 3
-type Distance = Int where 1 <= it <= 5
-type Moments = List<Instant> where 1 <= it.size <= 16
-type Instant = flip(ValveIndex) | flip_two(ValveIndex, ValveIndex) | snapshot(u8) | damage
-type ValveIndex = Int where 0 <= it <= 6
-
-fn Lab.ends(self, valve: Size) -> (Int, Int) {
-  (one_end, distance) = @valves[valve]
-  (one_end, (one_end + distance) % 6)
+test "a valve is read by its number in the log, and not by its place in the diagram" {
+  expect routes_in("tank dewar\nvent roof\nvalve 1 relief dewar roof", ["00", "01", "00"])
+    == ["relief 1-2"]
 }
 
-fn Lab.plumbing(self) -> Text {
-  var text = "tank 0\npipe 1\npipe 2\ntank 3\nvent 4\nvent 5\n"
-  for valve in 0..7 {
-    text.add("valve {valve} v{valve} {@ends(valve).0} {@ends(valve).1}\n")
-  }
-
-  text
-}
-
-fn Lab.rows(self) -> List<Text> {
-  var bits = u8(0), rows = List<Text>()
-  for moment in @moments {
-    match moment {
-      :flip(valve) => bits ^= u8(1) << valve
-      :flip_two(one, other) => bits ^= (u8(1) << one) | (u8(1) << other)
-      :snapshot(all_bits) => bits = all_bits
-      :damage => {}
-    }
-
-    rows.push(if moment is :damage { "???????" } else { (bits & 0x7f).to_radix(2, 7) })
-  }
-
-  rows
-}
-
-// The model. It releases gas from the tank at one time, and floods the lab with it at each later
-// one. Returns each time and outlet at which that gas gets out.
-fn Lab.escapes(self, rows: [Text], released_at: Int, passable: Str) -> Set<(Int, Int)> {
-  var has_gas = [false; 6], escapes = Set<(Int, Int)>()
-  for time in released_at..rows.size {
-    // The tank is only a source at first. Gas that leaves it later is a later release.
-    has_gas[0] = time == released_at
-    for _round in 0..6 {
-      for valve in 0..7 {
-        (a, b) = @ends(valve)
-        for (source, target) in [(a, b), (b, a)] {
-          if not has_gas[source] or not passable.has(rows[time][valve]) { continue }
-          if target >= 4 { escapes.add((time, valve)) } else { has_gas[target] = true }
-        }
-      }
-    }
-  }
-
-  escapes
-}
-
-// Generated numbers lean toward the ends of their ranges, which seldom makes a winding route.
-fn random_lab(seed: u64) -> Lab {
-  var rng = random.new(seed), lab = Lab { valves: [(0, 1); 7], moments: [:snapshot(0)] }
-  for edit valve in lab.valves { valve = (rng.below(4), 1 + rng.below(2)) }
-  for _ in 1..16 {
-    lab.moments.push(match rng.below(12) {
-      0 => :damage
-      1..=4 => :snapshot(u8(rng.below(256) & rng.below(256)))
-      5..=7 => :flip_two(rng.below(7), rng.below(7))
-      else => :flip(rng.below(7))
-    })
-  }
-
-  lab
-}
-
-fn expect_matches_model(lab: Lab) {
-  rows = lab.rows()
+fn expect_matches_model(inquiry: Inquiry) {
+  plumbing = diagram.parse(inquiry.plumbing(), 7)
   routes = find_routes(
-    diagram.parse(lab.plumbing(), 7),
-    timeline_of(rows.map(row => row[..])),
-    [0],
-    Span { start: 0, end: rows.size },
+    plumbing,
+    timeline_of(inquiry.rows.map(row => row[..])),
+    inquiry.tanks.filter_map(tank => inquiry.places.find(tank)),
+    Span { start: inquiry.start, end: inquiry.end },
   )
 
-  // For every escape, a route through that outlet leaves no earlier and arrives no later.
-  all_open = routes.filter(found => found.is_all_open())
-  for released_at in 0..rows.size {
-    for (time, outlet) in lab.escapes(rows, released_at, "1") {
-      expect all_open.any(found => covers(found, released_at, time, outlet))
-    }
-
-    for (time, outlet) in lab.escapes(rows, released_at, "1?") {
-      expect routes.any(found => covers(found, released_at, time, outlet))
-    }
-  }
-
-  // Every route is an escape in the model too.
-  for found in routes {
-    escapes =
-      lab.escapes(rows, found.first_hop().span.start, if found.is_all_open() { "1" } else { "1?" })
-    expect escapes.has((found.last_hop().span.start, found.last_hop().valve))
-    expect routes.count(other => other == found) == 1
-  }
-
-  // No route through open valves only repeats what an earlier one said. But of two parallel ways
-  // that were open all the way at once, the one that closed first may be reported as well.
-  for index, found in all_open {
-    last_release = found.first_hop().span.end - 1
-    for other in all_open[..index] {
-      if not covers(other, last_release, rows.size, found.last_hop().valve) { continue }
-      expect is_direct(found) and is_direct(other)
-      expect other.last_hop().span.end != found.last_hop().span.end
-    }
-  }
+  for found in routes { expect routes.count(other => other == found) == 1 }
+  inquiry.expect_leaks(routes.map(found => Leak {
+    tank: inquiry.places[found.first_hop().source],
+    leaves: (found.first_hop().span.start, found.first_hop().span.end),
+    outlet: inquiry.valves[found.last_hop().valve],
+    vents: (found.last_hop().span.start, found.last_hop().span.end),
+    is_all_open: found.hops.all(hop => hop.state == :open),
+  }))
 }
 
-fn is_direct(found: Route) -> Bool { found.first_hop().span == found.last_hop().span }
-
-fn covers(found: Route, released_at: Int, time: Int, outlet: Int) -> Bool {
-  found.first_hop().span.end > released_at
-    and found.last_hop().span.start <= time
-    and found.last_hop().valve == outlet
+test "the routes match a flood of the lab from every time" (lab: Lab, seed: u64) {
+  expect_matches_model(lab.plain_inquiry())
+  expect_matches_model(lab.random_inquiry(seed))
 }
 
-test "the routes match a flood of the lab from every time" (lab: Lab) { expect_matches_model(lab) }
-
-test "the routes match a flood in busy labs too" (seed: u64) {
-  expect_matches_model(random_lab(seed))
+test "the routes match a flood in busy labs too" (lab_seed: u64, seed: u64) {
+  lab = random_lab(lab_seed)
+  expect_matches_model(lab.plain_inquiry())
+  expect_matches_model(lab.random_inquiry(seed))
 }

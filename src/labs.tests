@@ -1,0 +1,167 @@
+// Generated labs, and a model of where their gas can go. It uses none of the program's code.
+import random
+
+// Places 0 and 3 are tanks, 1 and 2 are pipes, and 4 and 5 are vents. Each is named by its number.
+// Each valve has one end at a place from 0 to 3, and the other `distance` places further on.
+pub data Lab { valves: [(Inner, Distance); 7], moments: Moments }
+pub type Inner = Int where 0 <= it <= 3
+pub type Distance = Int where 1 <= it <= 5
+pub type Moments = List<Instant> where 1 <= it.size <= 16
+pub type Instant = flip(ValveIndex) | flip_two(ValveIndex, ValveIndex) | snapshot(u8) | damage
+pub type ValveIndex = Int where 0 <= it <= 6
+
+pub const kinds: List<Text> = ["tank", "pipe", "pipe", "tank", "vent", "vent"]
+
+pub fn Lab.ends(self, valve: Size) -> (Int, Int) {
+  (one_end, distance) = @valves[valve]
+  (one_end, (one_end + distance) % 6)
+}
+
+// Each row has a symbol for each valve, and lasts for one millisecond.
+pub fn Lab.rows(self) -> List<Text> {
+  var bits = u8(0), rows = List<Text>()
+  for moment in @moments {
+    match moment {
+      :flip(valve) => bits ^= u8(1) << valve
+      :flip_two(one, other) => bits ^= (u8(1) << one) | (u8(1) << other)
+      :snapshot(all_bits) => bits = all_bits
+      :damage => {}
+    }
+
+    rows.push(if moment is :damage { "???????" } else { (bits & 0x7f).to_radix(2, 7) })
+  }
+
+  rows
+}
+
+// Generated numbers lean toward the ends of their ranges, which seldom makes a winding route.
+pub fn random_lab(seed: u64) -> Lab {
+  var rng = random.new(seed), lab = Lab { valves: [(0, 1); 7], moments: [:snapshot(0)] }
+  for edit valve in lab.valves { valve = (rng.below(4), 1 + rng.below(2)) }
+  for _ in 1..16 {
+    lab.moments.push(match rng.below(12) {
+      0 => :damage
+      1..=4 => :snapshot(u8(rng.below(256) & rng.below(256)))
+      5..=7 => :flip_two(rng.below(7), rng.below(7))
+      else => :flip(rng.below(7))
+    })
+  }
+
+  lab
+}
+
+// A search of a lab: what its diagram lists, in order, which tanks are followed, and for how long.
+pub data Inquiry {
+  lab: Lab,
+  rows: List<Text>,
+  places: List<Size> = [0, 1, 2, 3, 4, 5],
+  valves: List<Size> = [0, 1, 2, 3, 4, 5, 6],
+  tanks: List<Size> = [0],
+  start: Int = 0,
+  end: Int,
+}
+
+pub fn Lab.plain_inquiry(self) -> Inquiry {
+  Inquiry { lab: self, rows: @rows(), end: @moments.size }
+}
+
+// The diagram is shuffled and may leave valves out, and the period may go outside the log.
+pub fn Lab.random_inquiry(self, seed: u64) -> Inquiry {
+  var rng = random.new(seed), inquiry = @plain_inquiry()
+  rng.shuffle(edit inquiry.places)
+  rng.shuffle(edit inquiry.valves)
+  inquiry.valves.truncate(if rng.below(2) == 0 { 7 } else { rng.below(7) })
+  inquiry.tanks = match rng.below(4) {
+    0 => [0]
+    1 => [3]
+    else => inquiry.places.filter(place => kinds[place] == "tank")
+  }
+
+  if rng.below(3) > 0 {
+    (first, last) = (rng.below(inquiry.end + 2), rng.below(inquiry.end + 2))
+    inquiry.start = min(first, last)
+    inquiry.end = max(first, last) + 1
+  }
+
+  inquiry
+}
+
+pub fn Inquiry.plumbing(self) -> Text {
+  var text = ""
+  for place in @places { text.add("{kinds[place]} {place}\n") }
+  for valve in @valves {
+    text.add("valve {valve} v{valve} {@lab.ends(valve).0} {@lab.ends(valve).1}\n")
+  }
+
+  text
+}
+
+pub fn Inquiry.symbol_at(self, valve: Size, time: Int) -> u8 {
+  if @rows.get(time) is some(row) { row[valve] } else { '?' }
+}
+
+// The model. It releases gas from the tank at one time, and floods the lab with it at each later
+// one. Returns each time and outlet at which that gas gets out.
+fn Inquiry.escapes(self, tank: Size, released_at: Int, passable: Str) -> Set<(Int, Int)> {
+  var has_gas = [false; 6], escapes = Set<(Int, Int)>()
+  for time in released_at..@end {
+    // The tank is only a source at first. Gas that leaves it later is a later release.
+    has_gas[tank] = time == released_at
+    for _round in 0..6 {
+      for valve in @valves {
+        (a, b) = @lab.ends(valve)
+        for (source, target) in [(a, b), (b, a)] {
+          if not has_gas[source] or not passable.has(@symbol_at(valve, time)) { continue }
+          if target >= 4 { escapes.add((time, valve)) } else { has_gas[target] = true }
+        }
+      }
+    }
+  }
+
+  escapes
+}
+
+// What a route says of its two ends. Gas leaves the tank, and later the outlet, from the first time
+// of a pair up to the second.
+pub data Leak { tank: Size, leaves: (Int, Int), outlet: Size, vents: (Int, Int), is_all_open: Bool }
+
+fn Leak.is_direct(self) -> Bool { @leaves == @vents }
+
+fn Leak.covers(self, tank: Size, released_at: Int, time: Int, outlet: Int) -> Bool {
+  @tank == tank and @leaves.1 > released_at and @vents.0 <= time and @outlet == outlet
+}
+
+pub fn Inquiry.expect_leaks(self, leaks: [Leak]) {
+  expect leaks.map(leak => leak.vents.0).is_sorted()
+
+  // For every escape, a route through that outlet leaves no earlier and arrives no later.
+  all_open = leaks.filter(leak => leak.is_all_open)
+  for tank in @tanks {
+    for released_at in @start..@end {
+      for (time, outlet) in @escapes(tank, released_at, "1") {
+        expect all_open.any(leak => leak.covers(tank, released_at, time, outlet))
+      }
+
+      for (time, outlet) in @escapes(tank, released_at, "1?") {
+        expect leaks.any(leak => leak.covers(tank, released_at, time, outlet))
+      }
+    }
+  }
+
+  // Every route is an escape in the model too.
+  for leak in leaks {
+    expect @tanks.has(leak.tank) and @start <= leak.leaves.0 and leak.vents.1 <= @end
+    escapes = @escapes(leak.tank, leak.leaves.0, if leak.is_all_open { "1" } else { "1?" })
+    expect escapes.has((leak.vents.0, leak.outlet))
+  }
+
+  // No route through open valves only repeats what an earlier one said. But of two parallel ways
+  // that were open all the way at once, the one that closed first may be reported as well.
+  for index, leak in all_open {
+    for other in all_open[..index] {
+      if not other.covers(leak.tank, leak.leaves.1 - 1, @end, leak.outlet) { continue }
+      expect leak.is_direct() and other.is_direct()
+      expect other.vents.1 != leak.vents.1
+    }
+  }
+}
