@@ -15,7 +15,7 @@ pub fn Route.last_hop(self) -> Hop { @hops[@hops.size - 1] }
 pub fn Route.is_all_open(self) -> Bool { @hops.all(hop => hop.state == :open) }
 
 // Gas that crosses each valve at the start of its span gets from a tank to a vent, never meets a
-// closed valve, and never goes back in time.
+// closed valve, never goes back in time, and never comes back from a vent.
 pub spec fn is_possible(hops: [Hop], diagram: Diagram, timeline: Timeline, period: Span) -> Bool {
   hops.size > 0
     and diagram.places.get(hops[0].source)?.kind == :tank
@@ -30,6 +30,7 @@ spec fn is_true_hop(hop: Hop, diagram: Diagram, timeline: Timeline, period: Span
   diagram.valves.get(hop.valve) is some(valve)
     and ((hop.source, hop.target) == (valve.one_end, valve.other_end)
       or (hop.source, hop.target) == (valve.other_end, valve.one_end))
+    and diagram.places.get(hop.source)?.kind != :vent
     and period.start <= hop.span.start < hop.span.end <= period.end
     and hop.state is :open | :unknown
     and every time in hop.span.start..hop.span.end {
@@ -38,7 +39,7 @@ spec fn is_true_hop(hop: Hop, diagram: Diagram, timeline: Timeline, period: Span
 }
 
 pub fn Route.passes_check(self, diagram: Diagram, timeline: Timeline, period: Span) -> Bool {
-  claim if result { is_possible(@hops, diagram, timeline, period) }
+  claim result == is_possible(@hops, diagram, timeline, period)
 
   if diagram.places.get(@first_hop().source)?.kind != :tank { return false }
   if diagram.places.get(@last_hop().target)?.kind != :vent { return false }
@@ -51,12 +52,13 @@ pub fn Route.passes_check(self, diagram: Diagram, timeline: Timeline, period: Sp
 }
 
 fn Hop.passes_check(self, diagram: Diagram, timeline: Timeline, period: Span) -> Bool {
-  claim if result { is_true_hop(self, diagram, timeline, period) }
+  claim result == is_true_hop(self, diagram, timeline, period)
 
   valve = diagram.valves.get(@valve) else return false
   steady = timeline.steady_span(valve.number, @span.start, period)
   (@source == valve.one_end or @source == valve.other_end)
     and @target == valve.across_from(@source)
+    and not diagram.is_vent(@source)
     and steady.start <= @span.start < @span.end <= steady.end
     and @state != :closed
     and @state == timeline.state_at(valve.number, @span.start)

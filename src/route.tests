@@ -47,3 +47,8 @@ test "a route that doesn't follow the plumbing from a tank to a vent fails" {
   expect not passes([Hop { ..relief(5, 7), source: 0 }])
   expect not passes([fill(1, 3), Hop { ..relief(5, 7), valve: 2 }])
 }
+
+test "a route that comes back from a vent fails" {
+  back = Hop { ..relief(5, 7), source: 2, target: 1 }
+  expect not passes([fill(1, 3), relief(5, 7), back, relief(5, 7)])
+}

@@ -25,6 +25,9 @@ type Track { changes: List<Change> = [] }
   claim every j in 0..@changes.size {
     every i in 0..j { @changes[i].time < @changes[j].time }
   }
+  claim every i, change in @changes {
+    change.state != if i == 0 { :unknown } else { @changes[i - 1].state }
+  }
 
 // The number of changes at or before this time.
 fn Track.count_through(self, time: Int) -> Size {
@@ -56,6 +59,9 @@ fn Track.set_from(edit self, start: Int, state: State) {
 fn Track.steady_span(self, time: Int, period: Span) -> Span {
   claim period.start <= result.start and result.end <= period.end
   claim every other in result.start..result.end { @state_at(other) == @state_at(time) }
+  claim if period.has(time) { result.has(time) }
+  claim result.start == period.start or @state_at(result.start - 1) != @state_at(time)
+  claim result.end == period.end or @state_at(result.end) != @state_at(time)
 
   count = @count_through(time)
   Span {
@@ -105,6 +111,11 @@ pub fn Timeline.steady_span(self, valve: Size, time: Int, period: Span) -> Span 
   claim every other in result.start..result.end {
     @state_at(valve, other) == @state_at(valve, time)
   }
+
+  claim period.start <= result.start and result.end <= period.end
+  claim if period.has(time) { result.has(time) }
+  claim result.start == period.start or @state_at(valve, result.start - 1) != @state_at(valve, time)
+  claim result.end == period.end or @state_at(valve, result.end) != @state_at(valve, time)
 
   @tracks[valve].steady_span(time, period)
 }
