@@ -1,6 +1,7 @@
 // These tests run the real main, and the real C code, on a simulated machine.
 import server/scenarios { CommandResult, read_file, read_file_bytes, run_command, write_file }
-import ./samples { frames_of, joined, scan }
+import ./labs { Inquiry, Leak, random_lab }
+import ./samples { ShortInterval, frames_of, joined, scan }
 
 fn with_tool(scene: fn()) { scenarios.run(main, autostart: false, scene) }
 
@@ -230,5 +231,136 @@ test "routes refuses an empty period, and a place that isn't a tank" with scenar
       == refusal("the search would start at {at(5)}, and end earlier, at {at(4)}")
     expect run_command("routes log lab --tank line")
       == refusal("the diagram has no tank named line")
+  })
+}
+
+test "routes follows the tank that's named" with scenarios {
+  with_logs(() => {
+    expect run_command("routes log lab --tank spare") == CommandResult {
+      stdout: """
+        From {at(1)} through {at(4)}: 1 route through open valves, and 0 through unknown ones.
+
+        spare to roof, directly
+          from {at(4)} to the end: spare -[top-up]-> line -[relief]-> roof
+
+        """,
+    }
+  })
+}
+
+test "each wait runs from the end of the stage just before it" with scenarios {
+  rows = [(1, "1000"), (2, "0000"), (4, "0100"), (7, "0000"), (12, "0010"), (20, "0001")]
+  chain = "tank t\npipe p\npipe q\npipe r\nvent v\n"
+    + "valve 0 a t p\nvalve 1 b p q\nvalve 2 c q r\nvalve 3 d r v"
+
+  with_tool(() => {
+    write_file("log", joined(frames_of(rows.map(((second, row)) => scan(second * 1000, row)), 9)))
+    write_file("lab", chain)
+    expect run_command("routes log lab") == CommandResult {
+      stdout: """
+        From {at(1)} through {at(20)}: 1 route through open valves, and 0 through unknown ones.
+
+        t to v, in 4 stages
+          from the start to {at(2)}: t -[a]-> p
+            waits in p for 2s
+          from {at(4)} to {at(7)}: p -[b]-> q
+            waits in q for 5s
+          from {at(12)} to {at(20)}: q -[c]-> r
+          from {at(20)} to the end: r -[d]-> v
+
+        """,
+    }
+  })
+}
+
+// Writes the inquiry's log with the C writer, and cuts the record of each row that's unknown. The
+// rows from there to the next snapshot become unknown too.
+fn write_log(edit inquiry: Inquiry, snapshot_every: ShortInterval) {
+  scans = List.filled_by(inquiry.rows.size, time => scan(time, inquiry.rows[time]))
+  var frames = frames_of(scans, snapshot_every), is_lost = false
+  for time, edit row in inquiry.rows {
+    if row.has('?') { frames[time].truncate(9) }
+    is_lost = row.has('?') or (is_lost and time % snapshot_every != 0)
+    if is_lost { row = "???????" }
+  }
+
+  write_file("log", joined(frames))
+}
+
+fn number_in(text: Str) -> Size { Size(text.to_int() else panic("{text} isn't a number")) }
+
+// Reads the times of a stage, which begins as in "  from the start to 1970-01-01T00:00:00.002Z".
+fn times_in(text: Str, inquiry: Inquiry) -> (Int, Int) {
+  (from, some(to)) = text.trim_prefix("  from ").cut_text(" to ") else panic("{text}")
+  start = if from == "the start" { inquiry.start } else { times.parse(from) else panic("{from}") }
+  end = if to == "the end" { inquiry.end } else { times.parse(to) else panic("{to}") }
+  (start, end)
+}
+
+// Follows a printed route as its reader would, and checks all that it says against the lab.
+fn follow_printed(text: Str, inquiry: Inquiry) -> Leak {
+  lines = text.lines()
+  tank = number_in(lines[0].cut(' ').0)
+  var place = tank, outlet = 0, stages = List<(Int, Int)>(), is_all_open = true, wait = ""
+  for line in lines[1..] {
+    if line.starts_with("    waits") {
+      wait += line
+      continue
+    }
+
+    (when, some(way)) = line.cut_text(": ") else panic("{line}")
+    (start, end) = times_in(when, inquiry)
+    (last_start, last_end) = stages.last() else (start, start)
+    expect last_start <= start < end
+    expect wait
+      == if start > last_end { "    waits in {place} for {start - last_end}ms" } else { "" }
+    wait.clear()
+    stages.push((start, end))
+
+    words = way.words().list()
+    expect words[0] == "{place}"
+    for hop in words[1..].chunks(2) {
+      name = hop[0].trim_prefix("-[v").trim_suffix("]->")
+      (valve, target) = (number_in(name.trim_suffix("?")), number_in(hop[1]))
+      expect inquiry.valves.has(valve) and labs.kinds[place] != "vent"
+      expect [(place, target), (target, place)].has(inquiry.lab.ends(valve))
+      for time in start..end {
+        expect inquiry.symbol_at(valve, time) == if name.has('?') { '?' } else { '1' }
+      }
+
+      if name.has('?') { is_all_open = false }
+      place = target
+      outlet = valve
+    }
+  }
+
+  manner = if stages.size == 1 { "directly" } else { "in {stages.size} stages" }
+  doubt = if is_all_open { "" } else { ", if the valves marked ? were open" }
+  expect lines[0] == "{tank} to {place}, {manner}{doubt}"
+  expect labs.kinds[place] == "vent" and wait == ""
+  Leak { tank, leaves: stages[0], outlet, vents: stages[stages.size - 1], is_all_open }
+}
+
+test "all that routes prints is true of the lab, and it misses no way out" (
+  lab_seed: u64,
+  seed: u64,
+  snapshot_every: ShortInterval,
+) with scenarios {
+  with_tool(() => {
+    var inquiry = random_lab(lab_seed).random_inquiry(seed)
+    write_log(edit inquiry, snapshot_every)
+    write_file("lab", inquiry.plumbing())
+    (since, until) = (times.format(inquiry.start), times.format(inquiry.end - 1))
+    only = if inquiry.tanks is [tank] { " --tank {tank}" } else { "" }
+    ran = run_command("routes log lab --since {since} --until {until}{only}")
+    expect ran.exit_code == if inquiry.rows.has("???????") { 1 } else { 0 }
+
+    parts = ran.stdout.trim_end().split_text("\n\n").list()
+    leaks = parts[1..].map(text => follow_printed(text, inquiry))
+    inquiry.expect_leaks(leaks)
+    certain = leaks.count(leak => leak.is_all_open)
+    expect parts[0]
+      == "From {since} through {until}: {certain.with_noun("route", "routes")} "
+        + "through open valves, and {leaks.size - certain} through unknown ones."
   })
 }
