@@ -1,6 +1,7 @@
 // These tests run the real main, and the real C code, on a simulated machine.
 import server/scenarios { CommandResult, read_file, read_file_bytes, run_command, write_file }
 import ./labs { Inquiry, Leak, random_lab }
+import ./legacy { Legacy }
 import ./samples { ShortInterval, frames_of, joined, scan }
 
 fn with_tool(scene: fn()) { scenarios.run(main, autostart: false, scene) }
@@ -140,6 +141,18 @@ test "compare checks the new reader against the old one" with scenarios {
     expect run_command("compare damaged") == damaged_result(
       "The readers agree on 1 record, up to the damage at byte 21 that stops the old one.\n"
     )
+  })
+}
+
+// No log is known to make the readers differ, so the old one is made to give a wrong answer.
+test "compare exits with 4 if the readers differ, even if the log is damaged" with scenarios {
+  with_logs(() => {
+    stdout = "The readers differ after 0 records.\nold: {at(1)} 101\nnew: {at(1)} 100\n"
+    Legacy.read.answer_next(scan(1000, "101"))
+    expect run_command("compare log") == CommandResult { exit_code: 4, stdout }
+    Legacy.read.answer_next(scan(1000, "101"))
+    expect run_command("compare damaged")
+      == CommandResult { ..damaged_result(stdout), exit_code: 4 }
   })
 }
 
