@@ -1,4 +1,5 @@
 // The new reader. Unlike the old one, it gets past damage, and starts again at the next snapshot.
+import ./meaning { position, records_in, state_in }
 import ./records { Record }
 import ./timeline { State, Timeline, toggled }
 import ./times { Span, Time, max_time }
@@ -21,8 +22,24 @@ pub fn ValveLog.period(self) -> Span { Span { start: @times[0], end: @times[@tim
 pub type NoSnapshot {}
 
 pub fn read(bytes: [u8]) -> ValveLog {
+  spec log = records_in(bytes)
+
+  // Only a log with no good snapshot is refused. Of any other, each state is what its records say.
+  claim fails == (position(log).valve_count == 0)
+  claim if succeeds {
+    result.timeline.valve_count() == position(log).valve_count and every valve: Size, time: Int {
+      result.timeline.state_at(valve, time) == state_in(log, valve, time)
+    }
+  }
+
+  spec frames = bytes.parts(0xc0)
   var reader = Reader.new(), offset = 0
   for frame in bytes.split(records.frame_end) {
+    invariant _rest.remaining().size <= frames.size
+    invariant _rest.remaining() == frames[frames.size - _rest.remaining().size..]
+    invariant reader.log == meaning.decoded(frames[..frames.size - _rest.remaining().size])
+    invariant reader.agrees_with_log()
+
     if not frame.is_empty() { reader.add(offset, records.decode(frame)) }
     offset += frame.size + 1
   }
@@ -41,6 +58,9 @@ type Reader {
 
   // Where the damage began, if there has been any since that record.
   damage_offset: Size? = none,
+
+  // The records so far.
+  log: ProofOnly<List<Record?>> = proof_only([]),
 } where -1 <= last_time <= max_time
   claim if @damage_offset is not none {
     every valve: Size, time: Int {
@@ -49,6 +69,20 @@ type Reader {
   }
 
 fn Reader.new() -> Reader { Reader { timeline: Timeline.new(0) } }
+
+// The timeline runs on past the last record, until there's damage or the log ends.
+spec fn Reader.agrees_with_log(self) -> Bool {
+  position(@log) == meaning.Position {
+    time: @last_time,
+    next_sequence: @next_sequence,
+    valve_count: @timeline.valve_count(),
+    is_damaged: @damage_offset is not none,
+  }
+    and every valve: Size, time: Int {
+      @timeline.state_at(valve, time)
+        == state_in(@log, valve, if @damage_offset is none { min(time, @last_time) } else { time })
+    }
+}
 
 // Whether the record can come after the last one that was used, perhaps with others lost between.
 fn Reader.can_follow(self, record: Record) -> Bool {
@@ -70,6 +104,8 @@ spec fn is_broken(reader: Reader, decoded: Record?) -> Bool {
 // Takes the log's next record, which is none if it was damaged.
 fn Reader.add(edit self, offset: Size, decoded: Record?) {
   spec before = old self
+  claim @log == before.log + [decoded]
+  claim if before.agrees_with_log() { @agrees_with_log() }
 
   // No record rewrites what the earlier ones said.
   claim @last_time >= before.last_time
@@ -100,6 +136,7 @@ fn Reader.add(edit self, offset: Size, decoded: Record?) {
     }
   }
 
+  @log = proof_only(@log + [decoded])
   if decoded is not some(record) or not @can_follow(record) {
     @note_damage(offset)
     return
@@ -142,6 +179,11 @@ fn Reader.end_damage(edit self, next_snapshot: Time?) {
 }
 
 fn Reader.finish(take self) -> ValveLog {
+  claim fails == ((old @timeline).valve_count() == 0)
+  claim if succeeds {
+    result.timeline.valve_count() == (old @timeline).valve_count()
+  }
+
   claim if succeeds {
     every valve: Size, time: Int {
       result.timeline.state_at(valve, time)
@@ -169,6 +211,7 @@ fn forget_from(edit timeline: Timeline, start: Int) {
 
 // The first snapshot says how many valves there are.
 fn apply_snapshot(edit timeline: Timeline, start: Time, is_open: [Bool]) {
+  claim timeline.valve_count() == max((old timeline).valve_count(), is_open.size)
   claim every valve: Size, time: Int {
     timeline.state_at(valve, time)
       == if time < start or valve >= is_open.size {
@@ -183,10 +226,14 @@ fn apply_snapshot(edit timeline: Timeline, start: Time, is_open: [Bool]) {
 }
 
 fn apply_toggles(edit timeline: Timeline, start: Time, valves: [u16]) {
+  claim timeline.valve_count() == (old timeline).valve_count()
   claim every valve: Size, time: Int {
-    if time < start {
-      timeline.state_at(valve, time) == (old timeline).state_at(valve, time)
-    }
+    timeline.state_at(valve, time)
+      == if time >= start and any listed in valves { listed == valve } {
+        toggled((old timeline).state_at(valve, start - 1))
+      } else {
+        (old timeline).state_at(valve, time)
+      }
   }
 
   for flipped in valves {
