@@ -83,3 +83,13 @@ pub spec fn state_in(log: [Record?], valve: Int, time: Int) -> State {
     :unknown
   }
 }
+
+// Whether every record is good, and none was lost before it.
+pub spec fn is_whole(log: [Record?]) -> Bool {
+  if log.size == 0 { return true }
+  earlier = log[..log.size - 1]
+  is_whole(earlier)
+    and log[log.size - 1] is some(record)
+    and is_good(position(earlier), record)
+    and is_next(position(earlier), record)
+}

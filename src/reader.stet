@@ -1,5 +1,5 @@
 // The new reader. Unlike the old one, it gets past damage, and starts again at the next snapshot.
-import ./meaning { position, records_in, state_in }
+import ./meaning { is_whole, position, records_in, state_in }
 import ./records { Record }
 import ./timeline { State, Timeline, toggled }
 import ./times { Span, Time, max_time }
@@ -32,13 +32,17 @@ pub fn read(bytes: [u8]) -> ValveLog {
     }
   }
 
+  // Damage is always reported, and a log without any has a time for each record.
+  claim if succeeds { result.damage.is_empty() == is_whole(log) }
+  claim if succeeds and is_whole(log) { are_times_of(result.times, log) }
+
   spec frames = bytes.parts(0xc0)
   var reader = Reader.new(), offset = 0
   for frame in bytes.split(records.frame_end) {
     invariant _rest.remaining().size <= frames.size
     invariant _rest.remaining() == frames[frames.size - _rest.remaining().size..]
     invariant reader.log == meaning.decoded(frames[..frames.size - _rest.remaining().size])
-    invariant reader.agrees_with_log()
+    invariant reader.agrees_with_log() and reader.has_noted_damage()
 
     if not frame.is_empty() { reader.add(offset, records.decode(frame)) }
     offset += frame.size + 1
@@ -84,6 +88,16 @@ spec fn Reader.agrees_with_log(self) -> Bool {
     }
 }
 
+spec fn Reader.has_noted_damage(self) -> Bool {
+  (@damage.is_empty() and @damage_offset is none) == is_whole(@log)
+    and if is_whole(@log) { are_times_of(@times, @log) }
+}
+
+pub spec fn are_times_of(times: [Int], log: [Record?]) -> Bool {
+  times.size == log.size
+    and every i, entry in log { entry is some(record) and record.time == times[i] }
+}
+
 // Whether the record can come after the last one that was used, perhaps with others lost between.
 fn Reader.can_follow(self, record: Record) -> Bool {
   valve_count = @timeline.valve_count()
@@ -106,6 +120,7 @@ fn Reader.add(edit self, offset: Size, decoded: Record?) {
   spec before = old self
   claim @log == before.log + [decoded]
   claim if before.agrees_with_log() { @agrees_with_log() }
+  claim if before.agrees_with_log() and before.has_noted_damage() { @has_noted_damage() }
 
   // No record rewrites what the earlier ones said.
   claim @last_time >= before.last_time
