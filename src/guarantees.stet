@@ -62,6 +62,54 @@ pub proof fn an_intact_log_gives_every_state(bytes: [u8], written: [Record], val
   intact_states(records_in(bytes), written, valve_count)
 }
 
+// Records may be unreadable, lost, repeated or out of order. But damage mustn't make a new record
+// with a right checksum, and the log has to be too short for its sequence numbers to wrap.
+spec fn is_damaged_copy(log: [Record?], written: [Record]) -> Bool {
+  written.size < 1 << 32 and every entry in log {
+    if entry is some(record) { written.get(record.sequence) == record }
+  }
+}
+
+pub proof fn damage_never_gives_a_wrong_state(bytes: [u8], written: [Record], valve_count: Size) {
+  require is_intact(written, valve_count) and is_damaged_copy(records_in(bytes), written)
+  claim if read(bytes) returns log {
+    every index: Size, valve: Size, time: Int {
+      if valve < valve_count and is_current(written, index, time) {
+        log.timeline.state_at(valve, time) == :unknown
+          or log.timeline.state_at(valve, time) == true_state(written, index, valve)
+      }
+    }
+  }
+
+  damaged_states(records_in(bytes), written, valve_count)
+}
+
+// Whether this record is unreadable, or isn't the one that comes after the record before it.
+spec fn is_break(log: [Record?], index: Int) -> Bool {
+  0 <= index < log.size and match log[index] {
+    none => true
+    some(record) => index > 0
+      and log[index - 1] is some(before)
+      and (record.sequence != (Int(before.sequence) + 1) % (1 << 32) or record.time <= before.time)
+  }
+}
+
+// Whether the time is after every record before `index`, and before every snapshot from there on.
+spec fn is_in_gap(log: [Record?], index: Int, time: Int) -> Bool {
+  every i, entry in log {
+    if entry is some(record) {
+      if i < index { record.time < time } else { record.body is :toggles(_) or time < record.time }
+    }
+  }
+}
+
+pub proof fn damage_lasts_until_a_snapshot(bytes: [u8], index: Size, valve: Size, time: Int) {
+  require is_break(records_in(bytes), index) and is_in_gap(records_in(bytes), index, time)
+  claim if read(bytes) returns log { log.timeline.state_at(valve, time) == :unknown }
+
+  gap_states(records_in(bytes), index, valve, time)
+}
+
 proof fn intact_states(log: [Record?], written: [Record], valve_count: Int) {
   require is_intact(written, valve_count) and is_copy(log, written) and log.size > 0
   claim is_whole(log)
@@ -79,4 +127,37 @@ proof fn intact_states(log: [Record?], written: [Record], valve_count: Int) {
   }
 
   if log.size > 1 { intact_states(log[..log.size - 1], written, valve_count) }
+}
+
+proof fn damaged_states(log: [Record?], written: [Record], valve_count: Int) {
+  require is_intact(written, valve_count) and is_damaged_copy(log, written)
+
+  spec at = position(log)
+  claim if at.valve_count == 0 {
+    at.time == -1
+  } else {
+    at.valve_count == valve_count
+      and 1 <= at.next_sequence <= written.size
+      and at.time == written[at.next_sequence - 1].time
+      and every valve in 0..valve_count {
+        state_in(log, valve, at.time) == true_state(written, at.next_sequence - 1, valve)
+      }
+  }
+
+  claim every index: Size, valve: Size, time: Int {
+    if valve < valve_count and is_current(written, index, time) {
+      state_in(log, valve, time) == :unknown
+        or state_in(log, valve, time) == true_state(written, index, valve)
+    }
+  }
+
+  if log.size > 0 { damaged_states(log[..log.size - 1], written, valve_count) }
+}
+
+proof fn gap_states(log: [Record?], index: Int, valve: Int, time: Int) {
+  require is_break(log, index) and is_in_gap(log, index, time)
+  claim state_in(log, valve, time) == :unknown
+  claim position(log).is_damaged or time < position(log).time
+
+  if log.size > index + 1 { gap_states(log[..log.size - 1], index, valve, time) }
 }
