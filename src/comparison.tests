@@ -1,4 +1,6 @@
-import ./samples { History, frames_of, joined, scan }
+import random
+import ./samples { History, forged, frames_of, joined, scan }
+import ./times { max_time }
 
 test "the readers agree on an intact log" (history: History) {
   bytes = joined(history.frames())
@@ -6,11 +8,7 @@ test "the readers agree on an intact log" (history: History) {
     == Comparison { records: history.steps.size, old_reader: :end, new_reader: :end }
 }
 
-test "the readers agree on where damage begins" (history: History, at: u16, byte: u8?) {
-  var bytes = joined(history.frames())
-  index = Int(at) % bytes.size
-  if byte is some(new_byte) { bytes[index] = new_byte } else { _ = bytes.remove(index) }
-
+fn expect_agreement(bytes: [u8]) {
   log = reader.read(bytes) catch _ {
     var old_reader = OldReader.open(bytes)
     expect next_finding(edit old_reader) is :damage(_)
@@ -18,6 +16,55 @@ test "the readers agree on where damage begins" (history: History, at: u16, byte
   }
 
   expect compare(bytes, log).agrees()
+}
+
+test "the readers agree on where damage begins" (history: History, at: u16, byte: u8?) {
+  var bytes = joined(history.frames())
+  index = Int(at) % bytes.size
+  if byte is some(new_byte) { bytes[index] = new_byte } else { _ = bytes.remove(index) }
+  expect_agreement(bytes)
+}
+
+// The checksums are all right, so only the format's other rules can tell the readers apart. Each
+// field is usually what the C writer would write, and sometimes just misses.
+fn forged_log(seed: u64) -> List<u8> {
+  var rng = random.new(seed)
+  var log = List<u8>()
+  var time = if rng.below(8) == 0 { max_time - 9 } else { 0 }
+  valve_count = 1 + rng.below(17)
+  for index in 0..8 {
+    var kind: u8 = if index == 0 or rng.below(3) == 0 { 'S' } else { 'T' }, body = List<u8>()
+    if kind == 'S' {
+      count = valve_count + slip(edit rng)
+      bits = u32(rng.below(1 << (count + max(slip(edit rng), 0))))
+      body.put_le16(u16(count))
+      body.extend(bits.le_bytes()[..count.ceil_div(8)])
+    } else {
+      for valve in 0..valve_count {
+        if rng.below(4) == 0 { body.put_le16(u16.wrap(valve + slip(edit rng))) }
+      }
+    }
+
+    if slip(edit rng) != 0 { kind = "STs"[rng.below(3)] }
+    if slip(edit rng) > 0 { body.push(0) }
+    if slip(edit rng) < 0 { _ = body.pop() }
+    log.append(forged(kind, u32.wrap(index + slip(edit rng)), u64(time), body))
+    time += 1 + rng.below(2) + slip(edit rng)
+  }
+
+  log
+}
+
+fn slip(edit rng: random.Rng) -> Int {
+  match rng.below(48) {
+    0 => -1
+    1 => 1
+    else => 0
+  }
+}
+
+test "the readers agree on logs that the C writer wouldn't write" (seed: u64) {
+  for variation in 0..20 { expect_agreement(forged_log(seed +% u64(variation))) }
 }
 
 // The readers are given different logs, as the only way to make them differ.
