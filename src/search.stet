@@ -4,6 +4,8 @@
 // left the tank most recently, since older gas there can't go anywhere that the newer can't. A
 // route is reported when an outlet, which is a valve to a vent, passes gas that's newer than it has
 // passed before.
+part search_proof
+
 import ./diagram { Diagram }
 import ./route { Hop, Route }
 import ./timeline { State, Timeline }
@@ -51,10 +53,20 @@ type Plant {
   period: Span,
   valves_at: List<List<Size>>,
 }
+  claim @period.start < @period.end
+  claim lists_valves(@valves_at, @diagram)
 
 fn valves_at_each_place(diagram: Diagram) -> List<List<Size>> {
+  claim lists_valves(result, diagram)
+
   var valves_at = List.filled(diagram.places.size, List<Size>())
   for index, valve in diagram.valves {
+    invariant valves_at.size == diagram.places.size and every place, listed in valves_at {
+      every other: Size {
+        listed.has(other) == (other < index and touches(diagram, other, place))
+      }
+    }
+
     valves_at[valve.one_end].push(index)
     valves_at[valve.other_end].push(index)
   }
@@ -67,11 +79,24 @@ data Event { time: Int, valve: Size, state: State }
 
 // Each valve's state at the start of the period, and then its changes, all in order of time.
 fn Plant.events(self) -> List<Event> {
+  claim @are_events(result)
+
   var events = List<Event>()
   for index, valve in @diagram.valves {
+    invariant every event in events { @is_true_event(event) }
+    invariant every earlier in 0..index { @has_changes_of(events, earlier) }
+
     start = @period.start
     events.push(Event { time: start, valve: index, state: @timeline.state_at(valve.number, start) })
-    for change in @timeline.changes(valve.number) {
+    spec changes = @timeline.changes(valve.number)
+    for at, change in @timeline.changes(valve.number) {
+      invariant every event in events { @is_true_event(event) }
+      invariant every earlier in 0..index { @has_changes_of(events, earlier) }
+      invariant has_event(events, index, start)
+      invariant every i in 0..at {
+        if start < changes[i].time < @period.end { has_event(events, index, changes[i].time) }
+      }
+
       if start < change.time < @period.end {
         events.push(Event { time: change.time, valve: index, state: change.state })
       }

@@ -91,7 +91,16 @@ pub fn Timeline.states_at(self, time: Int) -> List<State> {
   List.filled_by(@valve_count(), valve => @state_at(valve, time))
 }
 
-pub fn Timeline.changes(self, valve: Size) -> [Change] { @tracks[valve].changes }
+pub fn Timeline.changes(self, valve: Size) -> [Change] {
+  claim every change in result { @state_at(valve, change.time) == change.state }
+  claim every time: Int {
+    if time > Int.min_value() and @state_at(valve, time) != @state_at(valve, time - 1) {
+      any change in result { change.time == time }
+    }
+  }
+
+  @tracks[valve].changes
+}
 
 // Gives the valve this state from `start` on.
 pub fn Timeline.set_from(edit self, valve: Size, start: Int, state: State) {
