@@ -108,6 +108,9 @@ fn Plant.events(self) -> List<Event> {
 }
 
 fn Plant.follow(self, tank: Size, events: [Event], crosses_unknown: Bool) -> List<Route> {
+  proved require @are_events(events) and @diagram.places.get(tank)?.kind == :tank
+  claim every found in result { @is_route(found.hops, tank, crosses_unknown) }
+
   var search = Search {
     tank,
     crosses_unknown,
@@ -116,7 +119,27 @@ fn Plant.follow(self, tank: Size, events: [Event], crosses_unknown: Bool) -> Lis
     reported_until: List.filled(@diagram.valves.size, @period.start),
   }
 
-  for simultaneous in events.chunks_by(event => event.time) { search.advance(self, simultaneous) }
+  spec chunks = events.chunks_by(event => event.time)
+  spec var done = 0
+  for at, simultaneous in events.chunks_by(event => event.time) {
+    invariant 0 <= done <= events.size
+    invariant chunks[at..] == events[done..].chunks_by(event => event.time)
+    invariant search.tank == tank and search.crosses_unknown == crosses_unknown
+    invariant search.is_sound(self, @time_of(events, done) - 1)
+    invariant done == 0 or done == events.size or events[done - 1].time < events[done].time
+    invariant search.states.size == @diagram.valves.size
+    invariant done == 0 or search.has_states(self, events[done - 1].time)
+
+    proof first_chunk(events[done..], event => event.time)
+    spec end = done + simultaneous.size
+    prove simultaneous == events[done..end]
+    proof chunk_has_changes(self, events, done, end)
+    proof nothing_changes_between(self, events, done)
+    search.advance(self, simultaneous)
+    proof stays_sound(search, self, events[done].time, @time_of(events, end) - 1)
+    spec done = end
+  }
+
   take search.routes
 }
 
@@ -146,10 +169,26 @@ fn Search.can_cross(self, valve: Size) -> Bool {
 
 // Applies all the changes of one time, and only then lets the gas move.
 fn Search.advance(edit self, plant: Plant, events: [Event]) {
+  proved require events.size > 0 and @is_sound(plant, events[0].time - 1)
+  proved require @is_behind_by(plant, events)
+  claim @is_sound(plant, events[0].time) and @has_states(plant, events[0].time)
+  claim @tank == old @tank and @crosses_unknown == old @crosses_unknown
+
   now = events[0].time
+  proof stays_sound(self, plant, now - 1, now)
   tank_left_at = @gas[@tank]?.left_at
   var reaches_tank = tank_left_at is none, sources = List<(Int, Size)>()
-  for event in events {
+  for at, event in events {
+    invariant @states.size == plant.diagram.valves.size
+    invariant every valve in 0..@states.size {
+      @states[valve]
+        == if has_event(events[..at], valve, now) {
+          plant.state_at(valve, now)
+        } else {
+          (old @states)[valve]
+        }
+    }
+
     @states[event.valve] = event.state
     valve = plant.diagram.valves[event.valve]
     for place in [valve.one_end, valve.other_end] {
@@ -169,17 +208,26 @@ fn Search.advance(edit self, plant: Plant, events: [Event]) {
   sources.sort()
   sources.dedup()
   for (left_at, place) in sources.reversed() {
+    invariant @is_sound(plant, now) and @has_states(plant, now)
+
     if @gas[place]?.left_at == left_at { @spread(plant, place, now) }
   }
 }
 
 // Moves a place's gas to everywhere that it can reach now, and that only has older gas or none.
 fn Search.spread(edit self, plant: Plant, origin: Size, now: Int) {
+  proved require @is_sound(plant, now) and @has_states(plant, now)
+  claim @is_sound(plant, now)
+
   var waiting = Deque<Size>()
   waiting.push_back(origin)
   while waiting.pop_front() is some(source) {
+    invariant @is_sound(plant, now)
+
     gas = copy (@gas[source] else panic("only a place with gas is spread from"))
     for valve in plant.valves_at[source] {
+      invariant @is_sound(plant, now)
+
       if not @can_cross(valve) { continue }
       target = plant.diagram.valves[valve].across_from(source)
       crossing = Crossing { time: now, valve, source }
@@ -194,8 +242,25 @@ fn Search.spread(edit self, plant: Plant, origin: Size, now: Int) {
 }
 
 fn Search.report(edit self, plant: Plant, trail: Frozen<Trail>, outlet: Crossing) {
+  proved require @is_sound(plant, outlet.time)
+  proved require plant.is_trail(trail, outlet.source, outlet.time, @tank, @crosses_unknown)
+  proved require plant.is_crossing(outlet, @crosses_unknown)
+  proved require plant.diagram.places.get(plant.target_of(outlet))?.kind == :vent
+  claim @is_sound(plant, outlet.time)
+
   var crossings: List<Crossing> = [outlet], rest = copy trail
   while rest is :after(earlier, crossing) {
+    invariant crossings.size > 0 and crossings[0] == outlet
+    invariant plant.is_trail(
+      rest,
+      crossings[crossings.size - 1].source,
+      crossings[crossings.size - 1].time,
+      @tank,
+      @crosses_unknown,
+    )
+    invariant every one in crossings { plant.is_crossing(one, @crosses_unknown) }
+    invariant every i in 1..crossings.size { plant.leads_to(crossings[i], crossings[i - 1]) }
+
     crossings.push(crossing)
     rest = copy earlier
   }
@@ -210,16 +275,40 @@ fn Search.report(edit self, plant: Plant, trail: Frozen<Trail>, outlet: Crossing
 
 // Crossings at the same time become a stage, which lasts as long as none of its valves changes.
 fn Plant.route_along(self, crossings: [Crossing]) -> Route {
+  proved require every crossing in crossings { @is_crossing(crossing, true) }
+  claim result.hops.size == crossings.size
+  claim every i, hop in result.hops { @is_hop_of(hop, crossings[i]) }
+  claim every i in 1..crossings.size { starts_in_order(result.hops, crossings, i) }
+
+  spec stages = crossings.chunks_by(crossing => crossing.time)
   var hops = List<Hop>()
-  for stage in crossings.chunks_by(crossing => crossing.time) {
+  for at, stage in crossings.chunks_by(crossing => crossing.time) {
+    invariant hops.size <= crossings.size
+    invariant stages[at..] == crossings[hops.size..].chunks_by(crossing => crossing.time)
+    invariant every i, hop in hops { @is_hop_of(hop, crossings[i]) }
+    invariant every i in 1..hops.size { starts_in_order(hops, crossings, i) }
+
+    spec done = hops.size
+    proof first_chunk(crossings[done..], crossing => crossing.time)
+    prove stage == crossings[done..done + stage.size]
+
     // Gas can leave the tank as soon as the first stage is open, but a later stage has to wait for
     // it.
     var span = if hops.is_empty() { @period } else { Span { ..@period, start: stage[0].time } }
-    for crossing in stage {
+    for index, crossing in stage {
+      invariant @period.start <= span.start <= stage[0].time < span.end <= @period.end
+      invariant done == 0 or span.start == stage[0].time
+      invariant every i in 0..index { @is_steady(stage[i], span) }
+
       span = @timeline.steady_span(@diagram.valves[crossing.valve].number, crossing.time, span)
     }
 
-    for crossing in stage {
+    for index, crossing in stage {
+      invariant hops.size == done + index
+      invariant every i, hop in hops { @is_hop_of(hop, crossings[i]) }
+      invariant every i in 1..hops.size { starts_in_order(hops, crossings, i) }
+      invariant index == 0 or hops[hops.size - 1].span == span
+
       valve = @diagram.valves[crossing.valve]
       hops.push(Hop {
         valve: crossing.valve,

@@ -46,3 +46,145 @@ spec fn Plant.are_events(self, events: [Event]) -> Bool {
       every i in 0..j { events[i].time <= events[j].time }
     }
 }
+
+// The time of an event, or the period's end if there are no more.
+spec fn Plant.time_of(self, events: [Event], index: Int) -> Int {
+  events.get(index)?.time else @period.end
+}
+
+proof fn first_chunk<T: Exact>(items: [T], key: fn(T) -> Int) {
+  require items.size > 0
+
+  spec chunks = items.chunks_by(key)
+  spec size = chunks[0].size
+  claim identical(chunks[0], items[..size])
+  claim identical(chunks[1..], items[size..].chunks_by(key))
+  claim every i in 0..size { key(items[i]) == key(items[0]) }
+  claim size == items.size or key(items[size]) != key(items[0])
+}
+
+// The events from `start` up to `end` are all those of one time.
+proof fn chunk_has_changes(plant: Plant, events: [Event], start: Int, end: Int) {
+  require plant.are_events(events) and 0 <= start < end <= events.size
+
+  spec now = events[start].time
+
+  require start == 0 or events[start - 1].time < now
+  require end == events.size or now < events[end].time
+
+  claim every valve in 0..plant.diagram.valves.size {
+    has_event(events[start..end], valve, now)
+      or (start > 0 and plant.state_at(valve, now) == plant.state_at(valve, now - 1))
+  }
+}
+
+proof fn nothing_changes_between(plant: Plant, events: [Event], next: Int) {
+  require plant.are_events(events) and 0 <= next <= events.size
+  claim if next > 0 {
+    every valve in 0..plant.diagram.valves.size {
+      every time in events[next - 1].time..plant.time_of(events, next) {
+        plant.state_at(valve, time) == plant.state_at(valve, events[next - 1].time)
+      }
+    }
+  }
+}
+
+spec fn Search.has_states(self, plant: Plant, now: Int) -> Bool {
+  plant.period.start <= now < plant.period.end
+    and @states.size == plant.diagram.valves.size
+    and every valve, state in @states { state == plant.state_at(valve, now) }
+}
+
+// The events are all of one time, and are all that the search's states lack at that time.
+spec fn Search.is_behind_by(self, plant: Plant, events: [Event]) -> Bool {
+  events.size > 0
+    and every event in events { plant.is_true_event(event) and event.time == events[0].time }
+    and @states.size == plant.diagram.valves.size
+    and every valve, state in @states {
+      has_event(events, valve, events[0].time) or state == plant.state_at(valve, events[0].time)
+    }
+}
+
+// A possible route from this tank, through the valves that this search may cross.
+spec fn Plant.is_route(self, hops: [Hop], tank: Size, crosses_unknown: Bool) -> Bool {
+  route.is_possible(hops, @diagram, @timeline, @period)
+    and hops[0].source == tank
+    and (crosses_unknown or every hop in hops { hop.state == :open })
+}
+
+spec fn Plant.target_of(self, crossing: Crossing) -> Size {
+  ends = @diagram.valves.get(crossing.valve) else return crossing.source
+  if crossing.source == ends.one_end { ends.other_end } else { ends.one_end }
+}
+
+spec fn Plant.is_crossing(self, crossing: Crossing, crosses_unknown: Bool) -> Bool {
+  state = @state_at(crossing.valve, crossing.time)
+  touches(@diagram, crossing.valve, crossing.source)
+    and @diagram.places.get(crossing.source)?.kind != :vent
+    and @period.start <= crossing.time < @period.end
+    and (state == :open or (state == :unknown and crosses_unknown))
+}
+
+spec fn Plant.leads_to(self, one: Crossing, next: Crossing) -> Bool {
+  @target_of(one) == next.source and one.time <= next.time
+}
+
+// Whether the trail takes gas from the tank to this place by this time.
+spec fn Plant.is_trail(
+  self,
+  trail: Trail,
+  place: Size,
+  time: Int,
+  tank: Size,
+  crosses_unknown: Bool,
+) -> Bool {
+  match trail {
+    :start => place == tank
+    :after(earlier, crossing) => @is_crossing(crossing, crosses_unknown)
+      and @target_of(crossing) == place
+      and crossing.time <= time
+      and @is_trail(earlier, crossing.source, crossing.time, tank, crosses_unknown)
+  }
+}
+
+// All the gas and all the routes so far are really possible.
+spec fn Search.is_sound(self, plant: Plant, now: Int) -> Bool {
+  plant.diagram.places.get(@tank)?.kind == :tank
+    and @gas.size == plant.diagram.places.size
+    and every place, held in @gas {
+      if held is some(gas) {
+        plant.diagram.places[place].kind != :vent
+          and plant.is_trail(gas.trail, place, now, @tank, @crosses_unknown)
+      }
+    }
+    and every found in @routes {
+      plant.is_route(found.hops, @tank, @crosses_unknown) and found.last_hop().span.start <= now
+    }
+}
+
+proof fn stays_sound(search: Search, plant: Plant, now: Int, later: Int) {
+  require search.is_sound(plant, now) and now <= later
+  claim search.is_sound(plant, later)
+}
+
+spec fn Plant.is_steady(self, crossing: Crossing, span: Span) -> Bool {
+  every time in span.start..span.end {
+    @state_at(crossing.valve, time) == @state_at(crossing.valve, crossing.time)
+  }
+}
+
+spec fn Plant.is_hop_of(self, hop: Hop, crossing: Crossing) -> Bool {
+  hop.valve == crossing.valve
+    and hop.source == crossing.source
+    and hop.target == @target_of(crossing)
+    and hop.state == @state_at(crossing.valve, crossing.time)
+    and @period.start <= hop.span.start <= crossing.time < hop.span.end <= @period.end
+    and @is_steady(crossing, hop.span)
+}
+
+spec fn starts_in_order(hops: [Hop], crossings: [Crossing], i: Int) -> Bool {
+  0 < i < min(hops.size, crossings.size)
+    and if crossings[i - 1].time <= crossings[i].time {
+      hops[i - 1].span.start <= hops[i].span.start
+    }
+}
