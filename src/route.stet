@@ -38,6 +38,19 @@ spec fn is_true_hop(hop: Hop, diagram: Diagram, timeline: Timeline, period: Span
     }
 }
 
+// Whether a reported route tells of this way out. It leaves the same tank, and gets to the same
+// vent valve no later. If the way is all through open valves, so is the route.
+pub spec fn tells_of(reported: [Hop], way: [Hop]) -> Bool {
+  reported.size > 0
+    and way.size > 0
+    and reported[0].source == way[0].source
+    and reported[reported.size - 1].valve == way[way.size - 1].valve
+    and reported[reported.size - 1].span.start <= way[way.size - 1].span.start
+    and if every hop in way { hop.state == :open } {
+      every hop in reported { hop.state == :open }
+    }
+}
+
 pub fn Route.passes_check(self, diagram: Diagram, timeline: Timeline, period: Span) -> Bool {
   claim result == is_possible(@hops, diagram, timeline, period)
 

@@ -23,19 +23,21 @@ pub fn find_routes(
   require tanks.all(tank => diagram.places.get(tank)?.kind == :tank)
   claim every found in result { route.is_possible(found.hops, diagram, timeline, period) }
 
+  // No way out is missed.
+  claim every way: List<Hop> {
+    if route.is_possible(way, diagram, timeline, period) and tanks.has(way[0].source) {
+      any found in result { route.tells_of(found.hops, way) }
+    }
+  }
+
   plant = Plant { diagram, timeline, period, valves_at: valves_at_each_place(diagram) }
   events = plant.events()
   has_unknown = events.any(event => event.state == :unknown)
   var routes = List<Route>()
-  for tank in tanks {
-    // Open valves get a search of their own, so that a mere possibility can't hide what the log
-    // shows.
-    routes.append(plant.follow(tank, events, crosses_unknown: false))
-    if has_unknown {
-      routes.extend(
-        plant.follow(tank, events, crosses_unknown: true).filter(r => not r.is_all_open())
-      )
-    }
+  for at, tank in tanks {
+    invariant every i in 0..at { plant.tells_all(routes, tanks[i]) }
+
+    routes.append(plant.routes_from(tank, events, has_unknown))
   }
 
   routes.sort_by_int(found => found.last_hop().span.start)
@@ -107,9 +109,28 @@ fn Plant.events(self) -> List<Event> {
   events
 }
 
+// Open valves get a search of their own, so that a mere possibility can't hide what the log shows.
+fn Plant.routes_from(self, tank: Size, events: [Event], has_unknown: Bool) -> List<Route> {
+  proved require @are_events(events) and @diagram.places.get(tank)?.kind == :tank
+  proved require has_unknown == events.any(event => event.state == :unknown)
+  claim every found in result { @is_route(found.hops, tank, true) }
+  claim @tells_all(result, tank)
+
+  certain = @follow(tank, events, crosses_unknown: false)
+  if not has_unknown {
+    proof nothing_is_unknown(self, events)
+    return certain
+  }
+
+  possible = @follow(tank, events, crosses_unknown: true)
+  proof both_tell_all(self, certain, possible, tank)
+  certain + possible.filter(found => not found.is_all_open())
+}
+
 fn Plant.follow(self, tank: Size, events: [Event], crosses_unknown: Bool) -> List<Route> {
   proved require @are_events(events) and @diagram.places.get(tank)?.kind == :tank
   claim every found in result { @is_route(found.hops, tank, crosses_unknown) }
+  claim @vents_all(result, tank, crosses_unknown)
 
   var search = Search {
     tank,
@@ -129,13 +150,19 @@ fn Plant.follow(self, tank: Size, events: [Event], crosses_unknown: Bool) -> Lis
     invariant done == 0 or done == events.size or events[done - 1].time < events[done].time
     invariant search.states.size == @diagram.valves.size
     invariant done == 0 or search.has_states(self, events[done - 1].time)
+    invariant search.has_reported(self) and search.is_settled(self)
+    invariant done > 0 or every held in search.gas { held is none }
+    invariant done == 0 or search.gas[tank] is not none
+    invariant search.has_followed(self, @time_of(events, done))
 
     proof first_chunk(events[done..], event => event.time)
     spec end = done + simultaneous.size
     prove simultaneous == events[done..end]
     proof chunk_has_changes(self, events, done, end)
     proof nothing_changes_between(self, events, done)
+    spec before = search
     search.advance(self, simultaneous)
+    proof follows_further(before, search, self, events[done].time, @time_of(events, end))
     proof stays_sound(search, self, events[done].time, @time_of(events, end) - 1)
     spec done = end
   }
@@ -172,6 +199,9 @@ fn Search.advance(edit self, plant: Plant, events: [Event]) {
   proved require events.size > 0 and @is_sound(plant, events[0].time - 1)
   proved require @is_behind_by(plant, events)
   claim @is_sound(plant, events[0].time) and @has_states(plant, events[0].time)
+  proved require @has_reported(plant) and @is_settled(plant)
+  claim @has_reported(plant) and @is_settled(plant) and @gas[@tank] is not none
+  claim @has_grown_from(old self)
   claim @tank == old @tank and @crosses_unknown == old @crosses_unknown
 
   now = events[0].time
@@ -180,6 +210,8 @@ fn Search.advance(edit self, plant: Plant, events: [Event]) {
   var reaches_tank = tank_left_at is none, sources = List<(Int, Size)>()
   for at, event in events {
     invariant @states.size == plant.diagram.valves.size
+    invariant @is_settled_but_for(plant, sources)
+    invariant reaches_tank or tank_left_at is not none
     invariant every valve in 0..@states.size {
       @states[valve]
         == if has_event(events[..at], valve, now) {
@@ -205,9 +237,16 @@ fn Search.advance(edit self, plant: Plant, events: [Event]) {
 
   // The newest gas goes first, so each place is filled at most once, and older gas that it replaces
   // isn't followed.
+  prove @is_settled_but_for(plant, sources)
+  spec unsorted = sources
   sources.sort()
   sources.dedup()
-  for (left_at, place) in sources.reversed() {
+  spec queue = sources.reversed()
+  prove every source in unsorted { sources.has(source) }
+  prove every source in unsorted { queue.has(source) }
+  for at, (left_at, place) in sources.reversed() {
+    invariant @is_settled_but_for(plant, queue[at..])
+    invariant @has_reported(plant) and @has_grown_from(old self) and @gas[@tank] is not none
     invariant @is_sound(plant, now) and @has_states(plant, now)
 
     if @gas[place]?.left_at == left_at { @spread(plant, place, now) }
@@ -217,16 +256,34 @@ fn Search.advance(edit self, plant: Plant, events: [Event]) {
 // Moves a place's gas to everywhere that it can reach now, and that only has older gas or none.
 fn Search.spread(edit self, plant: Plant, origin: Size, now: Int) {
   proved require @is_sound(plant, now) and @has_states(plant, now)
-  claim @is_sound(plant, now)
+  proved require @has_reported(plant)
+  claim @is_sound(plant, now) and @has_reported(plant) and @has_grown_from(old self)
+  claim every valve: Size, place: Size {
+    @has_passed(plant, valve, place)
+      or (place != origin and @is_as_before(old self, plant, valve, place))
+  }
 
   var waiting = Deque<Size>()
   waiting.push_back(origin)
   while waiting.pop_front() is some(source) {
-    invariant @is_sound(plant, now)
+    invariant @is_sound(plant, now) and @has_reported(plant) and @has_grown_from(old self)
+    invariant every valve: Size, place: Size {
+      @has_passed(plant, valve, place)
+        or waiting.items().has(place)
+        or (place != origin and @is_as_before(old self, plant, valve, place))
+    }
 
     gas = copy (@gas[source] else panic("only a place with gas is spread from"))
-    for valve in plant.valves_at[source] {
-      invariant @is_sound(plant, now)
+    for at, valve in plant.valves_at[source] {
+      invariant @is_sound(plant, now) and @has_reported(plant) and @has_grown_from(old self)
+      invariant @left_at(source) is not none and gas.left_at >= plant.period.start
+      invariant every i in 0..at { @has_passed(plant, plant.valves_at[source][i], source) }
+      invariant every other: Size, place: Size {
+        @has_passed(plant, other, place)
+          or place == source
+          or waiting.items().has(place)
+          or (place != origin and @is_as_before(old self, plant, other, place))
+      }
 
       if not @can_cross(valve) { continue }
       target = plant.diagram.valves[valve].across_from(source)
@@ -237,6 +294,9 @@ fn Search.spread(edit self, plant: Plant, origin: Size, now: Int) {
         @gas[target] = Gas { ..gas, trail: Frozen.of(Trail.after(gas.trail, crossing)) }
         waiting.push_back(target)
       }
+
+      prove @has_reached(plant, valve, target, plant.period.end)
+      prove @has_passed(plant, valve, source)
     }
   }
 }
@@ -247,6 +307,8 @@ fn Search.report(edit self, plant: Plant, trail: Frozen<Trail>, outlet: Crossing
   proved require plant.is_crossing(outlet, @crosses_unknown)
   proved require plant.diagram.places.get(plant.target_of(outlet))?.kind == :vent
   claim @is_sound(plant, outlet.time)
+  claim @has_grown_from(old self) and is_vented(@routes, outlet.valve, outlet.time)
+  claim if (old self).has_reported(plant) { @has_reported(plant) }
 
   var crossings: List<Crossing> = [outlet], rest = copy trail
   while rest is :after(earlier, crossing) {

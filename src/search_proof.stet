@@ -188,3 +188,171 @@ spec fn starts_in_order(hops: [Hop], crossings: [Crossing], i: Int) -> Bool {
       hops[i - 1].span.start <= hops[i].span.start
     }
 }
+
+spec fn is_vented(routes: [Route], outlet: Int, time: Int) -> Bool {
+  any found in routes {
+    found.last_hop().valve == outlet and found.last_hop().span.start <= time
+  }
+}
+
+// Gas only goes unreported at an outlet that already has a route.
+spec fn Search.has_reported(self, plant: Plant) -> Bool {
+  every held in @gas {
+    if held is some(gas) { gas.left_at >= plant.period.start }
+  }
+    and every valve, until in @reported_until {
+      until <= plant.period.start or is_vented(@routes, valve, plant.period.end)
+    }
+}
+
+// No route is ever dropped, and no place is ever emptied.
+spec fn Search.has_grown_from(self, before: Search) -> Bool {
+  every found in before.routes { @routes.has(found) }
+    and @gas.size == before.gas.size
+    and every place, held in before.gas { held is none or @gas[place] is not none }
+}
+
+spec fn Search.left_at(self, place: Int) -> Int? {
+  if 0 <= place < @gas.size { @gas[place]?.left_at } else { none }
+}
+
+// Whether gas has got to the target through this valve by this time.
+spec fn Search.has_reached(self, plant: Plant, valve: Int, target: Int, time: Int) -> Bool {
+  if plant.diagram.places.get(target)?.kind == :vent {
+    is_vented(@routes, valve, time)
+  } else {
+    @left_at(target) is not none
+  }
+}
+
+// If this place has gas that can cross this valve, it has done so.
+spec fn Search.has_passed(self, plant: Plant, valve: Size, place: Size) -> Bool {
+  state = @states.get(valve) else return true
+  if touches(plant.diagram, valve, place)
+      and @left_at(place) is not none
+      and (state == :open or (state == :unknown and @crosses_unknown)) {
+    @has_reached(
+      plant,
+      valve,
+      plant.target_of(Crossing { time: 0, valve, source: place }),
+      plant.period.end,
+    )
+  }
+}
+
+spec fn Search.is_as_before(self, before: Search, plant: Plant, valve: Size, place: Size) -> Bool {
+  @left_at(place) == before.left_at(place) and not before.has_passed(plant, valve, place)
+}
+
+spec fn Search.is_settled(self, plant: Plant) -> Bool {
+  every valve: Size, place: Size { @has_passed(plant, valve, place) }
+}
+
+// All the gas that has yet to move is among the sources.
+spec fn Search.is_settled_but_for(self, plant: Plant, sources: [(Int, Size)]) -> Bool {
+  every valve: Size, place: Size {
+    @has_passed(plant, valve, place)
+      or any source in sources { source.1 == place and @left_at(place) == source.0 }
+  }
+}
+
+// The search has kept up with every possible route, until this time.
+spec fn Search.has_followed(self, plant: Plant, until: Int) -> Bool {
+  every way: List<Hop> {
+    if plant.is_route(way, @tank, @crosses_unknown) {
+      every hop in way {
+        if hop.span.start < until { @has_reached(plant, hop.valve, hop.target, hop.span.start) }
+      }
+    }
+  }
+}
+
+// Gas that has settled stays settled until the next valve changes.
+proof fn follows_further(before: Search, after: Search, plant: Plant, now: Int, until: Int) {
+  require before.has_followed(plant, now) and after.has_grown_from(before)
+  require after.tank == before.tank and after.crosses_unknown == before.crosses_unknown
+  require after.is_sound(plant, now) and after.has_states(plant, now) and after.is_settled(plant)
+  require after.left_at(after.tank) is not none
+  require every valve in 0..plant.diagram.valves.size {
+    every time in now..until { plant.state_at(valve, time) == plant.state_at(valve, now) }
+  }
+
+  claim after.has_followed(plant, until)
+
+  prove every way: List<Hop>, i: Size {
+    if plant.is_route(way, after.tank, after.crosses_unknown)
+        and i < way.size
+        and way[i].span.start < until {
+      after.has_reached(plant, way[i].valve, way[i].target, way[i].span.start)
+    }
+  } by {
+    follows_hop(before, after, plant, now, until, way, i)
+  }
+}
+
+proof fn follows_hop(
+  before: Search,
+  after: Search,
+  plant: Plant,
+  now: Int,
+  until: Int,
+  way: List<Hop>,
+  i: Size,
+) {
+  require before.has_followed(plant, now) and after.has_grown_from(before)
+  require after.tank == before.tank and after.crosses_unknown == before.crosses_unknown
+  require after.is_sound(plant, now) and after.has_states(plant, now) and after.is_settled(plant)
+  require after.left_at(after.tank) is not none
+  require every valve in 0..plant.diagram.valves.size {
+    every time in now..until { plant.state_at(valve, time) == plant.state_at(valve, now) }
+  }
+
+  require plant.is_route(way, after.tank, after.crosses_unknown)
+    and i < way.size
+    and way[i].span.start < until
+  claim after.has_reached(plant, way[i].valve, way[i].target, way[i].span.start)
+
+  if way[i].span.start >= now {
+    if i > 0 { follows_hop(before, after, plant, now, until, way, i - 1) }
+    prove after.left_at(way[i].source) is not none
+    prove after.states[way[i].valve] == way[i].state
+    prove after.has_passed(plant, way[i].valve, way[i].source)
+  }
+}
+
+spec fn Plant.vents_all(self, routes: [Route], tank: Size, crosses_unknown: Bool) -> Bool {
+  every way: List<Hop> {
+    if @is_route(way, tank, crosses_unknown) {
+      is_vented(routes, way[way.size - 1].valve, way[way.size - 1].span.start)
+    }
+  }
+}
+
+spec fn Plant.tells_all(self, routes: [Route], tank: Size) -> Bool {
+  every way: List<Hop> {
+    if @is_route(way, tank, true) {
+      any found in routes { route.tells_of(found.hops, way) }
+    }
+  }
+}
+
+proof fn nothing_is_unknown(plant: Plant, events: [Event]) {
+  require plant.are_events(events) and every event in events { event.state != :unknown }
+  claim every valve in 0..plant.diagram.valves.size {
+    every time in plant.period.start..plant.period.end { plant.state_at(valve, time) != :unknown }
+  }
+}
+
+// A route that's dropped from the second search is all open, so the first search tells of it.
+proof fn both_tell_all(plant: Plant, certain: [Route], possible: [Route], tank: Size) {
+  require plant.vents_all(certain, tank, false) and plant.vents_all(possible, tank, true)
+  require every found in certain { plant.is_route(found.hops, tank, false) }
+  require every found in possible { plant.is_route(found.hops, tank, true) }
+  claim plant.tells_all(certain + possible.filter(found => not found.is_all_open()), tank)
+
+  prove every found in possible {
+    if found.is_all_open() {
+      is_vented(certain, found.last_hop().valve, found.last_hop().span.start)
+    }
+  }
+}
