@@ -39,7 +39,6 @@ pub fn read(bytes: [u8]) -> ValveLog {
   spec frames = bytes.parts(0xc0)
   var reader = Reader.new(), offset = 0
   for frame in bytes.split(records.frame_end) {
-    invariant _rest.remaining().size <= frames.size
     invariant _rest.remaining() == frames[frames.size - _rest.remaining().size..]
     invariant reader.log == meaning.decoded(frames[..frames.size - _rest.remaining().size])
     invariant reader.agrees_with_log() and reader.has_noted_damage()

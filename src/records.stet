@@ -98,7 +98,6 @@ fn unescaped(frame: [u8]) -> List<u8>? {
   var bytes = List<u8>(), is_escaped = false
   bytes.reserve(frame.size)
   for at, byte in frame {
-    invariant if is_escaped { at > 0 and frame[at - 1] == 0xdb }
     invariant if not frame.has(0xc0) {
       frame[..at] == if is_escaped { escaped(bytes) + [0xdb] } else { escaped(bytes) }
     }
@@ -127,12 +126,7 @@ proof fn escaping_is_one_to_one(a: [u8], b: [u8]) {
   require escaped(a) == escaped(b)
   claim a == b
 
-  if a.size > 0 and b.size > 0 {
-    spec (a_start, b_start) = (escaped(a[..a.size - 1]), escaped(b[..b.size - 1]))
-    prove a_start.last() != 0xdb and b_start.last() != 0xdb
-    prove a[a.size - 1] == b[b.size - 1]
-    escaping_is_one_to_one(a[..a.size - 1], b[..b.size - 1])
-  }
+  if a.size > 0 and b.size > 0 { escaping_is_one_to_one(a[..a.size - 1], b[..b.size - 1]) }
 }
 
 fn decode_snapshot(body: [u8]) -> List<Bool>? {

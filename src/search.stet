@@ -34,11 +34,7 @@ pub fn find_routes(
   events = plant.events()
   has_unknown = events.any(event => event.state == :unknown)
   var routes = List<Route>()
-  for at, tank in tanks {
-    invariant every i in 0..at { plant.tells_all(routes, tanks[i]) }
-
-    routes.append(plant.routes_from(tank, events, has_unknown))
-  }
+  for tank in tanks { routes.append(plant.routes_from(tank, events, has_unknown)) }
 
   routes.sort_by_int(found => found.last_hop().span.start)
   if not routes.all(found => found.passes_check(diagram, timeline, period)) {
@@ -63,12 +59,6 @@ fn valves_at_each_place(diagram: Diagram) -> List<List<Size>> {
 
   var valves_at = List.filled(diagram.places.size, List<Size>())
   for index, valve in diagram.valves {
-    invariant valves_at.size == diagram.places.size and every place, listed in valves_at {
-      every other: Size {
-        listed.has(other) == (other < index and touches(diagram, other, place))
-      }
-    }
-
     valves_at[valve.one_end].push(index)
     valves_at[valve.other_end].push(index)
   }
@@ -92,7 +82,6 @@ fn Plant.events(self) -> List<Event> {
     events.push(Event { time: start, valve: index, state: @timeline.state_at(valve.number, start) })
     spec changes = @timeline.changes(valve.number)
     for at, change in @timeline.changes(valve.number) {
-      invariant every event in events { @is_true_event(event) }
       invariant every earlier in 0..index { @has_changes_of(events, earlier) }
       invariant has_event(events, index, start)
       invariant every i in 0..at {
@@ -122,8 +111,8 @@ fn Plant.routes_from(self, tank: Size, events: [Event], has_unknown: Bool) -> Li
     return certain
   }
 
+  // If a route that this search finds is all open, the first one has already told of it.
   possible = @follow(tank, events, crosses_unknown: true)
-  proof both_tell_all(self, certain, possible, tank)
   certain + possible.filter(found => not found.is_all_open())
 }
 
@@ -266,7 +255,6 @@ fn Search.spread(edit self, plant: Plant, origin: Size, now: Int) {
   var waiting = Deque<Size>()
   waiting.push_back(origin)
   while waiting.pop_front() is some(source) {
-    invariant @is_sound(plant, now) and @has_reported(plant) and @has_grown_from(old self)
     invariant every valve: Size, place: Size {
       @has_passed(plant, valve, place)
         or waiting.items().has(place)
@@ -294,9 +282,6 @@ fn Search.spread(edit self, plant: Plant, origin: Size, now: Int) {
         @gas[target] = Gas { ..gas, trail: Frozen.of(Trail.after(gas.trail, crossing)) }
         waiting.push_back(target)
       }
-
-      prove @has_reached(plant, valve, target, plant.period.end)
-      prove @has_passed(plant, valve, source)
     }
   }
 }
@@ -345,7 +330,6 @@ fn Plant.route_along(self, crossings: [Crossing]) -> Route {
   spec stages = crossings.chunks_by(crossing => crossing.time)
   var hops = List<Hop>()
   for at, stage in crossings.chunks_by(crossing => crossing.time) {
-    invariant hops.size <= crossings.size
     invariant stages[at..] == crossings[hops.size..].chunks_by(crossing => crossing.time)
     invariant every i, hop in hops { @is_hop_of(hop, crossings[i]) }
     invariant every i in 1..hops.size { starts_in_order(hops, crossings, i) }

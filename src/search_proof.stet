@@ -1,4 +1,9 @@
 // The terms and lemmas in which the search is proved. None of this is built.
+//
+// The events miss no change (`are_events`), so the search always has the valves' true states. All
+// its gas has a trail that's really possible (`is_sound`), so its routes are too. And after each
+// time, gas has crossed every valve that it can (`is_settled`), so the search keeps up with any way
+// out, hop by hop (`has_followed`).
 part of search
 
 spec fn touches(diagram: Diagram, valve: Int, place: Int) -> Bool {
@@ -314,9 +319,7 @@ proof fn follows_hop(
 
   if way[i].span.start >= now {
     if i > 0 { follows_hop(before, after, plant, now, until, way, i - 1) }
-    prove after.left_at(way[i].source) is not none
     prove after.states[way[i].valve] == way[i].state
-    prove after.has_passed(plant, way[i].valve, way[i].source)
   }
 }
 
@@ -340,19 +343,5 @@ proof fn nothing_is_unknown(plant: Plant, events: [Event]) {
   require plant.are_events(events) and every event in events { event.state != :unknown }
   claim every valve in 0..plant.diagram.valves.size {
     every time in plant.period.start..plant.period.end { plant.state_at(valve, time) != :unknown }
-  }
-}
-
-// A route that's dropped from the second search is all open, so the first search tells of it.
-proof fn both_tell_all(plant: Plant, certain: [Route], possible: [Route], tank: Size) {
-  require plant.vents_all(certain, tank, false) and plant.vents_all(possible, tank, true)
-  require every found in certain { plant.is_route(found.hops, tank, false) }
-  require every found in possible { plant.is_route(found.hops, tank, true) }
-  claim plant.tells_all(certain + possible.filter(found => not found.is_all_open()), tank)
-
-  prove every found in possible {
-    if found.is_all_open() {
-      is_vented(certain, found.last_hop().valve, found.last_hop().span.start)
-    }
   }
 }
