@@ -23,6 +23,11 @@ pub type Diagram { pub readonly places: List<Place>, pub readonly valves: List<V
 pub data Error { line: Int?, message: Text }
 
 pub fn parse(text: Str, logged_valves: Size) -> Diagram {
+  // The search relies on this, and would panic without it.
+  claim if succeeds {
+    every valve in result.valves { valve.number < logged_valves }
+  }
+
   var draft = Draft { logged_valves }
   each_statement(text, words => if words[0] != "valve" { draft.add_place(words) })
   each_statement(text, words => if words[0] == "valve" { draft.add_valve(words) })
@@ -38,6 +43,8 @@ pub fn parse(text: Str, logged_valves: Size) -> Diagram {
 pub fn Diagram.is_vent(self, place: Size) -> Bool { @places[place].kind == :vent }
 
 pub fn Diagram.tanks(self) -> List<Size> {
+  claim every index: Size { result.has(index) == (@places.get(index)?.kind == :tank) }
+
   var tanks = List<Size>()
   for index, place in @places {
     if place.kind == :tank { tanks.push(index) }
@@ -77,6 +84,7 @@ type Draft {
   valve_names: Set<Text> = Set(),
   valve_numbers: Set<Size> = Set(),
 }
+  claim every valve in @valves { valve.number < @logged_valves }
 
 fn Draft.add_place(edit self, words: [Str]) {
   kind = Kind.from_name(words[0])

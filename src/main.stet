@@ -125,6 +125,12 @@ fn print(fill: fn(fn([u8]) fails io.Error) fails io.Error) {
 }
 
 fn chosen_tanks(plumbing: Diagram, name: Text?) -> List<Size> {
+  claim if succeeds {
+    every index, place in plumbing.places {
+      result.has(index) == (place.kind == :tank and (name is none or name == place.name))
+    }
+  }
+
   wanted = name else return plumbing.tanks()
   tanks = plumbing.tanks().filter(tank => plumbing.places[tank].name == wanted)
   if tanks.is_empty() { fail bad_input("the diagram has no tank named {wanted}") }
@@ -215,9 +221,6 @@ fn pack(scans: cli.FileOrDash, log: cli.File, options: PackOptions) -> Exit {
 }
 
 fn run(command: Command) -> Exit {
-  // A log is evidence, so the only way to write is to make a file that isn't there yet.
-  claim never uses files except [files.read, io.save_new]
-
   match command {
     :routes(log, diagram, options) => routes(log, diagram, options)
     :connections(log, diagram, at) => connections(log, diagram, at)
@@ -231,6 +234,9 @@ fn run(command: Command) -> Exit {
 fn warn(message: Str) { Log.line("valvelog: {system.unquoted_line(message)}") }
 
 fn main() -> u8 {
+  // A log is evidence, so the only way to write is to make a file that isn't there yet.
+  claim never uses files except [files.read, io.save_new]
+
   command = cli.read<Command>("valvelog") catch e { return cli.report(e) }
   exit = run(command) catch failure {
     warn(failure.message)

@@ -88,6 +88,9 @@ pub fn Timeline.state_at(self, valve: Size, time: Int) -> State {
 }
 
 pub fn Timeline.states_at(self, time: Int) -> List<State> {
+  claim result.size == @valve_count()
+  claim every valve, state in result { state == @state_at(valve, time) }
+
   List.filled_by(@valve_count(), valve => @state_at(valve, time))
 }
 
