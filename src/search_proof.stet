@@ -261,65 +261,73 @@ spec fn Search.is_settled_but_for(self, plant: Plant, sources: [(Int, Size)]) ->
   }
 }
 
+spec fn Search.has_kept_up(self, plant: Plant, way: [Hop], until: Int) -> Bool {
+  every hop in way {
+    if hop.span.start < until { @has_reached(plant, hop.valve, hop.target, hop.span.start) }
+  }
+}
+
 // The search has kept up with every possible route, until this time.
 spec fn Search.has_followed(self, plant: Plant, until: Int) -> Bool {
   every way: List<Hop> {
-    if plant.is_route(way, @tank, @crosses_unknown) {
-      every hop in way {
-        if hop.span.start < until { @has_reached(plant, hop.valve, hop.target, hop.span.start) }
-      }
-    }
+    if plant.is_route(way, @tank, @crosses_unknown) { @has_kept_up(plant, way, until) }
   }
 }
 
-// Gas that has settled stays settled until the next valve changes.
-proof fn follows_further(before: Search, after: Search, plant: Plant, now: Int, until: Int) {
-  require before.has_followed(plant, now) and after.has_grown_from(before)
-  require after.tank == before.tank and after.crosses_unknown == before.crosses_unknown
-  require after.is_sound(plant, now) and after.has_states(plant, now) and after.is_settled(plant)
-  require after.left_at(after.tank) is not none
-  require every valve in 0..plant.diagram.valves.size {
-    every time in now..until { plant.state_at(valve, time) == plant.state_at(valve, now) }
-  }
+// The search has settled at `now`, and no valve changes again before `until`.
+spec fn Search.has_advanced(self, before: Search, plant: Plant, now: Int, until: Int) -> Bool {
+  @has_grown_from(before)
+    and @tank == before.tank
+    and @crosses_unknown == before.crosses_unknown
+    and @is_sound(plant, now)
+    and @has_states(plant, now)
+    and @is_settled(plant)
+    and @left_at(@tank) is not none
+    and every valve in 0..plant.diagram.valves.size {
+      every time in now..until { plant.state_at(valve, time) == plant.state_at(valve, now) }
+    }
+}
 
+proof fn follows_further(before: Search, after: Search, plant: Plant, now: Int, until: Int) {
+  require after.has_advanced(before, plant, now, until) and before.has_followed(plant, now)
   claim after.has_followed(plant, until)
 
-  prove every way: List<Hop>, i: Size {
+  prove every way: List<Hop> {
     if plant.is_route(way, after.tank, after.crosses_unknown)
-        and i < way.size
-        and way[i].span.start < until {
-      after.has_reached(plant, way[i].valve, way[i].target, way[i].span.start)
+        and before.has_kept_up(plant, way, now) {
+      after.has_kept_up(plant, way, until)
     }
   } by {
-    follows_hop(before, after, plant, now, until, way, i)
+    follows_hops(before, after, plant, now, until, way, way.size)
   }
 }
 
-proof fn follows_hop(
+proof fn follows_hops(
   before: Search,
   after: Search,
   plant: Plant,
   now: Int,
   until: Int,
   way: List<Hop>,
-  i: Size,
+  count: Int,
 ) {
-  require before.has_followed(plant, now) and after.has_grown_from(before)
-  require after.tank == before.tank and after.crosses_unknown == before.crosses_unknown
-  require after.is_sound(plant, now) and after.has_states(plant, now) and after.is_settled(plant)
-  require after.left_at(after.tank) is not none
-  require every valve in 0..plant.diagram.valves.size {
-    every time in now..until { plant.state_at(valve, time) == plant.state_at(valve, now) }
-  }
+  require after.has_advanced(before, plant, now, until)
+  require plant.is_route(way, after.tank, after.crosses_unknown) and 0 <= count <= way.size
+  require before.has_kept_up(plant, way, now)
+  claim after.has_kept_up(plant, way[..count], until)
 
-  require plant.is_route(way, after.tank, after.crosses_unknown)
-    and i < way.size
-    and way[i].span.start < until
-  claim after.has_reached(plant, way[i].valve, way[i].target, way[i].span.start)
+  if count > 0 {
+    follows_hops(before, after, plant, now, until, way, count - 1)
+    spec hop = way[count - 1]
 
-  if way[i].span.start >= now {
-    if i > 0 { follows_hop(before, after, plant, now, until, way, i - 1) }
-    prove after.states[way[i].valve] == way[i].state
+    // The valve had this state when the gas settled, so the gas has crossed it.
+    if now <= hop.span.start < until {
+      prove after.left_at(hop.source) is not none
+      prove plant.state_at(hop.valve, hop.span.start) == hop.state
+      prove after.states[hop.valve] == hop.state
+      prove after.has_passed(plant, hop.valve, hop.source)
+      prove after.has_reached(plant, hop.valve, hop.target, now)
+    }
   }
 }
 
