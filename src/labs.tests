@@ -121,6 +121,22 @@ fn Inquiry.escapes(self, tank: Size, released_at: Int, passable: Str) -> Set<(In
   escapes
 }
 
+// The places that gas from this one can get to at one time, vents included, in the diagram's order.
+pub fn Inquiry.reach(self, origin: Size, time: Int) -> List<Size> {
+  var has_gas = [false; 6]
+  has_gas[origin] = true
+  for _round in 0..6 {
+    for valve in @valves.filter(valve => @symbol_at(valve, time) != '0') {
+      (a, b) = @lab.ends(valve)
+      for (source, target) in [(a, b), (b, a)] {
+        if has_gas[source] and source < 4 { has_gas[target] = true }
+      }
+    }
+  }
+
+  @places.filter(place => has_gas[place])
+}
+
 // What a route says of its two ends. Gas leaves the tank, and later the outlet, from the first time
 // of a pair up to the second.
 pub data Leak { tank: Size, leaves: (Int, Int), outlet: Size, vents: (Int, Int), is_all_open: Bool }

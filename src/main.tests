@@ -377,3 +377,31 @@ test "all that routes prints is true of the lab, and it misses no way out" (
         + "through open valves, and {leaks.size - certain} through unknown ones."
   })
 }
+
+test "connections prints the groups that a flood of the lab finds" (
+  lab_seed: u64,
+  seed: u64,
+  snapshot_every: ShortInterval,
+) with scenarios {
+  with_tool(() => {
+    var inquiry = random_lab(lab_seed).random_inquiry(seed)
+    write_log(edit inquiry, snapshot_every)
+    write_file("lab", inquiry.plumbing())
+
+    time = inquiry.start
+    var lines = List<Text>()
+    if inquiry.symbol_at(0, time) == '?' {
+      lines.push("The valves are unknown, so this is what may be connected.")
+    }
+
+    for origin in inquiry.places.filter(place => labs.kinds[place] != "vent") {
+      reach = inquiry.reach(origin, time)
+      members = reach.filter(place => labs.kinds[place] != "vent").map(place => "{place}")
+      vents = reach.filter(place => labs.kinds[place] == "vent").map(place => "{place}")
+      outlet = if vents.is_empty() { "not vented" } else { "open to {vents.join(", ")}" }
+      lines.push_unique("{members.join(", ")}: {outlet}")
+    }
+
+    expect run_command("connections log lab {times.format(time)}").stdout == lines.join("\n") + "\n"
+  })
+}
