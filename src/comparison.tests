@@ -81,3 +81,23 @@ test "a different state, time or length is noticed" {
   expect comparison == Comparison { records: 1, old_reader: :scan(2, [:open]), new_reader }
   expect not comparison.agrees()
 }
+
+test "it's noticed if only one reader stops, or if they stop at different places" {
+  frames = frames_of([scan(1, "0"), scan(2, "1")], 9)
+  offset = frames[0].size + 1
+  endings: List<(List<u8>, Finding)> = [
+    (frames[1], :scan(2, [:open])),
+    ([], :end),
+    (frames[1][..9], :damage(offset)),
+    (concat([[0xc0], frames[1][..9]]), :damage(offset + 1)),
+  ]
+
+  for (old_ending, old_reader) in endings {
+    for (new_ending, new_reader) in endings {
+      if old_reader == new_reader { continue }
+      comparison = compare(frames[0] + old_ending, reader.read(frames[0] + new_ending))
+      expect comparison == Comparison { records: 1, old_reader, new_reader }
+      expect not comparison.agrees()
+    }
+  }
+}

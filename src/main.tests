@@ -111,12 +111,29 @@ test "states goes on past damage, and exits with 1" with scenarios {
   })
 }
 
+test "each run of damage gets its own warning" with scenarios {
+  frames = frames_of(List.filled_by(5, second => scan(second * 1000, "1")), 1)
+  with_tool(() => {
+    write_file("log", joined([frames[0], frames[2], frames[4]]))
+    warning = "valvelog: log: a record is damaged or missing at byte"
+    expect run_command("states log --at {at(2)}") == CommandResult {
+      exit_code: 1,
+      stdout: "{at(2)} 1\n",
+      stderr: "{warning} 21, so the valves are unknown after {at(0)} until {at(2)}\n"
+        + "{warning} 41, so the valves are unknown after {at(2)} until {at(4)}\n",
+    }
+  })
+}
+
 test "changes lists the valves that differ, or might" with scenarios {
   with_logs(() => {
     expect run_command("changes log {at(1)} {at(3)}")
       == CommandResult { stdout: "valve 0: open -> closed\nvalve 1: closed -> open\n" }
     expect run_command("changes log {at(1)} {at(1)}")
       == CommandResult { stdout: "No valve differs.\n" }
+    expect run_command("changes damaged {at(1)} {at(2)}") == damaged_result(
+      "valve 0: open -> unknown\nvalve 1: closed -> unknown\nvalve 2: closed -> unknown\n"
+    )
     expect run_command("changes damaged {at(2)} {at(3)}") == damaged_result(
       "valve 0: unknown -> unknown\nvalve 1: unknown -> unknown\nvalve 2: unknown -> unknown\n"
     )
@@ -235,6 +252,8 @@ test "routes keeps to the period that's asked for, including both of its ends" w
     expect beyond.stdout.contains(": 0 routes through open valves, and 2 through unknown ones.")
     expect beyond.stderr
       == "valvelog: the search goes outside the log, where the valves are unknown\n"
+    expect run_command("routes log lab --since {at(0)}").stderr == beyond.stderr
+    expect run_command("routes log lab --until {at(5)}").stderr == beyond.stderr
   })
 }
 

@@ -32,7 +32,7 @@ pub fn read(bytes: [u8]) -> ValveLog {
     }
   }
 
-  // Damage is always reported, and a log without any has a time for each record.
+  // A damaged log never passes for a whole one, and a whole one has a time for each record.
   claim if succeeds { result.damage.is_empty() == is_whole(log) }
   claim if succeeds and is_whole(log) { are_times_of(result.times, log) }
 

@@ -70,6 +70,15 @@ test "damage leaves the valves unknown until the next snapshot, and every other 
       expect log.timeline.states_at(time) == if lasts { states_of(written) } else { unknown }
     }
   }
+
+  // The listed damage is just where the valves are unknown, and `times` has every change.
+  expect log.times == log.times.sorted() and Set.of(log.times).size == log.times.size
+  for time in log.period().start..log.period().end {
+    is_listed =
+      log.damage.any(run => (run.last_good else -2) < time < (run.next_snapshot else max_time))
+    expect is_listed == (log.timeline.state_at(0, time) == :unknown)
+    expect log.times.has(time) or log.timeline.states_at(time) == log.timeline.states_at(time - 1)
+  }
 }
 
 fn six_frames() -> List<List<u8>> {
