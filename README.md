@@ -36,23 +36,45 @@ The exit code is 0 for success, 1 if the log is damaged (the output is still com
 error says where), 2 for bad input, 3 if the output couldn't be written, and 4 if the readers differ.
 
 ## How sure it is
-**Proved**, of each step that the reader takes: after a damaged or missing record, every valve is
-unknown from the last good record until a snapshot is accepted. That snapshot sets every valve. No
-record changes an earlier state, and every valve is unknown after the last good one. Splitting the
-file, decoding records and deciding whether one fits its place in the log are only tested.
+The proofs are about calls that return, so they don't rule out a crash. They stop at the valves'
+states and the list of routes. Both ends of the program, where it reads what you typed and prints
+the answer, are only tested.
 
-**Checked on every run:** each route leads from a tank to a vent through valves that were open or
-unknown, in time order. The check is proved to pass only such routes, and none is printed without
-passing it. Reading the diagram and printing the routes are only tested.
+**Proved of the reader,** for every file (src/reader.stet and src/guarantees.stet):
+- A record is decoded if it follows the format in legacy/valvelog.h, and never otherwise.
+- An intact log is accepted, with no damage reported. At every time in it, each valve is as the last
+  snapshot left it, flipped by each toggle of it since. That the old C reader gives those same
+  states is only tested.
+- After a damaged or missing record, every valve is unknown from the last good record until the next
+  good snapshot, which sets them all again. They're also unknown before the first and after the last
+  good record. src/meaning.stet defines the state at every time.
+- However records are lost, garbled, repeated or reordered, each state is the true one or unknown.
+  This assumes that a garbled record fails its CRC-32, and that the log has fewer than 2^32 records.
+- A log with a damaged or missing record is noted as damaged, unless only its last records are
+  missing, which can't be seen. Where the damage is said to be is only tested.
+
+**Proved of the search,** for every diagram, period and choice of tanks (src/route.stet and
+src/search.stet):
+- Each route leads from a tank to a vent within the period, through valves that were open or
+  unknown, in time order, and never comes back from a vent. That's also checked on every run.
+- If gas could have gone from a tank out through a vent valve, even in stages, a route from that
+  tank through that valve is found, and it gets there no later. If the gas needed only open valves,
+  so does that route. That the same tank and valve are reported again for each later loss is only
+  tested.
 
 **Checked by the compiler:** the only way the program writes a file is to create a new one. The C
 code runs in a sandbox, and is given no files.
 
 **Only tested:**
-- On intact logs, every state matches the old reader's. `compare` checks that for a log of yours.
-- Damage never gives a wrong state. This rests on each record's CRC-32 and sequence number.
-- No way to the vent is missed, against a model that floods generated labs from every time.
-- `connections`, `changes`, `pack` and all of the C code.
+- The C code. The old reader is run beside the new one on written, damaged and forged logs.
+  `compare` does that for a log of yours.
+- Later losses, the order of the routes, and that they don't repeat each other, against a model that
+  floods generated labs from every time.
+- Reading the diagram and the options, and printing. What `routes` prints is read back and followed
+  through generated labs, valve by valve and wait by wait.
+- Looking up a valve's state at a time, which the proofs share with the code.
+- The exit codes, the warnings, and what `connections`, `states`, `changes`, `compare` and `pack` do
+  beyond reading the log.
 
 On a log of a million records and 96 valves, `routes` took about 1 second, `states` 5, `pack` 10 and
 `compare` 20.

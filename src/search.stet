@@ -34,7 +34,12 @@ pub fn find_routes(
   events = plant.events()
   has_unknown = events.any(event => event.state == :unknown)
   var routes = List<Route>()
-  for tank in tanks { routes.append(plant.routes_from(tank, events, has_unknown)) }
+  for tank in tanks {
+    // So the check below can't fail. It stays for builds that are made without proofs.
+    invariant every found in routes { route.is_possible(found.hops, diagram, timeline, period) }
+
+    routes.append(plant.routes_from(tank, events, has_unknown))
+  }
 
   routes.sort_by_int(found => found.last_hop().span.start)
   if not routes.all(found => found.passes_check(diagram, timeline, period)) {
