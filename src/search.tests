@@ -55,6 +55,31 @@ test "a pipe is reported again only once it has been refilled" {
     == ["fill 0-1, out 1-2", "fill 6-7, out 7-8"]
 }
 
+const two_pipes = """
+  tank t
+  pipe a
+  pipe b
+  pipe header
+  vent v
+  valve 0 fill-a t a
+  valve 1 fill-b t b
+  valve 2 dump-a a header
+  valve 3 dump-b b header
+  valve 4 out header v
+  """
+
+test "a sealed pipe's loss is reported, though newer gas has already used the same outlet" {
+  expect routes_in(two_pipes, ["10000", "01000", "00011", "00101"])
+    == ["fill-b 1-2, dump-b 2-3, out 2-3", "fill-a 0-1, dump-a 3-4, out 3-4"]
+  expect routes_in(two_pipes, ["10000", "01011", "00000", "00100", "00001"])
+    == ["fill-b 1-2, dump-b 1-2, out 1-2", "fill-a 0-1, dump-a 3-4, out 4-5"]
+}
+
+test "pipes that were filled together are each reported when they're vented" {
+  expect routes_in(two_pipes, ["11000", "00011", "00101"])
+    == ["fill-b 0-1, dump-b 1-2, out 1-2", "fill-a 0-1, dump-a 2-3, out 2-3"]
+}
+
 test "a route has to start within the period" {
   expect routes_in(one_pipe, ["10", "10", "01"], since: 1) == ["fill 1-2, out 2-3"]
   expect routes_in(one_pipe, ["10", "10", "01"], since: 2) == []
