@@ -122,11 +122,11 @@ fn Inquiry.escapes(self, tank: Size, released_at: Int, passable: Str) -> Set<(In
 }
 
 // The places that gas from this one can get to at one time, vents included, in the diagram's order.
-pub fn Inquiry.reach(self, origin: Size, time: Int) -> List<Size> {
+pub fn Inquiry.reach(self, origin: Size, time: Int, passable: Str = "1?") -> List<Size> {
   var has_gas = [false; 6]
   has_gas[origin] = true
   for _round in 0..6 {
-    for valve in @valves.filter(valve => @symbol_at(valve, time) != '0') {
+    for valve in @valves.filter(valve => passable.has(@symbol_at(valve, time))) {
       (a, b) = @lab.ends(valve)
       for (source, target) in [(a, b), (b, a)] {
         if has_gas[source] and source < 4 { has_gas[target] = true }
@@ -137,6 +137,36 @@ pub fn Inquiry.reach(self, origin: Size, time: Int) -> List<Size> {
   @places.filter(place => has_gas[place])
 }
 
+// The valves to a vent that gas from this place can get through at one time.
+fn Inquiry.outlets(self, origin: Size, time: Int, passable: Str) -> List<Size> {
+  reached = @reach(origin, time, passable)
+  @valves.filter(valve => {
+    (inner, outer) = @lab.ends(valve)
+    outer >= 4 and reached.has(inner) and passable.has(@symbol_at(valve, time))
+  })
+}
+
+// Each time and outlet at which a place that holds the tank's gas is newly opened to a vent. A
+// place holds gas until it's seen to be open to a vent while it's cut off from the tank.
+fn Inquiry.dumps(self, tank: Size, passable: Str) -> Set<(Int, Int)> {
+  var holds_gas = [false; 6], is_vented = [false; 6], dumps = Set<(Int, Int)>()
+  for time in @start..@end {
+    held_gas = copy holds_gas
+    for place in 0..4 {
+      if held_gas[place] and not is_vented[place] {
+        for outlet in @outlets(place, time, passable) { dumps.add((time, outlet)) }
+      }
+
+      joined = @reach(place, time, passable)
+      is_vented[place] = not @outlets(place, time, "1").is_empty()
+      holds_gas[place] =
+        joined.has(tank) or (joined.any(other => held_gas[other]) and not is_vented[place])
+    }
+  }
+
+  dumps
+}
+
 // What a route says of its two ends. Gas leaves the tank, and later the outlet, from the first time
 // of a pair up to the second.
 pub data Leak { tank: Size, leaves: (Int, Int), outlet: Size, vents: (Int, Int), is_all_open: Bool }
@@ -145,6 +175,10 @@ fn Leak.is_direct(self) -> Bool { @leaves == @vents }
 
 fn Leak.covers(self, tank: Size, released_at: Int, time: Int, outlet: Int) -> Bool {
   @tank == tank and @leaves.1 > released_at and @vents.0 <= time and @outlet == outlet
+}
+
+fn Leak.vents_at(self, tank: Size, time: Int, outlet: Int) -> Bool {
+  @tank == tank and @vents.0 <= time < @vents.1 and @outlet == outlet
 }
 
 pub fn Inquiry.expect_leaks(self, leaks: [Leak]) {
@@ -164,6 +198,17 @@ pub fn Inquiry.expect_leaks(self, leaks: [Leak]) {
     }
   }
 
+  // Whenever a place's gas is let out, a route shows that outlet in use at that very time.
+  for tank in @tanks {
+    for (time, outlet) in @dumps(tank, "1") {
+      expect all_open.any(leak => leak.vents_at(tank, time, outlet))
+    }
+
+    for (time, outlet) in @dumps(tank, "1?") {
+      expect leaks.any(leak => leak.vents_at(tank, time, outlet))
+    }
+  }
+
   // Every route is an escape in the model too.
   for leak in leaks {
     expect @tanks.has(leak.tank) and @start <= leak.leaves.0 and leak.vents.1 <= @end
@@ -171,11 +216,14 @@ pub fn Inquiry.expect_leaks(self, leaks: [Leak]) {
     expect escapes.has((leak.vents.0, leak.outlet))
   }
 
-  // No route through open valves only repeats what an earlier one said. But of two parallel ways
-  // that were open all the way at once, the one that closed first may be reported as well.
+  // A route through open valves tells of newer gas than the earlier ones did, or of another time at
+  // which a place's gas was let out. But of two parallel ways that were open all the way at once,
+  // the one that closed first may be reported as well.
   for index, leak in all_open {
+    is_dump = not leak.is_direct() and @dumps(leak.tank, "1").has((leak.vents.0, leak.outlet))
     for other in all_open[..index] {
       if not other.covers(leak.tank, leak.leaves.1 - 1, @end, leak.outlet) { continue }
+      if is_dump and other.vents.0 < leak.vents.0 { continue }
       expect leak.is_direct() and other.is_direct()
       expect other.vents.1 != leak.vents.1
     }
