@@ -2,13 +2,13 @@
 
 ## Open questions
 - **What is the log's real format?** The spec gives none, and has us write the old C module. So the format is the one in legacy/valvelog.h. If the lab has logs in another, src/records.stet is the part to change.
-- **Which routes are wanted?** A diagram can have too many to list. For each tank and each valve to the vent, one route is reported every time that gas which left the tank since the last report could get out there.
+- **Which routes are wanted?** A diagram can have too many to list. For each tank and each valve to the vent, one route is reported every time that gas which left the tank since the last report could get out there, and every time that a place which still holds the tank's gas is opened to it. So if two pipes are vented at the same instant, or are joined first, only one may be named. The alternative is a route for each pipe, which is far longer.
 - **What does "compares valve states" compare?** It could be the two readers or two times, so there's a command for each.
 - **Does the last state outlast the log?** A log that was cut between two records looks whole, so we say no: valves are unknown before its first record and after its last.
 
 ## Rules that must always hold
 1. Every reported route leads from a tank to the vent through valves that were open, or unknown, in the required time order.
-2. If gas could have gone from a tank to the vent, even in stages, a route says so.
+2. If gas could have gone from a tank to the vent, even in stages, a route says so. One shows each time that a sealed pipe's gas is let out, whatever has used that vent valve before.
 3. After a damaged record, every valve is unknown until the next snapshot.
 4. Damage never makes a valve look open when it was closed, or closed when it was open.
 5. On an intact log, every state matches the old reader's exactly.
@@ -22,7 +22,8 @@
 - Gas crosses a valve either way and at once, and can wait in a pipe or another tank for any length of time. Pressure and volume aren't considered.
 - A diagram may have several vents. Gas never comes back from one, so sharing a vent doesn't connect two places.
 - A valve that the diagram leaves out is ignored, with a warning.
-- A pipe that's vented twice without being refilled is reported only the first time. Of several ways to the same vent valve at the same time, only one need be shown.
+- A pipe holds a tank's gas until it's open to a vent, through valves that are known to be open, while it's cut off from that tank. If it's vented again without being refilled, that's reported only if it's through another vent valve, which nothing as recent has used.
+- Of several ways to the same vent valve at the same time, only one need be shown.
 - Routes through unknown valves are reported as well as those through open ones, and never in their place.
 - A route has to lie wholly between `--since` and `--until`, which are both included. Gas that left its tank before `--since` isn't followed.
 - Routes are listed in the order in which they reach the vent.

@@ -59,8 +59,8 @@ src/search.stet):
   unknown, in time order, and never comes back from a vent. That's also checked on every run.
 - If gas could have gone from a tank out through a vent valve, even in stages, a route from that
   tank through that valve is found, and it gets there no later. If the gas needed only open valves,
-  so does that route. That the same tank and valve are reported again for each later loss is only
-  tested.
+  so does that route. The first route for each tank and valve is enough to satisfy this. That they're
+  reported again for each later loss, as when a second sealed pipe is vented, is only tested.
 
 **Checked by the compiler:** the only way the program writes a file is to create a new one. The C
 code runs in a sandbox, and is given no files.
@@ -69,7 +69,7 @@ code runs in a sandbox, and is given no files.
 - The C code. The old reader is run beside the new one on written, damaged and forged logs.
   `compare` does that for a log of yours.
 - Later losses, the order of the routes, and that they don't repeat each other, against a model that
-  floods generated labs from every time.
+  floods generated labs from every time, and follows which pipes still hold gas.
 - Reading the diagram and the options, and printing. What `routes` prints is read back and followed
   through generated labs, valve by valve and wait by wait.
 - Looking up a valve's state at a time, which the proofs share with the code.

@@ -3,8 +3,9 @@
 // The search replays the valves' changes, once for each tank. For each place it keeps the gas that
 // left the tank most recently, since older gas there can't go anywhere that the newer can't. A
 // route is reported when an outlet, which is a valve to a vent, passes gas that's newer than it has
-// passed before.
-part search_proof
+// passed before. Older gas that was sealed in a pipe can still be lost later, and
+// search_pockets.stet reports that.
+part search_pockets, search_proof
 
 import ./diagram { Diagram }
 import ./route { Hop, Route }
@@ -134,6 +135,7 @@ fn Plant.follow(self, tank: Size, events: [Event], crosses_unknown: Bool) -> Lis
     reported_until: List.filled(@diagram.valves.size, @period.start),
   }
 
+  var pockets = Pockets.new(@diagram.places.size)
   spec chunks = events.chunks_by(event => event.time)
   spec var done = 0
   for at, simultaneous in events.chunks_by(event => event.time) {
@@ -148,6 +150,7 @@ fn Plant.follow(self, tank: Size, events: [Event], crosses_unknown: Bool) -> Lis
     invariant done > 0 or every held in search.gas { held is none }
     invariant done == 0 or search.gas[tank] is not none
     invariant search.has_followed(self, @time_of(events, done))
+    invariant pockets.is_sound(self, search, @time_of(events, done) - 1)
 
     proof first_chunk(events[done..], event => event.time)
     spec end = done + simultaneous.size
@@ -156,13 +159,18 @@ fn Plant.follow(self, tank: Size, events: [Event], crosses_unknown: Bool) -> Lis
     proof nothing_changes_between(self, events, done)
     spec before = search
     search.advance(self, simultaneous)
+    pockets.advance(self, search, simultaneous)
     proof follows_further(before, search, self, events[done].time, @time_of(events, end))
     proof stays_sound(search, self, events[done].time, @time_of(events, end) - 1)
     spec done = end
   }
 
-  take search.routes
+  arrivals = Set.of(search.routes.map(found => arrival(found)))
+  take search.routes + pockets.routes.filter(found => not arrivals.has(arrival(found)))
 }
+
+// A route's outlet, and when it gets there. One route is enough for each of these.
+fn arrival(found: Route) -> (Size, Int) { (found.last_hop().valve, found.last_hop().span.start) }
 
 // Gas that could have left the tank at `left_at`, and the way it came. While a place stays
 // connected to the tank, its `left_at` is the tank's own, which is when those connections last
@@ -300,29 +308,47 @@ fn Search.report(edit self, plant: Plant, trail: Frozen<Trail>, outlet: Crossing
   claim @has_grown_from(old self) and is_vented(@routes, outlet.valve, outlet.time)
   claim if (old self).has_reported(plant) { @has_reported(plant) }
 
+  found = plant.route_out(trail, outlet, @tank, @crosses_unknown)
+
+  // An outlet that's unknown may have been closed, so its next opening is reported too.
+  if @states[outlet.valve] == :open { @reported_until[outlet.valve] = found.first_hop().span.end }
+  @routes.push(found)
+}
+
+// The route that follows a trail and then leaves by an outlet.
+fn Plant.route_out(
+  self,
+  trail: Frozen<Trail>,
+  outlet: Crossing,
+  tank: Size,
+  crosses_unknown: Bool,
+) -> Route {
+  proved require @diagram.places.get(tank)?.kind == :tank
+  proved require @is_trail(trail, outlet.source, outlet.time, tank, crosses_unknown)
+  proved require @is_crossing(outlet, crosses_unknown)
+  proved require @diagram.places.get(@target_of(outlet))?.kind == :vent
+  claim @is_route(result.hops, tank, crosses_unknown)
+  claim result.last_hop().valve == outlet.valve and result.last_hop().span.start <= outlet.time
+
   var crossings: List<Crossing> = [outlet], rest = copy trail
   while rest is :after(earlier, crossing) {
     invariant crossings.size > 0 and crossings[0] == outlet
-    invariant plant.is_trail(
+    invariant @is_trail(
       rest,
       crossings[crossings.size - 1].source,
       crossings[crossings.size - 1].time,
-      @tank,
-      @crosses_unknown,
+      tank,
+      crosses_unknown,
     )
-    invariant every one in crossings { plant.is_crossing(one, @crosses_unknown) }
-    invariant every i in 1..crossings.size { plant.leads_to(crossings[i], crossings[i - 1]) }
+    invariant every one in crossings { @is_crossing(one, crosses_unknown) }
+    invariant every i in 1..crossings.size { @leads_to(crossings[i], crossings[i - 1]) }
 
     crossings.push(crossing)
     rest = copy earlier
   }
 
   crossings.reverse()
-  found = plant.route_along(crossings)
-
-  // An outlet that's unknown may have been closed, so its next opening is reported too.
-  if @states[outlet.valve] == :open { @reported_until[outlet.valve] = found.first_hop().span.end }
-  @routes.push(found)
+  @route_along(crossings)
 }
 
 // Crossings at the same time become a stage, which lasts as long as none of its valves changes.

@@ -71,8 +71,21 @@ const two_pipes = """
 test "a sealed pipe's loss is reported, though newer gas has already used the same outlet" {
   expect routes_in(two_pipes, ["10000", "01000", "00011", "00101"])
     == ["fill-b 1-2, dump-b 2-3, out 2-3", "fill-a 0-1, dump-a 3-4, out 3-4"]
-  expect routes_in(two_pipes, ["10000", "01011", "00000", "00100", "00001"])
+  expect routes_in(two_pipes, ["10000", "01011", "00001", "00100", "00001"])
     == ["fill-b 1-2, dump-b 1-2, out 1-2", "fill-a 0-1, dump-a 3-4, out 4-5"]
+}
+
+test "when gas from two places is let out at once, one route is shown" {
+  expect routes_in(two_pipes, ["10000", "01011", "00000", "00100", "00001"])
+    == ["fill-b 1-2, dump-b 1-2, out 1-2", "fill-b 1-2, dump-b 1-2, out 4-5"]
+}
+
+test "routes stay short, however often the same gas is passed back and forth" {
+  plumbing = "{one_pipe}\npipe q\nvalve 2 link p q\nvalve 3 other q v"
+  cycle: List<Str> = ["0010", "0100", "0010", "0001"]
+  routes =
+    routes_in(plumbing, List.filled_by(401, n => if n == 0 { "1000" } else { cycle[(n - 1) % 4] }))
+  expect routes.size == 200 and routes.all(found => found.count(",") < 8)
 }
 
 test "pipes that were filled together are each reported when they're vented" {

@@ -353,3 +353,31 @@ proof fn nothing_is_unknown(plant: Plant, events: [Event]) {
     every time in plant.period.start..plant.period.end { plant.state_at(valve, time) != :unknown }
   }
 }
+
+spec fn Search.is_at(self, plant: Plant, now: Int) -> Bool {
+  @is_sound(plant, now) and @has_states(plant, now)
+}
+
+spec fn Search.could_reach(self, plant: Plant, place: Size, trail: Trail, now: Int) -> Bool {
+  plant.diagram.places.get(place)?.kind != :vent
+    and plant.is_trail(trail, place, now, @tank, @crosses_unknown)
+}
+
+// All the gas that's left, and all the routes of the gas that's gone, are really possible.
+spec fn Pockets.is_sound(self, plant: Plant, search: Search, now: Int) -> Bool {
+  every place, held in @held {
+    if held is some(pocket) { search.could_reach(plant, place, pocket.trail, now) }
+  }
+    and every found in @routes {
+      plant.is_route(found.hops, search.tank, search.crosses_unknown)
+    }
+}
+
+spec fn Region.is_sound(self, plant: Plant, search: Search, now: Int) -> Bool {
+  every (place, pocket) in @places { search.could_reach(plant, place, pocket.trail, now) }
+    and every (trail, outlet) in @outlets {
+      search.could_reach(plant, outlet.source, trail, outlet.time)
+        and plant.is_crossing(outlet, search.crosses_unknown)
+        and plant.diagram.places.get(plant.target_of(outlet))?.kind == :vent
+    }
+}

@@ -1,0 +1,139 @@
+// Follows the gas that's left in each place, so that a sealed pipe's loss is reported whatever has
+// used the same outlet before.
+//
+// A place is filled when it's joined to the tank or to another place with gas. It's emptied when
+// it's open to a vent while it's cut off from the tank.
+part of search
+
+// The gas in one place. `moves` counts the valves that it has crossed since `trail` was started.
+data Pocket { trail: Frozen<Trail>, moves: Int = 0 }
+
+type Pockets {
+  // For each place.
+  held: List<Pocket?>,
+  is_vented: List<Bool>,
+  visited_at: List<Int?>,
+  routes: List<Route> = [],
+}
+
+fn Pockets.new(place_count: Size) -> Pockets {
+  Pockets {
+    held: List.filled(place_count, none),
+    is_vented: List.filled(place_count, false),
+    visited_at: List.filled(place_count, none),
+  }
+}
+
+// Follows the changes of one time, which `search` has already applied.
+fn Pockets.advance(edit self, plant: Plant, search: Search, events: [Event]) {
+  proved require events.size > 0 and search.is_at(plant, events[0].time)
+  proved require @is_sound(plant, search, events[0].time)
+  claim @is_sound(plant, search, events[0].time)
+
+  now = events[0].time
+  if search.gas[search.tank]?.left_at == now { @refill(plant, search, now) }
+
+  // Gas that was sealed in goes first, since it has a loss to report if it's now let out.
+  for is_vented in [false, true] {
+    for event in events {
+      valve = plant.diagram.valves[event.valve]
+      for place in [valve.one_end, valve.other_end] {
+        if @is_vented[place] == is_vented and @visited_at[place] != now {
+          @release(plant, search, place, now)
+        }
+      }
+    }
+  }
+}
+
+// Gives fresh gas to every place that's joined to the tank.
+fn Pockets.refill(edit self, plant: Plant, search: Search, now: Int) {
+  proved require search.is_at(plant, now) and @is_sound(plant, search, now)
+  claim @is_sound(plant, search, now)
+
+  region = @flood(plant, search, search.tank, Pocket { trail: Frozen.of(Trail.start) }, now)
+  for (place, pocket) in region.places {
+    @held[place] = pocket
+    @is_vented[place] = region.is_vented
+  }
+}
+
+// Lets any gas in a place that's cut off from the tank spread, or escape.
+fn Pockets.release(edit self, plant: Plant, search: Search, origin: Size, now: Int) {
+  proved require search.is_at(plant, now) and @is_sound(plant, search, now)
+  claim @is_sound(plant, search, now)
+
+  var gas = copy (@held[origin] else return)
+
+  // Gas can be passed back and forth without end, and each route would be longer than the last.
+  if gas.moves > @held.size {
+    newest = search.gas[origin] else panic("the search has reached every place that holds gas")
+    gas = Pocket { trail: newest.trail }
+  }
+
+  region = @flood(plant, search, origin, gas, now)
+
+  // If it was already open to a vent, it's the end of a route that has been reported.
+  if not @is_vented[origin] {
+    for (trail, outlet) in region.outlets {
+      @routes.push(plant.route_out(trail, outlet, search.tank, search.crosses_unknown))
+    }
+  }
+
+  for (place, pocket) in region.places {
+    @is_vented[place] = region.is_vented
+    if region.is_vented {
+      @held[place] = none
+    } else if @held[place] is none {
+      @held[place] = pocket
+    }
+  }
+}
+
+// The places and outlets that some gas can get to at one time, and its way to each.
+data Region {
+  places: List<(Size, Pocket)>,
+  outlets: List<(Frozen<Trail>, Crossing)> = [],
+
+  // Whether it's open to a vent for certain.
+  is_vented: Bool = false,
+}
+
+fn Pockets.flood(
+  edit self,
+  plant: Plant,
+  search: Search,
+  origin: Size,
+  gas: Pocket,
+  now: Int,
+) -> Region {
+  proved require search.is_at(plant, now) and search.could_reach(plant, origin, gas.trail, now)
+  claim result.is_sound(plant, search, now)
+
+  var region = Region { places: [(origin, gas)] }, next = 0, is_certain = true
+  @visited_at[origin] = now
+  while next < region.places.size {
+    invariant region.is_sound(plant, search, now)
+
+    (source, pocket) = copy region.places[next]
+    next += 1
+    for valve in plant.valves_at[source] {
+      invariant region.is_sound(plant, search, now)
+
+      if not search.can_cross(valve) { continue }
+      if search.states[valve] == :unknown { is_certain = false }
+      target = plant.diagram.valves[valve].across_from(source)
+      crossing = Crossing { time: now, valve, source }
+      if plant.diagram.is_vent(target) {
+        region.outlets.push((pocket.trail, crossing))
+      } else if @visited_at[target] != now {
+        @visited_at[target] = now
+        trail = Frozen.of(Trail.after(pocket.trail, crossing))
+        region.places.push((target, Pocket { trail, moves: pocket.moves + 1 }))
+      }
+    }
+  }
+
+  region.is_vented = is_certain and not region.outlets.is_empty()
+  region
+}
