@@ -29,6 +29,10 @@ test parse {
   "1970-01-01T00:00:00"       => none
 }
 
+test "a time between milliseconds is refused, however many digits it takes" {
+  expect parse("1970-01-01T00:00:00.0010000001Z") is none
+}
+
 // The milliseconds from `start` up to `end`, which is left out.
 pub data Span { start: Int, end: Int }
 
