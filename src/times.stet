@@ -31,6 +31,15 @@ test parse {
 
 test "a time between milliseconds is refused, however many digits it takes" {
   expect parse("1970-01-01T00:00:00.0010000001Z") is none
+  for zeros in 0..20 {
+    start = "1970-01-01T00:00:00.001{"0".repeat(zeros)}"
+    for offset in ["Z", "+00:00", "-00:00"] {
+      expect parse("{start}{offset}") == 1
+      for digit in 1..=9 { expect parse("{start}{digit}{offset}") is none }
+    }
+  }
+
+  expect parse("1970-01-01T01:30:00.0010+01:30") == 1
 }
 
 // The milliseconds from `start` up to `end`, which is left out.
