@@ -9,11 +9,19 @@ pub type Time = Int where 0 <= it <= max_time
 
 pub const expected_form = "a time from 1970 on, in whole milliseconds, such as 2027-01-08T09:30:00Z"
 
+const digits = ascii_set("0123456789")
+
 // Reads an RFC 3339 timestamp. One that falls between milliseconds is refused, and not rounded.
 pub fn parse(text: Str) -> Time? {
   timestamp = Timestamp.parse(text) catch _ { return none }
+
+  // The Timestamp has dropped any digits after the ninth, so this looks at the text.
+  if text.cut('.').1 is some(rest) {
+    fraction = rest.bytes[..rest.bytes.skip(0, digits)]
+    if fraction.find_last_where(digit => digit != '0') is some(place) and place >= 3 { return none }
+  }
+
   (seconds, nanoseconds) = timestamp.to_parts()
-  if nanoseconds % 1_000_000 != 0 { return none }
   Time.of(seconds * 1000 + nanoseconds / 1_000_000)
 }
 
