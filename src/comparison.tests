@@ -67,6 +67,15 @@ test "the readers agree on logs that the C writer wouldn't write" (seed: u64) {
   for variation in 0..20 { expect_agreement(forged_log(seed +% u64(variation))) }
 }
 
+// With so many valves, the odd byte and the checksum's first byte would make a valid valve number.
+test "both readers refuse toggles that end in half a number" {
+  snapshot = frames_of([scan(1, "0".repeat(65_535))], 9)[0]
+  bytes = snapshot + forged('T', 1, 2, [1])
+  damage = Finding.damage(snapshot.size + 1)
+  expect compare(bytes, reader.read(bytes))
+    == Comparison { records: 1, old_reader: damage, new_reader: damage }
+}
+
 // The readers are given different logs, as the only way to make them differ.
 test "a different state, time or length is noticed" {
   first = scan(1, "0")
