@@ -80,6 +80,11 @@ test "when gas from two places is let out at once, one route is shown" {
     == ["fill-b 1-2, dump-b 1-2, out 1-2", "fill-b 1-2, dump-b 1-2, out 4-5"]
 }
 
+test "a pipe isn't emptied through a valve that may have been closed" {
+  expect routes_in(two_pipes, ["?0000", "00?01", "00000", "00101"])
+    == ["fill-a? 0-1, dump-a? 1-2, out 1-2", "fill-a? 0-1, dump-a 3-4, out 3-4"]
+}
+
 test "routes stay short, however often the same gas is passed back and forth" {
   plumbing = "{one_pipe}\npipe q\nvalve 2 link p q\nvalve 3 other q v"
   cycle: List<Str> = ["0010", "0100", "0010", "0001"]
