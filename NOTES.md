@@ -5,6 +5,9 @@
 - **Which routes are wanted?** A diagram can have too many to list. For each tank and each valve to the vent, one route is reported every time that gas which left the tank since the last report could get out there, and every time that a place which still holds the tank's gas is opened to it. So if two pipes are vented at the same instant, or are joined first, only one may be named. The alternative is a route for each pipe, which is far longer.
 - **What does "compares valve states" compare?** It could be the two readers or two times, so there's a command for each.
 - **Does the last state outlast the log?** A log that was cut between two records looks whole, so we say no: valves are unknown before its first record and after its last.
+- **Should `--since` show the loss of gas that left its tank earlier?** It doesn't: a pipe that's filled before `--since` and vented after it gives no route, so a narrow period can show none though helium was lost in it. The alternative is to search from the log's start, and list the routes that reach a vent in the period.
+- **Where does a log end if it has no snapshot after its last damage?** We say a millisecond after its last good record, even if later toggles can be read. So a later time is called outside the log, and a later `--since` is refused unless `--until` is given. The alternative is to end at the last readable record, with the valves unknown.
+- **Can records from two logs get into one file?** The format doesn't say which log a record is from. So another log's record passes as intact if its sequence number, time and valves fit, and can give wrong states. Ruling that out would take a new format.
 
 ## Rules that must always hold
 1. Every reported route leads from a tank to the vent through valves that were open, or unknown, in the required time order.
@@ -27,4 +30,4 @@
 - Routes through unknown valves are reported as well as those through open ones, and never in their place.
 - A route has to lie wholly between `--since` and `--until`, which are both included. Gas that left its tank before `--since` isn't followed.
 - Routes are listed in the order in which they reach the vent.
-- Times are whole milliseconds from 1970 to 9999, and are printed in UTC. A finer one is refused.
+- Times are whole milliseconds from 1970 to 9999, and are printed in UTC. A finer one is refused. A leap second is read as the second after it.

@@ -34,6 +34,7 @@ scans. legacy/valvelog.h describes the log.
 
 The exit code is 0 for success, 1 if the log is damaged (the output is still complete, and standard
 error says where), 2 for bad input, 3 if the output couldn't be written, and 4 if the readers differ.
+A closed pipe, as after `| head`, ends it quietly with 141.
 
 ## How sure it is
 The proofs are about calls that return, so they don't rule out a crash. They stop at the valves'
@@ -49,7 +50,8 @@ the answer, are only tested.
   good snapshot, which sets them all again. They're also unknown before the first and after the last
   good record. src/meaning.stet defines the state at every time.
 - However records are lost, garbled, repeated or reordered, each state is the true one or unknown.
-  This assumes that a garbled record fails its CRC-32, and that the log has fewer than 2^32 records.
+  This assumes that a garbled record fails its CRC-32, that no record comes from another log, and
+  that the log has fewer than 2^32 records.
 - A log with a damaged or missing record is noted as damaged, unless only its last records are
   missing, which can't be seen. Where the damage is said to be is only tested.
 
@@ -70,11 +72,11 @@ code runs in a sandbox, and is given no files.
   `compare` does that for a log of yours.
 - Later losses, the order of the routes, and that they don't repeat each other, against a model that
   floods generated labs from every time, and follows which pipes still hold gas.
-- Reading the diagram and the options, and printing. What `routes` prints is read back and followed
-  through generated labs, valve by valve and wait by wait.
+- Reading the diagram and the options, working out the period to search, and printing. What `routes`
+  prints is read back and followed through generated labs, valve by valve and wait by wait.
 - Looking up a valve's state at a time, which the proofs share with the code.
 - The exit codes, the warnings, and what `connections`, `states`, `changes`, `compare` and `pack` do
   beyond reading the log.
 
-On a log of a million records and 96 valves, `routes` took about 1 second, `states` 5, `pack` 10 and
-`compare` 20.
+On a log of a million records and 96 valves, `routes` and `pack` each took about 1.5 seconds,
+`states` 3 and `compare` 5.
