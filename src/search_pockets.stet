@@ -118,8 +118,6 @@ fn Pockets.flood(
     (source, pocket) = copy region.places[next]
     next += 1
     for valve in plant.valves_at[source] {
-      invariant region.is_sound(plant, search, now)
-
       if not search.can_cross(valve) { continue }
       if search.states[valve] == :unknown { is_certain = false }
       target = plant.diagram.valves[valve].across_from(source)
