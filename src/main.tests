@@ -257,6 +257,163 @@ test "routes keeps to the period that's asked for, including both of its ends" w
   })
 }
 
+// A day on which two pipes are filled at 09:05. `line` is vented at 09:12, and `spare` at 22:00.
+fn with_day(scene: fn()) {
+  with_tool(() => {
+    write_file(
+      "lab",
+      """
+        tank dewar
+        pipe line
+        pipe spare
+        vent roof
+        valve 0 fill dewar line
+        valve 1 purge line roof
+        valve 2 store dewar spare
+        valve 3 dump spare roof
+        """,
+    )
+    write_file(
+      "scans",
+      """
+        2027-01-08T09:00:00Z 0000
+        2027-01-08T09:05:00Z 1010
+        2027-01-08T09:10:00Z 0000
+        2027-01-08T09:12:00Z 0100
+        2027-01-08T09:13:00Z 0000
+        2027-01-08T22:00:00Z 0001
+        2027-01-08T22:30:00Z 0000
+        2027-01-08T23:00:00Z 1100
+        2027-01-08T23:30:00Z 0000
+        2027-01-08T23:45:00Z 0000
+        """,
+    )
+    expect run_command("pack scans log") == CommandResult {}
+    scene()
+  })
+}
+
+test "--since shows the loss of gas that left its tank earlier" with scenarios {
+  with_day(() => {
+    expect run_command("routes log lab --since 2027-01-08T21:00:00Z --until 2027-01-08T22:45:00Z")
+      == CommandResult {
+        stdout: """
+          From 2027-01-08T21:00:00.000Z through 2027-01-08T22:45:00.000Z: 1 route through open valves, and 0 through unknown ones.
+
+          dewar to roof, in 2 stages
+            from 2027-01-08T09:05:00.000Z to 2027-01-08T09:10:00.000Z: dewar -[store]-> spare
+              waits in spare for 12h50m0s
+            from 2027-01-08T22:00:00.000Z to 2027-01-08T22:30:00.000Z: spare -[dump]-> roof
+
+          """,
+      }
+
+    expect run_command("routes log lab --tank dewar --since 2027-01-08T22:15:00Z")
+      == CommandResult {
+        stdout: """
+          From 2027-01-08T22:15:00.000Z through 2027-01-08T23:45:00.000Z: 2 routes through open valves, and 0 through unknown ones.
+
+          dewar to roof, in 2 stages
+            from 2027-01-08T09:05:00.000Z to 2027-01-08T09:10:00.000Z: dewar -[store]-> spare
+              waits in spare for 12h50m0s
+            from 2027-01-08T22:00:00.000Z to 2027-01-08T22:30:00.000Z: spare -[dump]-> roof
+
+          dewar to roof, directly
+            from 2027-01-08T23:00:00.000Z to 2027-01-08T23:30:00.000Z: dewar -[fill]-> line -[purge]-> roof
+
+          """,
+      }
+  })
+}
+
+test "--since keeps a route until its last stage is over" with scenarios {
+  with_day(() => {
+    expect run_command(
+      "routes log lab --since 2027-01-08T09:12:59.999Z --until 2027-01-08T22:00:00Z"
+    )
+      == CommandResult {
+        stdout: """
+          From 2027-01-08T09:12:59.999Z through 2027-01-08T22:00:00.000Z: 2 routes through open valves, and 0 through unknown ones.
+
+          dewar to roof, in 2 stages
+            from 2027-01-08T09:05:00.000Z to 2027-01-08T09:10:00.000Z: dewar -[fill]-> line
+              waits in line for 2m0s
+            from 2027-01-08T09:12:00.000Z to 2027-01-08T09:13:00.000Z: line -[purge]-> roof
+
+          dewar to roof, in 2 stages
+            from 2027-01-08T09:05:00.000Z to 2027-01-08T09:10:00.000Z: dewar -[store]-> spare
+              waits in spare for 12h50m0s
+            from 2027-01-08T22:00:00.000Z to the end: spare -[dump]-> roof
+
+          """,
+      }
+
+    expect run_command(
+      "routes log lab --since 2027-01-08T09:13:00Z --until 2027-01-08T21:59:59.999Z"
+    )
+      == CommandResult {
+        stdout: """
+          From 2027-01-08T09:13:00.000Z through 2027-01-08T21:59:59.999Z: 0 routes through open valves, and 0 through unknown ones.
+
+          """,
+      }
+  })
+}
+
+test "--since doesn't cut a stage short" with scenarios {
+  with_day(() => {
+    expect run_command("routes log lab --since 2027-01-08T23:10:00Z") == CommandResult {
+      stdout: """
+        From 2027-01-08T23:10:00.000Z through 2027-01-08T23:45:00.000Z: 1 route through open valves, and 0 through unknown ones.
+
+        dewar to roof, directly
+          from 2027-01-08T23:00:00.000Z to 2027-01-08T23:30:00.000Z: dewar -[fill]-> line -[purge]-> roof
+
+        """,
+    }
+  })
+}
+
+const outside_warning = "valvelog: the search goes outside the log, where the valves are unknown\n"
+
+test "after the log's end, gas is still followed from the log's start" with scenarios {
+  with_day(() => {
+    expect run_command("routes log lab --since 2027-01-09T01:00:00Z --until 2027-01-09T02:00:00Z")
+      == CommandResult {
+        stdout: """
+          From 2027-01-09T01:00:00.000Z through 2027-01-09T02:00:00.000Z: 0 routes through open valves, and 2 through unknown ones.
+
+          dewar to roof, directly, if the valves marked ? were open
+            from 2027-01-08T23:45:00.001Z to the end: dewar -[fill?]-> line -[purge?]-> roof
+
+          dewar to roof, directly, if the valves marked ? were open
+            from 2027-01-08T23:45:00.001Z to the end: dewar -[store?]-> spare -[dump?]-> roof
+
+          """,
+        stderr: outside_warning,
+      }
+  })
+}
+
+test "before the log's start, gas is followed from --since" with scenarios {
+  with_day(() => {
+    expect run_command("routes log lab --since 2027-01-08T08:00:00Z --until 2027-01-08T09:04:00Z")
+      == CommandResult {
+        stdout: """
+          From 2027-01-08T08:00:00.000Z through 2027-01-08T09:04:00.000Z: 0 routes through open valves, and 2 through unknown ones.
+
+          dewar to roof, directly, if the valves marked ? were open
+            from the start to 2027-01-08T09:00:00.000Z: dewar -[fill?]-> line -[purge?]-> roof
+
+          dewar to roof, directly, if the valves marked ? were open
+            from the start to 2027-01-08T09:00:00.000Z: dewar -[store?]-> spare -[dump?]-> roof
+
+          """,
+        stderr: outside_warning,
+      }
+  })
+}
+
 test "routes refuses an empty period, and a place that isn't a tank" with scenarios {
   with_logs(() => {
     expect run_command("routes log lab --since {at(5)}")
