@@ -177,17 +177,17 @@ fn Leak.covers(self, tank: Size, released_at: Int, time: Int, outlet: Int) -> Bo
   @tank == tank and @leaves.1 > released_at and @vents.0 <= time and @outlet == outlet
 }
 
-fn Leak.vents_at(self, tank: Size, time: Int, outlet: Int) -> Bool {
+pub fn Leak.vents_at(self, tank: Size, time: Int, outlet: Int) -> Bool {
   @tank == tank and @vents.0 <= time < @vents.1 and @outlet == outlet
 }
 
-pub fn Inquiry.expect_leaks(self, leaks: [Leak]) {
-  expect leaks.map(leak => leak.vents.0).is_sorted()
-
+// Checks that the leaks tell of all the gas that leaves its tank, or is let out of a place, from
+// `since` on.
+pub fn Inquiry.expect_none_missed(self, leaks: [Leak], since: Int) {
   // For every escape, a route through that outlet leaves no earlier and arrives no later.
   all_open = leaks.filter(leak => leak.is_all_open)
   for tank in @tanks {
-    for released_at in @start..@end {
+    for released_at in since..@end {
       for (time, outlet) in @escapes(tank, released_at, "1") {
         expect all_open.any(leak => leak.covers(tank, released_at, time, outlet))
       }
@@ -201,13 +201,18 @@ pub fn Inquiry.expect_leaks(self, leaks: [Leak]) {
   // Whenever a place's gas is let out, a route shows that outlet in use at that very time.
   for tank in @tanks {
     for (time, outlet) in @dumps(tank, "1") {
-      expect all_open.any(leak => leak.vents_at(tank, time, outlet))
+      expect time < since or all_open.any(leak => leak.vents_at(tank, time, outlet))
     }
 
     for (time, outlet) in @dumps(tank, "1?") {
-      expect leaks.any(leak => leak.vents_at(tank, time, outlet))
+      expect time < since or leaks.any(leak => leak.vents_at(tank, time, outlet))
     }
   }
+}
+
+pub fn Inquiry.expect_leaks(self, leaks: [Leak]) {
+  expect leaks.map(leak => leak.vents.0).is_sorted()
+  @expect_none_missed(leaks, @start)
 
   // Every route is an escape in the model too.
   for leak in leaks {
@@ -219,6 +224,7 @@ pub fn Inquiry.expect_leaks(self, leaks: [Leak]) {
   // A route through open valves tells of newer gas than the earlier ones did, or of another time at
   // which a place's gas was let out. But of two parallel ways that were open all the way at once,
   // the one that closed first may be reported as well.
+  all_open = leaks.filter(leak => leak.is_all_open)
   for index, leak in all_open {
     is_dump = not leak.is_direct() and @dumps(leak.tank, "1").has((leak.vents.0, leak.outlet))
     for other in all_open[..index] {

@@ -1,4 +1,5 @@
 // These tests run the real main, and the real C code, on a simulated machine.
+import random
 import server/scenarios { CommandResult, read_file, read_file_bytes, run_command, write_file }
 import ./labs { Inquiry, Leak, random_lab }
 import ./legacy { Legacy }
@@ -244,7 +245,15 @@ test "routes marks the valves that damage leaves unknown" with scenarios {
 test "routes keeps to the period that's asked for, including both of its ends" with scenarios {
   with_logs(() => {
     expect run_command("routes log lab --since {at(2)} --until {at(3)}") == CommandResult {
-      stdout: "From {at(2)} through {at(3)}: 0 routes through open valves, and 0 through unknown ones.\n",
+      stdout: """
+        From {at(2)} through {at(3)}: 1 route through open valves, and 0 through unknown ones.
+
+        dewar to roof, in 2 stages
+          from the start to {at(2)}: dewar -[fill]-> line
+            waits in line for 1s
+          from {at(3)} to the end: line -[relief]-> roof
+
+        """,
     }
 
     expect run_command("routes log lab --until {at(3)}").stdout.contains(": 1 route through open")
@@ -463,9 +472,9 @@ test "each wait runs from the end of the stage just before it" with scenarios {
 }
 
 // Writes the inquiry's log with the C writer, and cuts the record of each row that's unknown. The
-// rows from there to the next snapshot become unknown too.
-fn write_log(edit inquiry: Inquiry, snapshot_every: ShortInterval) {
-  scans = List.filled_by(inquiry.rows.size, time => scan(time, inquiry.rows[time]))
+// rows from there to the next snapshot become unknown too, and all are moved to begin at `start`.
+fn write_log(edit inquiry: Inquiry, snapshot_every: ShortInterval, start: Size = 0) {
+  scans = List.filled_by(inquiry.rows.size, time => scan(start + time, inquiry.rows[time]))
   var frames = frames_of(scans, snapshot_every), is_lost = false
   for time, edit row in inquiry.rows {
     if row.has('?') { frames[time].truncate(9) }
@@ -473,6 +482,7 @@ fn write_log(edit inquiry: Inquiry, snapshot_every: ShortInterval) {
     if is_lost { row = "???????" }
   }
 
+  for _ in 0..start { inquiry.rows.insert(0, "???????") }
   write_file("log", joined(frames))
 }
 
@@ -530,6 +540,23 @@ fn follow_printed(text: Str, inquiry: Inquiry) -> Leak {
   Leak { tank, leaves: stages[0], outlet, vents: stages[stages.size - 1], is_all_open }
 }
 
+// Runs `routes` for the inquiry's tanks. Returns the first line, and the text of each route.
+fn run_routes(inquiry: Inquiry, options: Str, is_damaged: Bool) -> (Text, List<Text>) {
+  only = if inquiry.tanks is [tank] { "--tank {tank}" } else { "" }
+  ran = run_command("routes log lab {options} {only}")
+  expect ran.exit_code == if is_damaged { 1 } else { 0 }
+
+  parts = ran.stdout.trim_end().split_text("\n\n").map(part => copy part)
+  (parts[0], copy parts[1..])
+}
+
+fn first_line(inquiry: Inquiry, leaks: [Leak]) -> Text {
+  certain = leaks.count(leak => leak.is_all_open)
+  "From {times.format(inquiry.start)} through {times.format(inquiry.end - 1)}: "
+    + "{certain.with_noun("route", "routes")} through open valves, "
+    + "and {leaks.size - certain} through unknown ones."
+}
+
 test "all that routes prints is true of the lab, and it misses no way out" (
   lab_seed: u64,
   seed: u64,
@@ -539,18 +566,58 @@ test "all that routes prints is true of the lab, and it misses no way out" (
     var inquiry = random_lab(lab_seed).random_inquiry(seed)
     write_log(edit inquiry, snapshot_every)
     write_file("lab", inquiry.plumbing())
+    is_damaged = inquiry.rows.has("???????")
     (since, until) = (times.format(inquiry.start), times.format(inquiry.end - 1))
-    only = if inquiry.tanks is [tank] { " --tank {tank}" } else { "" }
-    ran = run_command("routes log lab --since {since} --until {until}{only}")
-    expect ran.exit_code == if inquiry.rows.has("???????") { 1 } else { 0 }
 
-    parts = ran.stdout.trim_end().split_text("\n\n").list()
-    leaks = parts[1..].map(text => follow_printed(text, inquiry))
-    inquiry.expect_leaks(leaks)
-    certain = leaks.count(leak => leak.is_all_open)
-    expect parts[0]
-      == "From {since} through {until}: {certain.with_noun("route", "routes")} "
-        + "through open valves, and {leaks.size - certain} through unknown ones."
+    searched = Inquiry { ..inquiry, start: 0 }
+    (count, routes) = run_routes(inquiry, "--until {until}", is_damaged)
+    leaks = routes.map(text => follow_printed(text, searched))
+    searched.expect_leaks(leaks)
+    expect count == first_line(searched, leaks)
+
+    // All that --since does is to leave out the routes whose last stage is over.
+    (kept_count, kept) = run_routes(inquiry, "--since {since} --until {until}", is_damaged)
+    kept_leaks = kept.map(text => follow_printed(text, searched))
+    searched.expect_none_missed(kept_leaks, since: inquiry.start)
+    expect kept == routes.filter(text => follow_printed(text, searched).vents.1 > inquiry.start)
+    expect kept_count == first_line(inquiry, kept_leaks)
+  })
+}
+
+test "any period shows each loss that the whole log shows in it, and no route that's over" (
+  lab_seed: u64,
+  seed: u64,
+  snapshot_every: ShortInterval,
+) with scenarios {
+  with_tool(() => {
+    var whole = random_lab(lab_seed).random_inquiry(seed)
+    whole.start = 3
+    write_log(edit whole, snapshot_every, whole.start)
+    write_file("lab", whole.plumbing())
+    is_damaged = whole.rows[whole.start..].has("???????")
+    (count, routes) = run_routes(whole, "", is_damaged)
+    last = count.words().list()[3].trim_suffix(":")
+    whole.end = 1 + (times.parse(last) else panic("{count}"))
+    losses = routes.map(text => follow_printed(text, whole))
+
+    // Either end of the period may be before the log, in it or after it.
+    var rng = random.new(~seed)
+    (one, other) = (rng.below(whole.end + 3), rng.below(whole.end + 3))
+    (since, until) = (min(one, other), max(one, other))
+    options = "--since {times.format(since)} --until {times.format(until)}"
+    searched = Inquiry { ..whole, start: min(whole.start, since), end: until + 1 }
+    listed = run_routes(whole, options, is_damaged).1.map(text => follow_printed(text, searched))
+
+    for leak in listed { expect leak.vents.0 <= until and since < leak.vents.1 }
+    for loss in losses {
+      for time in max(since, loss.vents.0)..min(until + 1, loss.vents.1) {
+        expect listed.any(leak => {
+          leak.vents_at(loss.tank, time, loss.outlet) and (leak.is_all_open or not loss.is_all_open)
+        })
+      }
+    }
+
+    if since <= whole.start { searched.expect_leaks(listed) }
   })
 }
 
