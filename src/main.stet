@@ -6,10 +6,10 @@ import ./comparison
 import ./connections
 import ./diagram { Diagram }
 import ./legacy { SnapshotInterval }
+import ./losses
 import ./packing
 import ./reader { ValveLog }
 import ./report
-import ./search
 import ./timeline { State }
 import ./times { Span, Time }
 
@@ -159,10 +159,10 @@ fn routes(log_file: cli.File, diagram_file: cli.File, options: RoutesOptions) ->
   plumbing = read_diagram(diagram_file, log)
   tanks = chosen_tanks(plumbing, options.tank)
   period = chosen_period(log, options)
-  found = search.find_routes(plumbing, log.timeline, tanks, period)
+  lost = losses.find(plumbing, log, tanks, period)
   print(add => {
-    add(report.route_count(found, period))
-    for route in found { add(report.route(plumbing, route, period)) }
+    add(report.route_count(lost.routes, period))
+    for route in lost.routes { add(report.route(plumbing, route, lost.searched)) }
   })
 
   exit_for(log)
