@@ -5,17 +5,17 @@
 - **Which routes are wanted?** A diagram can have too many to list. For each tank and each valve to the vent, one route is reported every time that gas which left the tank since the last report could get out there, and every time that a place which still holds the tank's gas is opened to it. So if two pipes are vented at the same instant, or are joined first, only one may be named. The alternative is a route for each pipe, which is far longer.
 - **What does "compares valve states" compare?** It could be the two readers or two times, so there's a command for each.
 - **Does the last state outlast the log?** A log that was cut between two records looks whole, so we say no: valves are unknown before its first record and after its last.
-- **Should `--since` show the loss of gas that left its tank earlier?** It doesn't: a pipe that's filled before `--since` and vented after it gives no route, so a narrow period can show none though helium was lost in it. The alternative is to search from the log's start, and list the routes that reach a vent in the period.
 - **Where does a log end if it has no snapshot after its last damage?** We say a millisecond after its last good record, even if later toggles can be read. So a later time is called outside the log, and a later `--since` is refused unless `--until` is given. The alternative is to end at the last readable record, with the valves unknown.
 - **Can records from two logs get into one file?** The format doesn't say which log a record is from. So another log's record passes as intact if its sequence number, time and valves fit, and can give wrong states. Ruling that out would take a new format.
 
 ## Rules that must always hold
-1. Every reported route leads from a tank to the vent through valves that were open, or unknown, in the required time order.
+1. Every reported route leads from a tank to the vent, and gets there within the period, through valves that were open, or unknown, in the required time order.
 2. If gas could have gone from a tank to the vent, even in stages, a route says so. One shows each time that a sealed pipe's gas is let out, whatever has used that vent valve before.
 3. After a damaged record, every valve is unknown until the next snapshot.
 4. Damage never makes a valve look open when it was closed, or closed when it was open.
 5. On an intact log, every state matches the old reader's exactly.
 6. A log that already exists is never changed.
+7. Narrowing the period never hides a loss. If the whole log shows a tank's gas getting out through a vent valve at some time, so does every period that includes that time.
 
 ## Other rules
 - A record that's missing, repeated, no later than the one before, or wrong about the number of valves counts as damaged.
@@ -28,6 +28,5 @@
 - A pipe holds a tank's gas until it's open to a vent, through valves that are known to be open, while it's cut off from that tank. If it's vented again without being refilled, that's reported only if it's through another vent valve, which nothing as recent has used.
 - Of several ways to the same vent valve at the same time, only one need be shown.
 - Routes through unknown valves are reported as well as those through open ones, and never in their place.
-- A route has to lie wholly between `--since` and `--until`, which are both included. Gas that left its tank before `--since` isn't followed.
 - Routes are listed in the order in which they reach the vent.
 - Times are whole milliseconds from 1970 to 9999, and are printed in UTC. A finer one is refused. A leap second is read as the second after it.

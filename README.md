@@ -29,6 +29,12 @@ You need a C compiler. `stet build` writes tmp/main, which needs tmp/main.foreig
 | `compare LOG` | Runs the old C reader beside the new one, and checks that every state matches. |
 | `pack SCANS LOG [--snapshot-every N]` | Writes a new log with the C writer. SCANS may be `-`. |
 
+`--since` and `--until` are both included in the period. `--since` chooses routes by when the gas gets
+out, however long before it left its tank. Gas is followed from the start of the log, or from
+`--since` if that's earlier, and that's what "the start" means in a route. A route is left out if its
+last stage is over by `--since`, so one that ends "to 09:13" is kept at 09:12:59.999 and not at 09:13.
+The rest are printed whole, with their true times. `--until` stops the search, and is "the end".
+
 Times are in RFC 3339. example/lab.txt shows the form of a diagram, and example/scans.txt that of
 scans. legacy/valvelog.h describes the log.
 
@@ -55,14 +61,19 @@ the answer, are only tested.
 - A log with a damaged or missing record is noted as damaged, unless only its last records are
   missing, which can't be seen. Where the damage is said to be is only tested.
 
-**Proved of the search,** for every diagram, period and choice of tanks (src/route.stet and
-src/search.stet):
-- Each route leads from a tank to a vent within the period, through valves that were open or
-  unknown, in time order, and never comes back from a vent. That's also checked on every run.
+**Proved of the search,** for every diagram, period and choice of tanks (src/route.stet,
+src/search.stet and src/losses.stet):
+- Each route leads from a tank to a vent, through valves that were open or unknown, in time order,
+  and never comes back from a vent. That's also checked on every run.
+- Each route that's listed gets to the vent within the period.
 - If gas could have gone from a tank out through a vent valve, even in stages, a route from that
   tank through that valve is found, and it gets there no later. If the gas needed only open valves,
-  so does that route. The first route for each tank and valve is enough to satisfy this. That they're
-  reported again for each later loss, as when a second sealed pipe is vented, is only tested.
+  so does that route. The first route for each tank and valve is enough to satisfy this, and a
+  `--since` after the log's start may leave that one out. That they're reported again for each later
+  loss, as when a second sealed pipe is vented, is only tested.
+- A `--since` after the log's start keeps every route, unchanged, that the same search without it
+  shows getting out in the period. That no loss is hidden by `--until`, or by a `--since` before
+  the log, is only tested, against what the whole log shows.
 
 **Checked by the compiler:** the only way the program writes a file is to create a new one. The C
 code runs in a sandbox, and is given no files.
@@ -72,7 +83,7 @@ code runs in a sandbox, and is given no files.
   `compare` does that for a log of yours.
 - Later losses, the order of the routes, and that they don't repeat each other, against a model that
   floods generated labs from every time, and follows which pipes still hold gas.
-- Reading the diagram and the options, working out the period to search, and printing. What `routes`
+- Reading the diagram and the options, working out the period from them, and printing. What `routes`
   prints is read back and followed through generated labs, valve by valve and wait by wait.
 - Looking up a valve's state at a time, which the proofs share with the code.
 - The exit codes, the warnings, and what `connections`, `states`, `changes`, `compare` and `pack` do

@@ -8,7 +8,7 @@ import ./times { Span }
 // `searched` is the time in which gas was followed, and the routes lie within it.
 pub data Losses { routes: List<Route>, searched: Span }
 
-// Returns the routes by which the tanks' gas gets out within the period.
+// Returns the routes by which gas gets out within the period, however long before it left its tank.
 pub fn find(diagram: Diagram, log: ValveLog, tanks: [Size], period: Span) -> Losses {
   require period.start < period.end
 
@@ -37,5 +37,8 @@ pub fn find(diagram: Diagram, log: ValveLog, tanks: [Size], period: Span) -> Los
     }
   }
 
-  Losses { routes: search.find_routes(diagram, log.timeline, tanks, period), searched: period }
+  searched = Span { ..period, start: min(period.start, log.period().start) }
+  var routes = search.find_routes(diagram, log.timeline, tanks, searched)
+  routes.retain(found => found.last_hop().span.end > period.start)
+  Losses { routes, searched }
 }

@@ -37,7 +37,7 @@ When is FromText {
 
 data RoutesOptions {
   tank: Text?,   // follow only this tank's gas
-  since: When?,  // start here, and not at the log's first record
+  since: When?,  // list only gas that gets out from here on, whenever it left its tank
   until: When?,  // stop here, and not at the log's last record
 }
 

@@ -87,7 +87,7 @@ pub fn route_count(routes: [Route], period: Span) -> Text {
 }
 
 // Prints a line for each stage, and says how long the gas waits between them.
-pub fn route(diagram: Diagram, found: Route, period: Span) -> Text {
+pub fn route(diagram: Diagram, found: Route, searched: Span) -> Text {
   stages = found.hops.chunks_by(hop => hop.span).list()
   tank = diagram.places[found.first_hop().source].name
   vent = diagram.places[found.last_hop().target].name
@@ -101,7 +101,7 @@ pub fn route(diagram: Diagram, found: Route, period: Span) -> Text {
       text.add("    waits in {place} for {calendar.format_duration(Duration.from_ms(wait))}\n")
     }
 
-    text.add("  {stage_times(stage[0], period)}: {place}")
+    text.add("  {stage_times(stage[0], searched)}: {place}")
     for hop in stage {
       mark = if hop.state == :unknown { "?" } else { "" }
       text.add(" -[{diagram.valves[hop.valve].name}{mark}]-> {diagram.places[hop.target].name}")
@@ -113,11 +113,11 @@ pub fn route(diagram: Diagram, found: Route, period: Span) -> Text {
   text
 }
 
-// The ends of the period aren't times at which a valve changed. In particular, damage at either end
+// The ends of the search aren't times at which a valve changed. In particular, damage at either end
 // of a log may cover any length of time.
-fn stage_times(hop: Hop, period: Span) -> Text {
-  start = if hop.span.start == period.start { "the start" } else { times.format(hop.span.start) }
-  end = if hop.span.end == period.end { "the end" } else { times.format(hop.span.end) }
+fn stage_times(hop: Hop, searched: Span) -> Text {
+  start = if hop.span.start == searched.start { "the start" } else { times.format(hop.span.start) }
+  end = if hop.span.end == searched.end { "the end" } else { times.format(hop.span.end) }
   "from {start} to {end}"
 }
 

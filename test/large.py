@@ -36,6 +36,7 @@ write_chain(50)
 sweep = ["0" * n + "1" + "0" * (49 - n) for n in range(50)]
 pack("long", sweep * 2000)
 assert run("routes", "long", "lab").count("p0 to p50, in 50 stages\n") == 2000
+assert run("routes", "long", "lab", "--since", at(99_999)).count("p0 to p50, in 50 stages\n") == 1
 
 # The whole row is filled and sealed before its last valve opens.
 write_chain(65535)

@@ -29,6 +29,10 @@ expect_exit 0 "$PROGRAM" routes log "$example/lab.txt"
 expect_text out '1 route through open valves, and 0 through unknown ones'
 expect_text out 'waits in transfer-line for 2m0s'
 
+# The line was filled and sealed before this period, and vented in it.
+expect_exit 0 "$PROGRAM" routes log "$example/lab.txt" --since 2027-01-08T09:11:00Z
+expect_text out 'waits in transfer-line for 2m0s'
+
 # Overwrite a byte of the second record. The next snapshot is the fifth record.
 printf x | dd of=log bs=1 seek=25 conv=notrunc 2> /dev/null
 expect_exit 1 "$PROGRAM" states log
