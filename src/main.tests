@@ -423,6 +423,17 @@ test "before the log's start, gas is followed from --since" with scenarios {
   })
 }
 
+test "both counts of routes group their digits" with scenarios {
+  // The valve is open at every even millisecond, and each record between those is lost.
+  frames = frames_of(List.filled_by(2001, time => scan(time, "1")), 1)
+  with_tool(() => {
+    write_file("log", joined(List.filled_by(1001, n => frames[2 * n])))
+    write_file("lab", "tank dewar\nvent roof\nvalve 0 relief dewar roof")
+    expect run_command("routes log lab").stdout.lines()[0]
+      == "From {at(0)} through {at(2)}: 1,001 routes through open valves, and 1,000 through unknown ones."
+  })
+}
+
 test "routes refuses an empty period, and a place that isn't a tank" with scenarios {
   with_logs(() => {
     expect run_command("routes log lab --since {at(5)}")
