@@ -29,4 +29,5 @@
 - Of several ways to the same vent valve at the same time, only one need be shown.
 - Routes through unknown valves are reported as well as those through open ones, and never in their place.
 - Routes are listed in the order in which they reach the vent.
+- The first line of `routes` gives the period that was asked for, and counts only the routes that are listed. Both counts group their digits, as in 1,898.
 - Times are whole milliseconds from 1970 to 9999, and are printed in UTC. A finer one is refused. A leap second is read as the second after it.

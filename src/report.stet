@@ -83,7 +83,7 @@ pub fn route_count(routes: [Route], period: Span) -> Text {
   uncertain = routes.count(found => not found.is_all_open())
   "From {times.format(period.start)} through {times.format(period.end - 1)}: "
     + "{(routes.size - uncertain).with_noun("route", "routes")} through open valves, "
-    + "and {uncertain} through unknown ones.\n"
+    + "and {uncertain.with_commas()} through unknown ones.\n"
 }
 
 // Prints a line for each stage, and says how long the gas waits between them.
