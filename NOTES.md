@@ -1,12 +1,7 @@
 # Notes
 
 ## Open questions
-- **What is the log's real format?** The spec gives none, and has us write the old C module. So the format is the one in legacy/valvelog.h. If the lab has logs in another, src/records.stet is the part to change.
-- **Which routes are wanted?** A diagram can have too many to list. For each tank and each valve to the vent, one route is reported every time that gas which left the tank since the last report could get out there, and every time that a place which still holds the tank's gas is opened to it. So if two pipes are vented at the same instant, or are joined first, only one may be named. The alternative is a route for each pipe, which is far longer.
-- **What does "compares valve states" compare?** It could be the two readers or two times, so there's a command for each.
-- **Does the last state outlast the log?** A log that was cut between two records looks whole, so we say no: valves are unknown before its first record and after its last.
-- **Where does a log end if it has no snapshot after its last damage?** We say a millisecond after its last good record, even if later toggles can be read. So a later time is called outside the log, and a later `--since` is refused unless `--until` is given. The alternative is to end at the last readable record, with the valves unknown.
-- **Can records from two logs get into one file?** The format doesn't say which log a record is from. So another log's record passes as intact if its sequence number, time and valves fit, and can give wrong states. Ruling that out would take a new format.
+None.
 
 ## Rules that must always hold
 1. Every reported route leads from a tank to the vent, and gets there within the period, through valves that were open, or unknown, in the required time order.
@@ -18,15 +13,20 @@
 7. Narrowing the period never hides a loss. If the whole log shows a tank's gas getting out through a vent valve at some time, so does every period that includes that time.
 
 ## Other rules
+- The log's format is the old C module's, in legacy/valvelog.h. It doesn't say which log a record is from, so another log's record passes as intact if its sequence number, time and valves fit, and can give wrong states.
+- Valve states are compared in two ways: between the two readers by `compare`, and between two times by `changes`.
+- Valves are unknown before a log's first record and after its last, since a log that was cut between two records looks whole.
 - A record that's missing, repeated, no later than the one before, or wrong about the number of valves counts as damaged.
 - A damaged record's time can't be trusted, so the valves are unknown from a millisecond after the last good record. Damage at the start of a log is listed a millisecond before its first good snapshot.
+- A log with no snapshot after its last damage ends a millisecond after its last good record, even if later toggles can be read. So a later time is outside the log, and a later `--since` is refused unless `--until` is given.
 - A log with no readable snapshot is refused.
 - The valves in one record change at the same instant. A valve that opened and closed between two records can't be seen.
 - Gas crosses a valve either way and at once, and can wait in a pipe or another tank for any length of time. Pressure and volume aren't considered.
 - A diagram may have several vents. Gas never comes back from one, so sharing a vent doesn't connect two places.
 - A valve that the diagram leaves out is ignored, with a warning.
 - A pipe holds a tank's gas until it's open to a vent, through valves that are known to be open, while it's cut off from that tank. If it's vented again without being refilled, that's reported only if it's through another vent valve, which nothing as recent has used.
-- Of several ways to the same vent valve at the same time, only one need be shown.
+- For each tank and each valve to the vent, one route is reported every time that gas which left the tank since the last report could get out there, and every time that a place which still holds the tank's gas is opened to it.
+- Of several ways to the same vent valve at the same time, only one need be shown. So if two pipes are vented at the same instant, or are joined first, naming one is enough.
 - Routes through unknown valves are reported as well as those through open ones, and never in their place.
 - Routes are listed in the order in which they reach the vent.
 - The first line of `routes` gives the period that was asked for, and counts only the routes that are listed. Both counts group their digits, as in 1,898.
