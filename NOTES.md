@@ -11,6 +11,9 @@ None.
 5. On an intact log, every state matches the old reader's exactly.
 6. A log that already exists is never changed.
 7. Narrowing the period never hides a loss. If the whole log shows a tank's gas getting out through a vent valve at some time, so does every period that includes that time.
+8. An opening is set aside as routine only if the log shows that it closed within its limit. No damage, period or choice of tank makes a longer one look routine.
+9. Each route that `routes` lists belongs to exactly one opening, listed or routine.
+10. However a log is damaged, the time that tanks really drained through an outlet in the period is at least its total draining, and at most that plus its total unknown.
 
 ## Other rules
 - The log's format is the old C module's, in legacy/valvelog.h. It doesn't say which log a record is from, so another log's record passes as intact if its sequence number, time and valves fit, and can give wrong states.
@@ -30,4 +33,8 @@ None.
 - Routes through unknown valves are reported as well as those through open ones, and never in their place.
 - Routes are listed in the order in which they reach the vent.
 - The first line of `routes` gives the period that was asked for, and counts only the routes that are listed. Both counts group their digits, as in 1,898.
+- A valve between two vents is an outlet, so it may have a `routine` line. No route uses it, so none of its openings counts.
+- An opening that starts at the period's last instant counts, though all its lengths are 0s.
+- Openings that are printed as from "the start" have the same start, when a tie is broken.
+- An opening's "gas from" and its `?` marks go by the routes that are listed for the period, and not by those that were over before it.
 - Times are whole milliseconds from 1970 to 9999, and are printed in UTC. A finer one is refused. A leap second is read as the second after it.
