@@ -4,14 +4,28 @@
 //   pipe line
 //   vent roof
 //   valve 0 fill dewar line  # bit 0 of the log is the valve "fill", between dewar and line
+//   valve 1 purge line roof
+//   routine purge 60         # it's routine for this outlet to be open for up to 60 seconds
 
 pub type Kind = tank | pipe | vent
 
 pub data Place { name: Text, kind: Kind }
 
+const max_routine_seconds = 86400
+
+pub type RoutineSeconds = Int where 1 <= it <= max_routine_seconds
+
 // `number` is the valve's bit in the log. Its two ends are indexes of places, and gas can go either
 // way between them.
-pub data Valve { number: Size, name: Text, one_end: Size, other_end: Size }
+pub data Valve {
+  number: Size,
+  name: Text,
+  one_end: Size,
+  other_end: Size,
+
+  // The longest opening that's routine, if it's an outlet with a `routine` line.
+  routine_seconds: RoutineSeconds? = none,
+}
 
 pub fn Valve.across_from(self, place: Size) -> Size {
   if place == @one_end { @other_end } else { @one_end }
@@ -29,8 +43,9 @@ pub fn parse(text: Str, logged_valves: Size) -> Diagram {
   }
 
   var draft = Draft { logged_valves }
-  each_statement(text, words => if words[0] != "valve" { draft.add_place(words) })
+  each_statement(text, words => if words[0] is not "valve" | "routine" { draft.add_place(words) })
   each_statement(text, words => if words[0] == "valve" { draft.add_valve(words) })
+  each_statement(text, words => if words[0] == "routine" { draft.add_routine(words) })
   for kind in [Kind.tank, :vent] {
     if not draft.places.any(place => place.kind == kind) {
       fail Error { line: none, message: "it has no {kind.name}" }
@@ -81,14 +96,14 @@ type Draft {
   places: List<Place> = [],
   valves: List<Valve> = [],
   place_indexes: Map<Text, Size> = Map(),
-  valve_names: Set<Text> = Set(),
+  valve_indexes: Map<Text, Size> = Map(),
   valve_numbers: Set<Size> = Set(),
 }
   claim every valve in @valves { valve.number < @logged_valves }
 
 fn Draft.add_place(edit self, words: [Str]) {
   kind = Kind.from_name(words[0])
-    else fail Mistake { message: "expected tank, pipe, vent or valve" }
+    else fail Mistake { message: "expected tank, pipe, vent, valve or routine" }
   [_, name] = words else fail Mistake { message: "expected `{kind.name} NAME`" }
   check_name(name)
   if @place_indexes.has(name) {
@@ -108,7 +123,7 @@ fn Draft.add_valve(edit self, words: [Str]) {
 
   check_name(name)
   if @valve_numbers.has(number) { fail Mistake { message: "there's already a valve {number}" } }
-  if @valve_names.has(name) {
+  if @valve_indexes.has(name) {
     fail Mistake { message: "there's already a valve named {name}" }
   }
 
@@ -116,9 +131,30 @@ fn Draft.add_valve(edit self, words: [Str]) {
     fail Mistake { message: "a valve needs two different places" }
   }
 
+  @valve_indexes[name] = @valves.size
   @valves.push(Valve { number, name, one_end: @find(one_place), other_end: @find(other_place) })
   @valve_numbers.add(number)
-  @valve_names.add(name)
+}
+
+fn Draft.add_routine(edit self, words: [Str]) {
+  [_, name, digits] = words else fail Mistake { message: "expected `routine OUTLET SECONDS`" }
+  index = @valve_indexes.get(name) else fail Mistake { message: "no valve is named {name}" }
+  edit valve = @valves[index]
+  if @places[valve.one_end].kind != :vent and @places[valve.other_end].kind != :vent {
+    fail Mistake { message: "{name} isn't an outlet, since neither of its ends is a vent" }
+  }
+
+  if valve.routine_seconds is not none {
+    fail Mistake { message: "there's already a routine line for {name}" }
+  }
+
+  valve.routine_seconds = routine_seconds(digits) else fail Mistake {
+    message: "the seconds must be a whole number from 1 to {max_routine_seconds}",
+  }
+}
+
+fn routine_seconds(digits: Str) -> RoutineSeconds? {
+  RoutineSeconds.of(try digits.parse_digits(10))
 }
 
 fn Draft.logged_number(self, digits: Str) -> Size? {

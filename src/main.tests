@@ -202,6 +202,18 @@ test "a wrong diagram is refused, and an incomplete one gets a warning" with sce
   })
 }
 
+test "routes and connections check routine lines, and otherwise ignore them" with scenarios {
+  with_logs(() => {
+    write_file("routine", "{lab}\nroutine relief 60")
+    write_file("wrong", "{lab}\nroutine fill 60")
+    for (command, time) in [("routes", ""), ("connections", at(4))] {
+      expect run_command("{command} log routine {time}") == run_command("{command} log lab {time}")
+      expect run_command("{command} log wrong {time}")
+        == refusal("wrong: line 8: fill isn't an outlet, since neither of its ends is a vent")
+    }
+  })
+}
+
 test "routes reports staged and direct routes" with scenarios {
   with_logs(() => {
     expect run_command("routes log lab") == CommandResult {
