@@ -131,3 +131,34 @@ pub fn Timeline.steady_span(self, valve: Size, time: Int, period: Span) -> Span 
 
   @tracks[valve].steady_span(time, period)
 }
+
+// Returns the longest part of `period` around `time` in which the valve is open or unknown.
+pub fn Timeline.unclosed_span(self, valve: Size, time: Int, period: Span) -> Span {
+  require valve < @valve_count()
+  require period.has(time) and @state_at(valve, time) != :closed
+
+  var span = @steady_span(valve, time, period)
+  while span.start > period.start and @state_at(valve, span.start - 1) != :closed {
+    span.start = @steady_span(valve, span.start - 1, period).start
+  }
+
+  while span.end < period.end and @state_at(valve, span.end) != :closed {
+    span.end = @steady_span(valve, span.end, period).end
+  }
+
+  span
+}
+
+// Returns how many of the period's milliseconds the valve spends in this state.
+pub fn Timeline.time_in(self, valve: Size, state: State, period: Span) -> Int {
+  require valve < @valve_count()
+
+  var total = 0, time = period.start
+  while time < period.end {
+    end = @steady_span(valve, time, period).end
+    if @state_at(valve, time) == state { total += end - time }
+    time = end
+  }
+
+  total
+}

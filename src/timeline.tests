@@ -20,3 +20,26 @@ test "a timeline agrees with a table of every valve at every time" (
     expect timeline.steady_span(0, time, Span { start: 0, end: 8 }) == Span { start, end }
   }
 }
+
+test "stretches and lengths agree with a list of states" (
+  states: [State; 8],
+  start: Tick,
+  last: Tick,
+) {
+  var timeline = Timeline.new(1)
+  for time, state in states { timeline.set_from(0, time, state) }
+
+  period = Span { start, end: last + 1 }
+  within = states[start..max(start, period.end)]
+  for state in State.all {
+    expect timeline.time_in(0, state, period) == within.count(other => other == state)
+  }
+
+  for time in period.start..period.end {
+    if states[time] == :closed { continue }
+    var expected = Span { start: time, end: time }
+    while expected.start > start and states[expected.start - 1] != :closed { expected.start -= 1 }
+    while expected.end < period.end and states[expected.end] != :closed { expected.end += 1 }
+    expect timeline.unclosed_span(0, time, period) == expected
+  }
+}

@@ -54,3 +54,33 @@ test "a time between milliseconds is refused, however many digits it takes" {
 pub data Span { start: Int, end: Int }
 
 pub fn Span.has(self, ms: Int) -> Bool { @start <= ms < @end }
+
+// Returns how many of the period's milliseconds are in at least one of the spans.
+pub fn time_covered(spans: [Span], period: Span) -> Int {
+  var total = 0, counted_until = period.start
+  for span in spans.sorted_by(span => span.start) {
+    (start, end) = (max(span.start, counted_until), min(span.end, period.end))
+    if start < end {
+      total += end - start
+      counted_until = end
+    }
+  }
+
+  total
+}
+
+type Tick = Int where 0 <= it <= 9
+
+test "each millisecond that's covered counts once" (
+  ends: List<(Tick, Tick)>,
+  start: Tick,
+  end: Tick,
+) {
+  spans = ends.map(pair => Span { start: pair.0, end: pair.1 })
+  var expected = 0
+  for time in start..end {
+    if spans.any(span => span.has(time)) { expected += 1 }
+  }
+
+  expect time_covered(spans, Span { start, end }) == expected
+}
