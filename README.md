@@ -23,6 +23,7 @@ You need a C compiler. `stet build` writes tmp/main, which needs tmp/main.foreig
 | Command | What it does |
 |-|-|
 | `routes LOG DIAGRAM [--tank NAME] [--since TIME] [--until TIME]` | Lists the routes from tanks to the vent. A valve that was unknown is marked `?`. |
+| `openings LOG DIAGRAM [--tank NAME] [--since TIME] [--until TIME]` | Lists the vent openings that those routes get out in, worst first, and sets the routine ones aside. |
 | `connections LOG DIAGRAM TIME` | Lists the tanks and pipes that were connected. |
 | `states LOG [--at TIME]` | Prints the valves at each record: 1 open, 0 closed, ? unknown. |
 | `changes LOG BEFORE AFTER` | Lists the valves that differ between two times. |
@@ -41,6 +42,36 @@ scans. legacy/valvelog.h describes the log.
 The exit code is 0 for success, 1 if the log is damaged (the output is still complete, and standard
 error says where), 2 for bad input, 3 if the output couldn't be written, and 4 if the readers differ.
 A closed pipe, as after `| head`, ends it quietly with 141.
+
+### Openings
+    $ tmp/main openings tmp/day.log example/lab.txt
+    From 2027-01-08T09:00:00.000Z through 2027-01-08T10:00:00.000Z: 1 opening to look into, and 0 routine.
+
+    purge to roof, from 2027-01-08T09:12:00.000Z to 2027-01-08T09:13:00.000Z
+      open 1m0s, draining 0s, unknown 0s
+      gas from dewar
+
+    Totals
+      purge: 1 opening (0 routine), open 1m0s, draining 0s, unknown 0s
+
+An outlet is a valve to a vent, and an opening is an unbroken stretch in which it's open or unknown.
+It counts only if `routes`, with the same options, lists a route that gets out during it. Its times
+are the true ones, with "the start" and "the end" as in a route. Its lengths count only the time
+between the period's two ends, so 09:00 through 10:00 is 1h0m0s:
+- **open:** the outlet was known to be open.
+- **draining:** valves known to be open led from a tank out through it. Time counts once, however
+  many tanks drained. With `--tank`, only that tank counts.
+- **unknown:** the outlet was unknown.
+
+The longest draining plus unknown comes first. Ties go to the earlier start, and then to the
+diagram's order. "gas from" names the tanks of the opening's routes, each with its own draining time
+unless that's zero. A tank is marked `?` if all its routes there use unknown valves.
+
+A line such as `routine purge 30`, anywhere in the diagram, makes an opening of that outlet routine
+if it lasted 30 seconds or less and no part of it is unknown, whether or not a tank drained. An
+outlet may have one such line, for 1 to 86400 whole seconds. The whole opening is judged, even where
+the period cuts it, and one that's open at the log's first or last record is never routine. Routine
+openings aren't listed, but they're in the totals.
 
 ## How sure it is
 The proofs are about calls that return, so they don't rule out a crash. They stop at the valves'

@@ -12,3 +12,6 @@ valve 2 boil-off cryostat      return-line
 valve 3 recovery return-line   bag
 valve 4 purge    transfer-line roof
 valve 5 relief   return-line   roof
+
+# `openings` sets aside a purge that lasts for 30 seconds or less.
+routine purge 30

@@ -6,7 +6,8 @@ import ./comparison
 import ./connections
 import ./diagram { Diagram }
 import ./legacy { SnapshotInterval }
-import ./losses
+import ./losses { Losses }
+import ./openings
 import ./packing
 import ./reader { ValveLog }
 import ./report
@@ -17,6 +18,9 @@ import ./times { Span, Time }
 type Command =
   // list the routes from tanks to the vent
   | routes(log: cli.File, diagram: cli.File, RoutesOptions)
+  // list the vent openings, worst first, and set aside those that
+  // are within a DIAGRAM line such as `routine purge 60` (seconds)
+  | openings(log: cli.File, diagram: cli.File, RoutesOptions)
   | connections(log: cli.File, diagram: cli.File, at: When)  // list what was connected at a time
   | states(log: cli.File, StatesOptions)  // print each valve: 1 open, 0 closed, ? unknown
   | changes(log: cli.File, before: When, after: When)  // compare the valves at two times
@@ -154,15 +158,38 @@ fn chosen_period(log: ValveLog, options: RoutesOptions) -> Span {
   Span { start: first, end: last + 1 }
 }
 
-fn routes(log_file: cli.File, diagram_file: cli.File, options: RoutesOptions) -> Exit {
+// What `routes` and `openings` both report on.
+data Findings { log: ValveLog, plumbing: Diagram, period: Span, lost: Losses }
+
+fn follow_gas(log_file: cli.File, diagram_file: cli.File, options: RoutesOptions) -> Findings {
   log = read_log(log_file)
   plumbing = read_diagram(diagram_file, log)
   tanks = chosen_tanks(plumbing, options.tank)
   period = chosen_period(log, options)
   lost = losses.find(plumbing, log, tanks, period)
+  Findings { log, plumbing, period, lost }
+}
+
+fn routes(findings: Findings) -> Exit {
+  Findings { log, plumbing, period, lost } = findings
   print(add => {
     add(report.route_count(lost.routes, period))
     for route in lost.routes { add(report.route(plumbing, route, lost.searched)) }
+  })
+
+  exit_for(log)
+}
+
+fn openings(findings: Findings) -> Exit {
+  Findings { log, plumbing, period, lost } = findings
+  found = openings.find(plumbing, log.timeline, lost, period)
+  print(add => {
+    add(report.opening_count(found, period))
+    for opening in openings.to_look_into(found) {
+      add(report.opening(plumbing, opening, lost.searched))
+    }
+
+    add(report.totals(plumbing, openings.totals(found)))
   })
 
   exit_for(log)
@@ -222,7 +249,8 @@ fn pack(scans: cli.FileOrDash, log: cli.File, options: PackOptions) -> Exit {
 
 fn run(command: Command) -> Exit {
   match command {
-    :routes(log, diagram, options) => routes(log, diagram, options)
+    :routes(log, diagram, options) => routes(follow_gas(log, diagram, options))
+    :openings(log, diagram, options) => openings(follow_gas(log, diagram, options))
     :connections(log, diagram, at) => connections(log, diagram, at)
     :states(log, options) => states(log, options)
     :changes(log, before, after) => changes(log, before, after)

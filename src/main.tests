@@ -494,6 +494,240 @@ test "each wait runs from the end of the stage just before it" with scenarios {
   })
 }
 
+// A day of purges, some of them too long, on which the relief valve is left open at 22:00.
+fn with_purges(scene: fn()) {
+  plumbing = """
+    routine purge 60  # after each fill
+    tank dewar
+    tank cryostat
+    pipe line
+    pipe header
+    vent roof
+    valve 3 relief header roof
+    valve 0 fill dewar line
+    valve 1 purge roof line
+    valve 2 boil-off cryostat header
+    valve 4 inlet line cryostat
+    routine relief 30
+    """
+  scans = """
+    2027-01-08T08:00:00Z 00000
+    2027-01-08T08:30:00Z 01000
+    2027-01-08T08:35:00Z 00000
+    2027-01-08T09:00:00Z 10001
+    2027-01-08T09:30:00Z 00000
+    2027-01-08T09:32:00Z 01000
+    2027-01-08T09:33:00Z 00000
+    2027-01-08T11:00:00Z 10000
+    2027-01-08T11:10:00Z 00000
+    2027-01-08T11:12:00Z 01000
+    2027-01-08T11:13:00.001Z 00000
+    2027-01-08T14:00:00Z 11000
+    2027-01-08T14:10:00Z 01000
+    2027-01-08T14:20:00Z 00000
+    2027-01-08T16:00:00Z 11000
+    2027-01-08T16:00:45Z 00000
+    2027-01-08T21:00:00Z 00100
+    2027-01-08T22:00:00Z 00110
+    2027-01-08T22:30:00Z 10111
+    2027-01-08T23:00:00Z 00110
+    2027-01-08T23:30:00Z 00000
+    2027-01-08T23:44:40Z 01000
+    2027-01-08T23:45:00Z 01000
+    """
+
+  with_tool(() => {
+    write_file("lab", plumbing)
+    expect run_command("pack - log", input: scans) == CommandResult {}
+    scene()
+  })
+}
+
+test "openings lists the worst first, and sets the routine ones aside" with scenarios {
+  with_purges(() => {
+    expect run_command("openings log lab") == CommandResult {
+      stdout: """
+        From 2027-01-08T08:00:00.000Z through 2027-01-08T23:45:00.000Z: 4 openings to look into, and 2 routine.
+
+        relief to roof, from 2027-01-08T22:00:00.000Z to 2027-01-08T23:30:00.000Z
+          open 1h30m0s, draining 1h30m0s, unknown 0s
+          gas from dewar (30m0s), cryostat (1h30m0s)
+
+        purge to roof, from 2027-01-08T14:00:00.000Z to 2027-01-08T14:20:00.000Z
+          open 20m0s, draining 10m0s, unknown 0s
+          gas from dewar (10m0s), cryostat
+
+        purge to roof, from 2027-01-08T11:12:00.000Z to 2027-01-08T11:13:00.001Z
+          open 1m0.001s, draining 0s, unknown 0s
+          gas from dewar, cryostat
+
+        purge to roof, from 2027-01-08T23:44:40.000Z to the end
+          open 20s, draining 0s, unknown 0s
+          gas from dewar, cryostat
+
+        Totals
+          relief: 1 opening (0 routine), open 1h30m0s, draining 1h30m0s, unknown 0s
+          purge: 5 openings (2 routine), open 23m5.001s, draining 10m45s, unknown 0s
+
+        """,
+    }
+  })
+}
+
+test "openings measures within the period, and judges the whole opening" with scenarios {
+  with_purges(() => {
+    expect run_command("openings log lab --since 2027-01-08T16:00:15Z --until 2027-01-08T22:00:20Z")
+      == CommandResult {
+        stdout: """
+          From 2027-01-08T16:00:15.000Z through 2027-01-08T22:00:20.000Z: 1 opening to look into, and 1 routine.
+
+          relief to roof, from 2027-01-08T22:00:00.000Z to the end
+            open 20s, draining 20s, unknown 0s
+            gas from dewar, cryostat (20s)
+
+          Totals
+            relief: 1 opening (0 routine), open 20s, draining 20s, unknown 0s
+            purge: 1 opening (1 routine), open 30s, draining 30s, unknown 0s
+
+          """,
+      }
+  })
+}
+
+test "openings counts only the tank that's named" with scenarios {
+  with_purges(() => {
+    expect run_command("openings log lab --tank dewar --since 2027-01-08T22:45:00Z")
+      == CommandResult {
+        stdout: """
+          From 2027-01-08T22:45:00.000Z through 2027-01-08T23:45:00.000Z: 2 openings to look into, and 0 routine.
+
+          relief to roof, from 2027-01-08T22:00:00.000Z to 2027-01-08T23:30:00.000Z
+            open 45m0s, draining 15m0s, unknown 0s
+            gas from dewar (15m0s)
+
+          purge to roof, from 2027-01-08T23:44:40.000Z to the end
+            open 20s, draining 0s, unknown 0s
+            gas from dewar
+
+          Totals
+            relief: 1 opening (0 routine), open 45m0s, draining 15m0s, unknown 0s
+            purge: 1 opening (0 routine), open 20s, draining 0s, unknown 0s
+
+          """,
+      }
+  })
+}
+
+test "openings runs on past the log's end, where the outlets are unknown" with scenarios {
+  with_purges(() => {
+    expect run_command("openings log lab --since 2027-01-08T23:40:00Z --until 2027-01-09T00:15:00Z")
+      == CommandResult {
+        stdout: """
+          From 2027-01-08T23:40:00.000Z through 2027-01-09T00:15:00.000Z: 2 openings to look into, and 0 routine.
+
+          purge to roof, from 2027-01-08T23:44:40.000Z to the end
+            open 20.001s, draining 0s, unknown 29m59.999s
+            gas from dewar, cryostat
+
+          relief to roof, from 2027-01-08T23:45:00.001Z to the end
+            open 0s, draining 0s, unknown 29m59.999s
+            gas from dewar?, cryostat?
+
+          Totals
+            relief: 1 opening (0 routine), open 0s, draining 0s, unknown 29m59.999s
+            purge: 1 opening (0 routine), open 20.001s, draining 0s, unknown 29m59.999s
+
+          """,
+        stderr: outside_warning,
+      }
+  })
+}
+
+test "openings prints one line if no opening counts" with scenarios {
+  with_purges(() => {
+    expect run_command("openings log lab --since 2027-01-08T08:00:00Z --until 2027-01-08T09:31:00Z")
+      == CommandResult {
+        stdout: """
+          From 2027-01-08T08:00:00.000Z through 2027-01-08T09:31:00.000Z: 0 openings to look into, and 0 routine.
+
+          """,
+      }
+  })
+}
+
+test "routes still lists a routine opening's route" with scenarios {
+  with_purges(() => {
+    expect run_command("routes log lab --since 2027-01-08T16:00:00Z --until 2027-01-08T17:00:00Z")
+      == CommandResult {
+        stdout: """
+          From 2027-01-08T16:00:00.000Z through 2027-01-08T17:00:00.000Z: 1 route through open valves, and 0 through unknown ones.
+
+          dewar to roof, directly
+            from 2027-01-08T16:00:00.000Z to 2027-01-08T16:00:45.000Z: dewar -[fill]-> line -[purge]-> roof
+
+          """,
+      }
+  })
+}
+
+test "openings refuses a routine line for a valve that isn't an outlet" with scenarios {
+  with_purges(() => {
+    write_file(
+      "wrong",
+      """
+        tank dewar
+        tank cryostat
+        pipe line
+        pipe header
+        vent roof
+        valve 3 relief header roof
+        valve 0 fill dewar line
+        valve 1 purge roof line
+        valve 2 boil-off cryostat header
+        valve 4 inlet line cryostat
+        routine fill 60
+        """,
+    )
+    expect run_command("openings log wrong")
+      == refusal("wrong: line 11: fill isn't an outlet, since neither of its ends is a vent")
+  })
+}
+
+test "openings has the refusals, warnings and exit codes of routes" with scenarios {
+  with_logs(() => {
+    write_file("partial", "tank dewar\nvent roof\nvalve 1 relief dewar roof")
+    for arguments in [
+      "damaged lab",
+      "log partial",
+      "lab lab",
+      "log nothing",
+      "log lab --tank line",
+      "log lab --since {at(0)}",
+      "log lab --since {at(5)}",
+    ] {
+      (ran, expected) = (run_command("openings {arguments}"), run_command("routes {arguments}"))
+      expect ran.stderr == expected.stderr and not ran.stderr.is_empty()
+      expect ran.exit_code == expected.exit_code
+      expect ran.stdout.is_empty() == expected.stdout.is_empty()
+    }
+  })
+}
+
+test "the counts of openings group their digits" with scenarios {
+  // Every other opening lasts for two seconds, and the rest for one.
+  cycle: List<Str> = ["0", "1", "0", "1", "1"]
+  scans = List.filled_by(5001, second => scan(second * 1000, cycle[second % 5]))
+  with_tool(() => {
+    write_file("log", joined(frames_of(scans, 100)))
+    write_file("lab", "tank dewar\nvent roof\nvalve 0 relief dewar roof\nroutine relief 1")
+    stdout = run_command("openings log lab").stdout
+    expect stdout.lines()[0]
+      == "From {at(0)} through {at(5000)}: 1,000 openings to look into, and 1,000 routine."
+    expect stdout.lines().last()
+      == "  relief: 2,000 openings (1,000 routine), open 50m0s, draining 50m0s, unknown 0s"
+  })
+}
+
 // Writes the inquiry's log with the C writer, and cuts the record of each row that's unknown. The
 // rows from there to the next snapshot become unknown too, and all are moved to begin at `start`.
 fn write_log(edit inquiry: Inquiry, snapshot_every: ShortInterval, start: Size = 0) {

@@ -101,3 +101,30 @@ fn sources(escapes: [Escape], period: Span) -> List<Source> {
     is_certain: own.any(escape => escape.is_all_open),
   })
 }
+
+// Returns the openings that aren't routine, worst first.
+pub fn to_look_into(openings: [Opening]) -> List<Opening> {
+  var listed = openings.filter(opening => not opening.is_routine)
+  listed.sort_by(opening => (-opening.worst_case(), opening.span.start, opening.outlet))
+  listed
+}
+
+// The longest that tanks may have drained.
+fn Opening.worst_case(self) -> Int { @lengths.draining + @lengths.unknown }
+
+// One outlet's openings. `count` and `lengths` include the routine ones.
+pub data Total { outlet: Size, count: Int, routine: Int, lengths: Lengths }
+
+// Each outlet's openings have to be together, as `find` returns them.
+pub fn totals(openings: [Opening]) -> List<Total> {
+  openings.chunks_by(opening => opening.outlet).map(own => Total {
+    outlet: own[0].outlet,
+    count: own.size,
+    routine: own.count(opening => opening.is_routine),
+    lengths: Lengths {
+      open: own.sum(opening => opening.lengths.open),
+      draining: own.sum(opening => opening.lengths.draining),
+      unknown: own.sum(opening => opening.lengths.unknown),
+    },
+  })
+}

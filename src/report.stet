@@ -3,8 +3,9 @@ import time as calendar
 import ./comparison { Comparison, Finding }
 import ./connections { Group }
 import ./diagram { Diagram }
+import ./openings { Lengths, Opening, Source, Total }
 import ./reader { Damage }
-import ./route { Hop, Route }
+import ./route { Route }
 import ./timeline { State }
 import ./times { Span }
 
@@ -81,7 +82,7 @@ fn names(diagram: Diagram, places: [Size]) -> Text {
 
 pub fn route_count(routes: [Route], period: Span) -> Text {
   uncertain = routes.count(found => not found.is_all_open())
-  "From {times.format(period.start)} through {times.format(period.end - 1)}: "
+  "{period_times(period)}: "
     + "{(routes.size - uncertain).with_noun("route", "routes")} through open valves, "
     + "and {uncertain.with_commas()} through unknown ones.\n"
 }
@@ -97,11 +98,9 @@ pub fn route(diagram: Diagram, found: Route, searched: Span) -> Text {
   for index, stage in stages {
     place = diagram.places[stage[0].source].name
     wait = if index == 0 { 0 } else { stage[0].span.start - stages[index - 1][0].span.end }
-    if wait > 0 {
-      text.add("    waits in {place} for {calendar.format_duration(Duration.from_ms(wait))}\n")
-    }
+    if wait > 0 { text.add("    waits in {place} for {duration(wait)}\n") }
 
-    text.add("  {stage_times(stage[0], searched)}: {place}")
+    text.add("  {span_times(stage[0].span, searched)}: {place}")
     for hop in stage {
       mark = if hop.state == :unknown { "?" } else { "" }
       text.add(" -[{diagram.valves[hop.valve].name}{mark}]-> {diagram.places[hop.target].name}")
@@ -113,11 +112,52 @@ pub fn route(diagram: Diagram, found: Route, searched: Span) -> Text {
   text
 }
 
+pub fn opening_count(openings: [Opening], period: Span) -> Text {
+  routine = openings.count(found => found.is_routine)
+  "{period_times(period)}: {(openings.size - routine).with_noun("opening", "openings")} to look into, "
+    + "and {routine.with_commas()} routine.\n"
+}
+
+pub fn opening(diagram: Diagram, found: Opening, searched: Span) -> Text {
+  outlet = diagram.valves[found.outlet]
+  vent = if diagram.is_vent(outlet.one_end) { outlet.one_end } else { outlet.other_end }
+  "\n{outlet.name} to {diagram.places[vent].name}, {span_times(found.span, searched)}\n"
+    + "  {lengths(found.lengths)}\n"
+    + "  gas from {found.sources.map(tank => source(diagram, tank)).join(", ")}\n"
+}
+
+fn source(diagram: Diagram, from: Source) -> Text {
+  mark = if from.is_certain { "" } else { "?" }
+  draining = if from.draining == 0 { "" } else { " ({duration(from.draining)})" }
+  "{diagram.places[from.tank].name}{mark}{draining}"
+}
+
+pub fn totals(diagram: Diagram, outlets: [Total]) -> Text {
+  if outlets.is_empty() { return "" }
+  var text = "\nTotals\n"
+  for total in outlets {
+    count = "{total.count.with_noun("opening", "openings")} ({total.routine.with_commas()} routine)"
+    text.add("  {diagram.valves[total.outlet].name}: {count}, {lengths(total.lengths)}\n")
+  }
+
+  text
+}
+
+fn lengths(ms: Lengths) -> Text {
+  "open {duration(ms.open)}, draining {duration(ms.draining)}, unknown {duration(ms.unknown)}"
+}
+
+fn duration(ms: Int) -> Text { calendar.format_duration(Duration.from_ms(ms)) }
+
+fn period_times(period: Span) -> Text {
+  "From {times.format(period.start)} through {times.format(period.end - 1)}"
+}
+
 // The ends of the search aren't times at which a valve changed. In particular, damage at either end
 // of a log may cover any length of time.
-fn stage_times(hop: Hop, searched: Span) -> Text {
-  start = if hop.span.start == searched.start { "the start" } else { times.format(hop.span.start) }
-  end = if hop.span.end == searched.end { "the end" } else { times.format(hop.span.end) }
+fn span_times(span: Span, searched: Span) -> Text {
+  start = if span.start == searched.start { "the start" } else { times.format(span.start) }
+  end = if span.end == searched.end { "the end" } else { times.format(span.end) }
   "from {start} to {end}"
 }
 

@@ -33,6 +33,10 @@ expect_text out 'waits in transfer-line for 2m0s'
 expect_exit 0 "$PROGRAM" routes log "$example/lab.txt" --since 2027-01-08T09:11:00Z
 expect_text out 'waits in transfer-line for 2m0s'
 
+# The purge took a minute, which is over its limit.
+expect_exit 0 "$PROGRAM" openings log "$example/lab.txt"
+expect_text out '1 opening to look into, and 0 routine'
+
 # Overwrite a byte of the second record. The next snapshot is the fifth record.
 printf x | dd of=log bs=1 seek=25 conv=notrunc 2> /dev/null
 expect_exit 1 "$PROGRAM" states log
@@ -57,3 +61,4 @@ expect_text err 'no such file or folder'
 
 expect_exit 0 "$PROGRAM" --help
 expect_text out usage
+expect_text out 'openings LOG DIAGRAM'
