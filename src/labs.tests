@@ -138,7 +138,7 @@ pub fn Inquiry.reach(self, origin: Size, time: Int, passable: Str = "1?") -> Lis
 }
 
 // The valves to a vent that gas from this place can get through at one time.
-fn Inquiry.outlets(self, origin: Size, time: Int, passable: Str) -> List<Size> {
+pub fn Inquiry.outlets(self, origin: Size, time: Int, passable: Str) -> List<Size> {
   reached = @reach(origin, time, passable)
   @valves.filter(valve => {
     (inner, outer) = @lab.ends(valve)
