@@ -37,6 +37,7 @@ sweep = ["0" * n + "1" + "0" * (49 - n) for n in range(50)]
 pack("long", sweep * 2000)
 assert run("routes", "long", "lab").count("p0 to p50, in 50 stages\n") == 2000
 assert run("routes", "long", "lab", "--since", at(99_999)).count("p0 to p50, in 50 stages\n") == 1
+assert "v49: 2,000 openings (0 routine), open 33m19s," in run("openings", "long", "lab")
 
 # The whole row is filled and sealed before its last valve opens.
 write_chain(65535)
@@ -45,3 +46,17 @@ routes = run("routes", "wide", "lab")
 assert routes.count("]->") == 65535 and "waits in p65534 for 1s" in routes
 assert run("connections", "wide", "lab", at(0)).count("\n") == 1
 assert run("changes", "wide", at(0), at(2)).count("\n") == 65535
+assert "gas from p0\n" in run("openings", "wide", "lab")
+
+# One opening has 50,000 routes, since its outlet stays open while the tank's valve flaps.
+write_chain(2)
+pack("flapping", ["11", "01"] * 50_000)
+assert "v1: 1 opening (0 routine), open 27h46m39s, draining 13h53m20s," in run(
+    "openings", "flapping", "lab"
+)
+
+# Every valve is an outlet with a routine line.
+outlets = [f"valve {n} v{n} dewar roof\nroutine v{n} 1\n" for n in range(65535)]
+Path("lab").write_text("tank dewar\nvent roof\n" + "".join(outlets))
+pack("outlets", ["0" * 65535, "1" * 65535, "0" * 65535])
+assert "0 openings to look into, and 65,535 routine" in run("openings", "outlets", "lab")
