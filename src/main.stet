@@ -11,6 +11,7 @@ import ./openings
 import ./packing
 import ./reader { ValveLog }
 import ./report
+import ./route
 import ./timeline { State }
 import ./times { Span, Time }
 
@@ -159,7 +160,10 @@ fn chosen_period(log: ValveLog, options: RoutesOptions) -> Span {
 }
 
 // What `routes` and `openings` both report on.
-data Findings { log: ValveLog, plumbing: Diagram, period: Span, lost: Losses }
+type Findings { log: ValveLog, plumbing: Diagram, period: Span, lost: Losses }
+  claim every found in @lost.routes {
+    route.is_possible(found.hops, @plumbing, @log.timeline, @lost.searched)
+  }
 
 fn follow_gas(log_file: cli.File, diagram_file: cli.File, options: RoutesOptions) -> Findings {
   log = read_log(log_file)
@@ -174,7 +178,7 @@ fn routes(findings: Findings) -> Exit {
   Findings { log, plumbing, period, lost } = findings
   print(add => {
     add(report.route_count(lost.routes, period))
-    for route in lost.routes { add(report.route(plumbing, route, lost.searched)) }
+    for found in lost.routes { add(report.route(plumbing, found, lost.searched)) }
   })
 
   exit_for(log)

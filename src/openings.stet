@@ -1,4 +1,6 @@
 // Gathers routes into the openings of the outlets that they get out through.
+part openings_proof
+
 import ./diagram { Diagram, Valve }
 import ./losses { Losses }
 import ./route { Route }
@@ -21,38 +23,122 @@ pub data Lengths { open: Int, draining: Int, unknown: Int }
 // A tank that has a route in an opening. It's certain if one of those uses only open valves.
 pub data Source { tank: Size, draining: Int, is_certain: Bool }
 
+// Whether the route gets out through this opening's outlet, and wholly during it.
+pub spec fn Opening.has(self, found: Route) -> Bool {
+  last = found.last_hop()
+  last.valve == @outlet and @span.start <= last.span.start and last.span.end <= @span.end
+}
+
+// Whether the log shows the outlet closed just before `start` and again at `end`, and open for all
+// the time between, which is no longer than its limit.
+pub spec fn closes_in_time(timeline: Timeline, outlet: Valve, span: Span) -> Bool {
+  outlet.routine_seconds is some(seconds)
+    and span.end - span.start <= 1000 * seconds
+    and span.start > Int.min_value()
+    and timeline.state_at(outlet.number, span.start - 1) == :closed
+    and every time in span.start..span.end { timeline.state_at(outlet.number, time) == :open }
+    and timeline.state_at(outlet.number, span.end) == :closed
+}
+
 // Returns the openings that the routes get out in, in the diagram's order and then in order of
 // time.
 pub fn find(diagram: Diagram, timeline: Timeline, lost: Losses, period: Span) -> List<Opening> {
-  var escapes = lost.routes.map(found => Escape.of(found))
-  escapes.sort_by(escape => (escape.outlet, escape.span.start))
-
-  var openings = List<Opening>(), next = 0
-  while escapes.get(next) is some(first) {
-    (outlet, time) = (first.outlet, first.span.start)
-    valve = diagram.valves[outlet]
-    span = timeline.unclosed_span(valve.number, time, lost.searched)
-    count = escapes[next..].partition_point(
-      other => other.outlet == outlet and other.span.start < span.end
-    )
-    own = escapes[next..next + count]
-    measured = measured_part(span, period)
-    openings.push(Opening {
-      outlet,
-      span,
-      is_routine: is_routine(timeline, valve, time),
-      lengths: Lengths {
-        open: timeline.time_in(valve.number, :open, measured),
-        draining: draining_time(own, measured),
-        unknown: timeline.time_in(valve.number, :unknown, measured),
-      },
-      sources: sources(own, measured),
-    })
-
-    next += count
+  proved require every found in lost.routes {
+    route.is_possible(found.hops, diagram, timeline, lost.searched)
   }
 
+  // Each route belongs to exactly one opening.
+  claim every found in lost.routes { result.count(opening => opening.has(found)) == 1 }
+
+  // Each opening has a route, and is a whole stretch in which its outlet isn't closed.
+  claim every opening in result {
+    any found in lost.routes { opening.has(found) }
+      and timeline.is_unclosed_span(
+        diagram.valves[opening.outlet].number,
+        opening.span,
+        lost.searched,
+      )
+  }
+
+  // An opening is routine just if the log shows that the whole of it was within its limit.
+  claim every opening in result {
+    opening.is_routine == any whole: Span {
+      whole.has(opening.span.start)
+        and closes_in_time(timeline, diagram.valves[opening.outlet], whole)
+    }
+  }
+
+  escapes = sorted_escapes(lost.routes)
+  prove every escape in escapes { escape.is_true(diagram, timeline, lost.searched) }
+  var openings = List<Opening>(), next = 0
+  while escapes.get(next) is some(first) {
+    invariant 0 <= next <= escapes.size
+    invariant every opening in openings { opening.is_true(diagram, timeline, lost.searched) }
+    invariant every opening in openings {
+      any escape in escapes { escape.is_in(opening) }
+    }
+
+    invariant every i in 0..next { openings.count(opening => escapes[i].is_in(opening)) == 1 }
+    invariant every i in next..escapes.size {
+      every opening in openings {
+        opening.ends_before(escapes[i].outlet, escapes[i].span.start)
+      }
+    }
+
+    span =
+      timeline.unclosed_span(diagram.valves[first.outlet].number, first.span.start, lost.searched)
+    var end = next + 1
+    while escapes.get(end) is some(other)
+        and other.outlet == first.outlet
+        and other.span.start < span.end {
+      invariant next < end <= escapes.size
+      invariant every i in next..end {
+        escapes[i].outlet == first.outlet and escapes[i].span.start < span.end
+      }
+
+      end += 1
+    }
+
+    made = Opening.of(diagram, timeline, escapes[next..end], span, period)
+    prove every i in next..end { escapes[i].is_in(made) }
+    prove every i in 0..next { not escapes[i].is_in(made) }
+    prove every i in end..escapes.size {
+      made.ends_before(escapes[i].outlet, escapes[i].span.start)
+    }
+
+    openings.push(made)
+    next = end
+  }
+
+  proof counts_routes(openings, escapes, lost.routes)
   openings
+}
+
+// `escapes` are all those that get out in the span, and have the same outlet.
+fn Opening.of(
+  diagram: Diagram,
+  timeline: Timeline,
+  escapes: [Escape],
+  span: Span,
+  period: Span,
+) -> Opening {
+  claim result.outlet == escapes[0].outlet and result.span == span
+  claim result.is_routine == is_routine(timeline, diagram.valves[result.outlet], span.start)
+
+  outlet = escapes[0].outlet
+  valve = diagram.valves[outlet]
+  measured = measured_part(span, period)
+  Opening {
+    outlet,
+    span,
+    is_routine: is_routine(timeline, valve, span.start),
+    lengths: Lengths {
+      open: timeline.time_in(valve.number, :open, measured),
+      draining: draining_time(escapes, measured),
+      unknown: timeline.time_in(valve.number, :unknown, measured),
+    },
+    sources: sources(escapes, measured),
+  }
 }
 
 // A period includes its last millisecond, but lengths stop as that begins, so that 09:00 through
@@ -63,6 +149,8 @@ fn measured_part(span: Span, period: Span) -> Span {
 
 // Judges the whole of the opening that's going on at this time, so it takes no period.
 fn is_routine(timeline: Timeline, outlet: Valve, time: Int) -> Bool {
+  claim result == any whole: Span { whole.has(time) and closes_in_time(timeline, outlet, whole) }
+
   limit = 1000 * (outlet.routine_seconds else return false)
   span = timeline.steady_span(outlet.number, time, Span { start: time - limit, end: time + limit })
   span.end - span.start <= limit
@@ -83,6 +171,24 @@ fn Escape.of(found: Route) -> Escape {
     is_all_open: found.is_all_open(),
     is_direct: found.hops.all(hop => hop.span == last.span),
   }
+}
+
+fn sorted_escapes(routes: [Route]) -> List<Escape> {
+  claim every found in routes { result.has(Escape.of(found)) }
+  claim every escape in result {
+    any found in routes { escape == Escape.of(found) }
+  }
+
+  claim every j in 0..result.size {
+    every i in 0..j {
+      result[i].outlet < result[j].outlet
+        or (result[i].outlet == result[j].outlet and result[i].span.start <= result[j].span.start)
+    }
+  }
+
+  var escapes = routes.map(found => Escape.of(found))
+  escapes.sort_by(escape => (escape.outlet, escape.span.start))
+  escapes
 }
 
 // This relies on the search, which has a direct route for every time at which open valves lead from

@@ -132,10 +132,19 @@ pub fn Timeline.steady_span(self, valve: Size, time: Int, period: Span) -> Span 
   @tracks[valve].steady_span(time, period)
 }
 
+// Whether the valve is never closed in the span, which can't be made any longer within the period.
+pub spec fn Timeline.is_unclosed_span(self, valve: Size, span: Span, period: Span) -> Bool {
+  period.start <= span.start < span.end <= period.end
+    and every time in span.start..span.end { @state_at(valve, time) != :closed }
+    and (span.start == period.start or @state_at(valve, span.start - 1) == :closed)
+    and (span.end == period.end or @state_at(valve, span.end) == :closed)
+}
+
 // Returns the longest part of `period` around `time` in which the valve is open or unknown.
 pub fn Timeline.unclosed_span(self, valve: Size, time: Int, period: Span) -> Span {
   require valve < @valve_count()
   require period.has(time) and @state_at(valve, time) != :closed
+  claim result.has(time) and @is_unclosed_span(valve, result, period)
 
   var span = @steady_span(valve, time, period)
   while span.start > period.start and @state_at(valve, span.start - 1) != :closed {
