@@ -40,6 +40,32 @@ pub spec fn closes_in_time(timeline: Timeline, outlet: Valve, span: Span) -> Boo
     and timeline.state_at(outlet.number, span.end) == :closed
 }
 
+// Whether one of the routes leads out through the outlet at this time, with all its valves open at
+// once.
+pub spec fn shows_draining(routes: [Route], outlet: Size, time: Int) -> Bool {
+  any found in routes {
+    last = found.last_hop()
+    last.valve == outlet
+      and last.span.start <= time < last.span.end
+      and every hop in found.hops { hop.state == :open and hop.span == last.span }
+  }
+}
+
+pub spec fn Opening.is_measured(
+  self,
+  diagram: Diagram,
+  timeline: Timeline,
+  routes: [Route],
+  period: Span,
+) -> Bool {
+  valve = diagram.valves.get(@outlet) else return false
+  (start, end) = (max(@span.start, period.start), min(@span.end, period.end - 1))
+  @lengths.open == times.time_where(start, end, ms => timeline.has_state(valve.number, ms, :open))
+    and @lengths.unknown
+      == times.time_where(start, end, ms => timeline.has_state(valve.number, ms, :unknown))
+    and @lengths.draining == times.time_where(start, end, ms => shows_draining(routes, @outlet, ms))
+}
+
 // Returns the openings that the routes get out in, in the diagram's order and then in order of
 // time.
 pub fn find(diagram: Diagram, timeline: Timeline, lost: Losses, period: Span) -> List<Opening> {
@@ -68,11 +94,18 @@ pub fn find(diagram: Diagram, timeline: Timeline, lost: Losses, period: Span) ->
     }
   }
 
+  // Each length counts just its own milliseconds, between the period's two ends.
+  claim every opening in result { opening.is_measured(diagram, timeline, lost.routes, period) }
+
   escapes = sorted_escapes(lost.routes)
   prove every escape in escapes { escape.is_true(diagram, timeline, lost.searched) }
   var openings = List<Opening>(), next = 0
   while escapes.get(next) is some(first) {
     invariant 0 <= next <= escapes.size
+    invariant every opening in openings {
+      opening.is_measured(diagram, timeline, lost.routes, period)
+    }
+
     invariant every opening in openings { opening.is_true(diagram, timeline, lost.searched) }
     invariant every opening in openings {
       any escape in escapes { escape.is_in(opening) }
@@ -106,6 +139,7 @@ pub fn find(diagram: Diagram, timeline: Timeline, lost: Losses, period: Span) ->
       made.ends_before(escapes[i].outlet, escapes[i].span.start)
     }
 
+    proof drains_by_own(made, escapes, next, end, lost.routes, period)
     openings.push(made)
     next = end
   }
@@ -124,6 +158,19 @@ fn Opening.of(
 ) -> Opening {
   claim result.outlet == escapes[0].outlet and result.span == span
   claim result.is_routine == is_routine(timeline, diagram.valves[result.outlet], span.start)
+  spec start = max(span.start, period.start)
+  spec end = min(span.end, period.end - 1)
+  claim result.lengths.open == times.time_where(
+    start,
+    end,
+    ms => timeline.has_state(diagram.valves[escapes[0].outlet].number, ms, :open),
+  )
+  claim result.lengths.unknown == times.time_where(
+    start,
+    end,
+    ms => timeline.has_state(diagram.valves[escapes[0].outlet].number, ms, :unknown),
+  )
+  claim result.lengths.draining == times.time_where(start, end, ms => any_drains(escapes, ms))
 
   outlet = escapes[0].outlet
   valve = diagram.valves[outlet]
@@ -194,8 +241,17 @@ fn sorted_escapes(routes: [Route]) -> List<Escape> {
 // This relies on the search, which has a direct route for every time at which open valves lead from
 // a tank out through an outlet.
 fn draining_time(escapes: [Escape], period: Span) -> Int {
-  drains = escapes.filter(escape => escape.is_direct and escape.is_all_open)
-  times.time_covered(drains.map(escape => escape.span), period)
+  claim result == times.time_where(period.start, period.end, ms => any_drains(escapes, ms))
+
+  spans =
+    escapes.filter(escape => escape.is_direct and escape.is_all_open).map(escape => escape.span)
+  prove every ms: Int { times.is_covered(spans, ms) == any_drains(escapes, ms) }
+  proof count_same(
+    range_list(period.start, period.end),
+    ms => times.is_covered(spans, ms),
+    ms => any_drains(escapes, ms),
+  )
+  times.time_covered(spans, period)
 }
 
 // In the diagram's order.

@@ -32,3 +32,51 @@ proof fn counts_routes(openings: [Opening], escapes: [Escape], routes: [Route]) 
     count_same(openings, opening => opening.has(found), opening => escape.is_in(opening))
   }
 }
+
+spec fn any_drains(escapes: [Escape], time: Int) -> Bool {
+  any escape in escapes {
+    escape.is_direct and escape.is_all_open and escape.span.start <= time < escape.span.end
+  }
+}
+
+// While an opening lasts, only its own escapes, from `first` up to `end`, can show its outlet
+// draining.
+proof fn drains_by_own(
+  opening: Opening,
+  escapes: [Escape],
+  first: Int,
+  end: Int,
+  routes: [Route],
+  period: Span,
+) {
+  require 0 <= first <= end <= escapes.size
+  require every found in routes { escapes.has(Escape.of(found)) }
+  require every escape in escapes {
+    any found in routes { escape == Escape.of(found) }
+  }
+
+  require every i, escape in escapes {
+    if first <= i < end {
+      escape.outlet == opening.outlet
+    } else {
+      escape.outlet != opening.outlet
+        or escape.span.end <= opening.span.start
+        or opening.span.end <= escape.span.start
+    }
+  }
+
+  spec from = max(opening.span.start, period.start)
+  spec to = min(opening.span.end, period.end - 1)
+  claim times.time_where(from, to, ms => any_drains(escapes[first..end], ms))
+    == times.time_where(from, to, ms => shows_draining(routes, opening.outlet, ms))
+
+  prove every ms in from..to {
+    any_drains(escapes[first..end], ms) == shows_draining(routes, opening.outlet, ms)
+  }
+
+  count_same(
+    range_list(from, to),
+    ms => any_drains(escapes[first..end], ms),
+    ms => shows_draining(routes, opening.outlet, ms),
+  )
+}

@@ -158,14 +158,23 @@ pub fn Timeline.unclosed_span(self, valve: Size, time: Int, period: Span) -> Spa
   span
 }
 
+pub spec fn Timeline.has_state(self, valve: Size, time: Int, state: State) -> Bool {
+  Int.min_value() <= time <= Int.max_value() and @state_at(valve, time) == state
+}
+
 // Returns how many of the period's milliseconds the valve spends in this state.
 pub fn Timeline.time_in(self, valve: Size, state: State, period: Span) -> Int {
   require valve < @valve_count()
+  claim result == times.time_where(period.start, period.end, ms => @has_state(valve, ms, state))
 
   var total = 0, time = period.start
   while time < period.end {
+    invariant period.start <= time <= max(period.start, period.end)
+    invariant total == times.time_where(period.start, time, ms => @has_state(valve, ms, state))
+
     end = @steady_span(valve, time, period).end
     if @state_at(valve, time) == state { total += end - time }
+    proof times.time_adds_up(period.start, time, end, ms => @has_state(valve, ms, state))
     time = end
   }
 

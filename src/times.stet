@@ -55,18 +55,61 @@ pub data Span { start: Int, end: Int }
 
 pub fn Span.has(self, ms: Int) -> Bool { @start <= ms < @end }
 
+// How many milliseconds from `start` up to `end` pass the test.
+pub spec fn time_where(start: Int, end: Int, passes: fn(Int) -> Bool) -> Int {
+  range_list(start, end).count(passes)
+}
+
+// A stretch that passes throughout adds its length, and one that never does adds nothing.
+pub proof fn time_adds_up(start: Int, middle: Int, end: Int, passes: fn(Int) -> Bool) {
+  require start <= middle <= end
+  decreases end - middle
+  claim if every ms in middle..end { passes(ms) } {
+    time_where(start, end, passes) == time_where(start, middle, passes) + end - middle
+  }
+
+  claim if every ms in middle..end { not passes(ms) } {
+    time_where(start, end, passes) == time_where(start, middle, passes)
+  }
+
+  if middle < end { time_adds_up(start, middle, end - 1, passes) }
+}
+
 // Returns how many of the period's milliseconds are in at least one of the spans.
 pub fn time_covered(spans: [Span], period: Span) -> Int {
+  claim result == time_where(period.start, period.end, ms => is_covered(spans, ms))
+
+  in_order = spans.sorted_by(span => span.start)
+  prove every ms in period.start..period.end { is_covered(spans, ms) == is_covered(in_order, ms) }
   var total = 0, counted_until = period.start
-  for span in spans.sorted_by(span => span.start) {
+  for at, span in in_order {
+    invariant period.start <= counted_until <= max(period.start, period.end)
+    invariant total == time_where(period.start, counted_until, ms => is_covered(spans, ms))
+    invariant every i in 0..at {
+      every ms in counted_until..period.end { not in_order[i].has(ms) }
+    }
+
     (start, end) = (max(span.start, counted_until), min(span.end, period.end))
     if start < end {
+      prove every ms in counted_until..start { not is_covered(in_order, ms) }
+      proof time_adds_up(period.start, counted_until, start, ms => is_covered(spans, ms))
+      proof time_adds_up(period.start, start, end, ms => is_covered(spans, ms))
       total += end - start
       counted_until = end
     }
   }
 
+  proof time_adds_up(
+    period.start,
+    counted_until,
+    max(period.start, period.end),
+    ms => is_covered(spans, ms),
+  )
   total
+}
+
+pub spec fn is_covered(spans: [Span], ms: Int) -> Bool {
+  any span in spans { span.start <= ms < span.end }
 }
 
 type Tick = Int where 0 <= it <= 9
