@@ -266,6 +266,16 @@ fn sources(escapes: [Escape], period: Span) -> List<Source> {
 
 // Returns the openings that aren't routine, worst first.
 pub fn to_look_into(openings: [Opening]) -> List<Opening> {
+  claim every opening in openings { opening.is_routine or result.has(opening) }
+  claim every opening in result { openings.has(opening) and not opening.is_routine }
+  claim result.size == openings.count(opening => not opening.is_routine)
+  claim every j in 0..result.size {
+    every i in 0..j {
+      result[i].lengths.draining + result[i].lengths.unknown
+        >= result[j].lengths.draining + result[j].lengths.unknown
+    }
+  }
+
   var listed = openings.filter(opening => not opening.is_routine)
   listed.sort_by(opening => (-opening.worst_case(), opening.span.start, opening.outlet))
   listed
