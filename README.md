@@ -75,8 +75,8 @@ openings aren't listed, but they're in the totals.
 
 ## How sure it is
 The proofs are about calls that return, so they don't rule out a crash. They stop at the valves'
-states and the list of routes. Both ends of the program, where it reads what you typed and prints
-the answer, are only tested.
+states and the lists of routes and openings. Both ends of the program, where it reads what you typed
+and prints the answer, are only tested.
 
 **Proved of the reader,** for every file (src/reader.stet and src/guarantees.stet):
 - A record is decoded if it follows the format in legacy/valvelog.h, and never otherwise.
@@ -106,6 +106,16 @@ src/search.stet and src/losses.stet):
   shows getting out in the period. That no loss is hidden by `--until`, or by a `--since` before
   the log, is only tested, against what the whole log shows.
 
+**Proved of the openings,** for every log, diagram, period and choice of tanks (src/openings.stet):
+- Each route belongs to exactly one opening. Each opening has a route, and is a whole stretch in
+  which its outlet is open or unknown, cut off only where the search starts or ends.
+- An opening is routine if the log shows its outlet closed, then open for no longer than its limit,
+  and then closed again, and never otherwise. The period and the tanks play no part in that.
+- Every other opening is listed, longest draining plus unknown first. Ties are only tested.
+- An opening's open and unknown times are exact. Its draining time is exactly the time in which one
+  of its routes was open from tank to vent, so it's never too long. That the routes show all the
+  time that tanks drained, or may have, is only tested.
+
 **Checked by the compiler:** the only way the program writes a file is to create a new one. The C
 code runs in a sandbox, and is given no files.
 
@@ -116,9 +126,13 @@ code runs in a sandbox, and is given no files.
   floods generated labs from every time, and follows which pipes still hold gas.
 - Reading the diagram and the options, working out the period from them, and printing. What `routes`
   prints is read back and followed through generated labs, valve by valve and wait by wait.
+- Each tank's draining time and mark, the order of ties, and the totals, against a model that floods
+  generated labs. Their logs have records garbled, lost, repeated and reordered, and the time that
+  tanks really drained has to be at least an outlet's total draining, and at most that plus its
+  total unknown.
 - Looking up a valve's state at a time, which the proofs share with the code.
 - The exit codes, the warnings, and what `connections`, `states`, `changes`, `compare` and `pack` do
   beyond reading the log.
 
 On a log of a million records and 96 valves, `routes` and `pack` each took about 1.5 seconds,
-`states` 3 and `compare` 5.
+`states` 3 and `compare` 5. `openings` takes about as long as `routes`.
