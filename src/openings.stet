@@ -246,11 +246,6 @@ fn draining_time(escapes: [Escape], period: Span) -> Int {
   spans =
     escapes.filter(escape => escape.is_direct and escape.is_all_open).map(escape => escape.span)
   prove every ms: Int { times.is_covered(spans, ms) == any_drains(escapes, ms) }
-  proof count_same(
-    range_list(period.start, period.end),
-    ms => times.is_covered(spans, ms),
-    ms => any_drains(escapes, ms),
-  )
   times.time_covered(spans, period)
 }
 

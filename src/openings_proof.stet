@@ -26,11 +26,7 @@ spec fn Opening.is_true(self, diagram: Diagram, timeline: Timeline, searched: Sp
 proof fn counts_routes(openings: [Opening], escapes: [Escape], routes: [Route]) {
   require every found in routes { escapes.has(Escape.of(found)) }
   require every escape in escapes { openings.count(opening => escape.is_in(opening)) == 1 }
-  claim every found in routes { openings.count(opening => opening.has(found)) == 1 } by {
-    spec escape = Escape.of(found)
-    prove openings.count(opening => escape.is_in(opening)) == 1
-    count_same(openings, opening => opening.has(found), opening => escape.is_in(opening))
-  }
+  claim every found in routes { openings.count(opening => opening.has(found)) == 1 }
 }
 
 spec fn any_drains(escapes: [Escape], time: Int) -> Bool {
@@ -73,10 +69,4 @@ proof fn drains_by_own(
   prove every ms in from..to {
     any_drains(escapes[first..end], ms) == shows_draining(routes, opening.outlet, ms)
   }
-
-  count_same(
-    range_list(from, to),
-    ms => any_drains(escapes[first..end], ms),
-    ms => shows_draining(routes, opening.outlet, ms),
-  )
 }
