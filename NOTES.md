@@ -35,6 +35,7 @@ None.
 - The first line of `routes` gives the period that was asked for, and counts only the routes that are listed. Both counts group their digits, as in 1,898.
 - A valve between two vents is an outlet, so it may have a `routine` line. No route uses it, so none of its openings counts.
 - An opening that starts at the period's last instant counts, though all its lengths are 0s.
+- Damage at either end of a log adds at most a millisecond to an opening's unknown time, unless `--since` or `--until` takes the period further out.
 - Openings that are printed as from "the start" have the same start, when a tie is broken.
 - An opening's "gas from" and its `?` marks go by the routes that are listed for the period, and not by those that were over before it.
 - Times are whole milliseconds from 1970 to 9999, and are printed in UTC. A finer one is refused. A leap second is read as the second after it.
