@@ -1,4 +1,3 @@
-import arrays
 import random
 import time as calendar
 import ./labs { Inquiry, random_lab }
@@ -242,7 +241,7 @@ data Entry { is_routine: Bool, start: Int, lengths: [Int; 3], text: Text }
 
 fn duration(ms: Int) -> Text { calendar.format_duration(Duration.from_ms(ms)) }
 
-fn lengths_text(ms: [Int; 3]) -> Text {
+fn lengths_text(ms: [Int]) -> Text {
   "open {duration(ms[0])}, draining {duration(ms[1])}, unknown {duration(ms[2])}"
 }
 
@@ -305,7 +304,7 @@ test "the openings, their order and their totals match the model" (
     entries = trial.entries(outlet)
     if entries.is_empty() { continue }
     listed.append(entries.filter(entry => not entry.is_routine))
-    sums = arrays.map([0, 1, 2], which => entries.sum(entry => entry.lengths[which]))
+    sums = List.filled_by(3, which => entries.sum(entry => entry.lengths[which]))
     total_lines.add("  v{outlet}: {entries.size.with_noun("opening", "openings")} ")
     total_lines.add("({entries.count(entry => entry.is_routine)} routine), {lengths_text(sums)}\n")
   }
