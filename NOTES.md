@@ -1,7 +1,7 @@
 # Notes
 
 ## Open questions
-None.
+- What should `excerpt` do if damage leaves the valves unknown at some time from FIRST through LAST? The ticket doesn't say. A record can't hold "unknown", a guess or a skipped stretch would break rules 3 and 4, and copying the damage would break rule 11. So it refuses, with exit code 2, since 1 means that the output is complete. The parts before and after the damage can each be copied.
 
 ## Rules that must always hold
 1. Every reported route leads from a tank to the vent, and gets there within the period, through valves that were open, or unknown, in the required time order.
@@ -14,6 +14,8 @@ None.
 8. An opening is set aside as routine only if the log shows that it closed within its limit. No damage, period or choice of tank makes a longer one look routine.
 9. Each route that `routes` lists belongs to exactly one opening, listed or routine.
 10. However a log is damaged, the time that tanks really drained through an outlet in the period is at least its total draining, and at most that plus its total unknown.
+11. The old reader reads every log that `excerpt` writes, from end to end.
+12. When `excerpt` refuses, it writes no file.
 
 ## Other rules
 - The log's format is the old C module's, in legacy/valvelog.h. It doesn't say which log a record is from, so another log's record passes as intact if its sequence number, time and valves fit, and can give wrong states.
@@ -38,4 +40,6 @@ None.
 - Damage at either end of a log adds at most a millisecond to an opening's unknown time, unless `--since` or `--until` takes the period further out.
 - Openings that are printed as from "the start" have the same start, when a tie is broken.
 - An opening's "gas from" and its `?` marks go by the routes that are listed for the period, and not by those that were over before it.
+- Damage that leaves no time unknown from FIRST through LAST doesn't stop `excerpt`. It warns, writes NEW and exits with 1.
+- If FIRST is later than LAST and one of them is also outside the log, `excerpt` says "outside the log".
 - Times are whole milliseconds from 1970 to 9999, and are printed in UTC. A finer one is refused. A leap second is read as the second after it.
