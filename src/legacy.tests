@@ -1,13 +1,7 @@
 // These tests call the real C code, in its sandbox.
 import codec
-import ./samples { History, frames_of, joined, scan }
+import ./samples { History, frames_of, joined, read_all, scan }
 import ./times { max_time }
-
-fn read_all(log: [u8]) -> List<Scan> {
-  var reader = OldReader.open(log), scans = List<Scan>()
-  while reader.read() is some(next) { scans.push(next) }
-  scans
-}
 
 // The expected bytes were worked out from valvelog.h by another program. The first frame has both
 // of the bytes that need escaping.

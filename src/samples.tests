@@ -1,6 +1,6 @@
 // Logs for tests, made by the real C writer.
 import crc
-import ./legacy { Scan, SnapshotInterval, Writer }
+import ./legacy { OldReader, Scan, SnapshotInterval, Writer }
 import ./times { Time }
 
 // `bits` has a 1 for each open valve, and a 0 for each closed one.
@@ -14,6 +14,13 @@ pub fn frames_of(scans: [Scan], snapshot_every: SnapshotInterval) -> List<List<u
 }
 
 pub fn joined(frames: [List<u8>]) -> List<u8> { frames.flat_map(frame => frame) }
+
+// Reads a log from end to end with the old reader, and fails if that stops at damage.
+pub fn read_all(log: [u8]) -> List<Scan> {
+  var reader = OldReader.open(log), scans = List<Scan>()
+  while reader.read() is some(next) { scans.push(next) }
+  scans
+}
 
 // A generated history of a lab's valves. There are enough of them to fill two bytes and start a
 // third.
