@@ -29,6 +29,7 @@ You need a C compiler. `stet build` writes tmp/main, which needs tmp/main.foreig
 | `changes LOG BEFORE AFTER` | Lists the valves that differ between two times. |
 | `compare LOG` | Runs the old C reader beside the new one, and checks that every state matches. |
 | `pack SCANS LOG [--snapshot-every N]` | Writes a new log with the C writer. SCANS may be `-`. |
+| `excerpt LOG FIRST LAST NEW [--snapshot-every N]` | Copies the times from FIRST through LAST to a new log, which the old reader can read too. |
 
 `--since` and `--until` are both included in the period. `--since` chooses routes by when the gas gets
 out, however long before it left its tank. Gas is followed from the start of the log, or from
@@ -72,6 +73,26 @@ if it lasted 30 seconds or less and no part of it is unknown, whether or not a t
 outlet may have one such line, for 1 to 86400 whole seconds. The whole opening is judged, even where
 the period cuts it, and one that's open at the log's first or last record is never routine. Routine
 openings aren't listed, but they're in the totals.
+
+### Excerpts
+    $ tmp/main excerpt tmp/day.log 2027-01-08T09:11:00Z 2027-01-08T09:30:00Z tmp/part.log
+    $ tmp/main states tmp/part.log
+    2027-01-08T09:11:00.000Z 001100
+    2027-01-08T09:12:00.000Z 001110
+    2027-01-08T09:13:00.000Z 001100
+    2027-01-08T09:30:00.000Z 001100
+
+NEW has a record at FIRST, one for each record of LOG between the two times, even if no valve changed
+in it, and one at LAST. No time gets two. It's byte for byte what `pack` would write from those
+scans, and like `pack`, `excerpt` prints nothing and never replaces a file.
+
+**NEW holds nothing from before FIRST, so `routes` on it won't show gas that had already left its
+tank.** It finds no route in the excerpt above, since the transfer line was filled at 09:05. To pass
+on a loss, start no later than its route's first stage.
+
+`excerpt` refuses, with exit code 2 and no file written, if FIRST is later than LAST, if either is
+outside the log, or if damage leaves the valves unknown at any time from FIRST through LAST, since a
+log can't record that. If the damage is elsewhere in LOG, it warns, writes NEW and exits with 1.
 
 ## How sure it is
 The proofs are about calls that return, so they don't rule out a crash. They stop at the valves'

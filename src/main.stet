@@ -5,6 +5,7 @@ import system
 import ./comparison
 import ./connections
 import ./diagram { Diagram }
+import ./excerpts
 import ./legacy { SnapshotInterval }
 import ./losses { Losses }
 import ./openings
@@ -27,6 +28,10 @@ type Command =
   | changes(log: cli.File, before: When, after: When)  // compare the valves at two times
   | compare(log: cli.File)  // check this reader against the old C one
   | pack(scans: cli.FileOrDash, log: cli.File, PackOptions)  // write a new log with the C writer
+  // copy the times from FIRST through LAST to the log NEW, which
+  // holds nothing from before FIRST, so `routes` on it won't show
+  // gas that had already left its tank
+  | excerpt(log: cli.File, first: When, last: When, new: cli.File, PackOptions)
 
 // A time on the command line.
 type When { time: Time }
@@ -88,6 +93,12 @@ fn decode_log(file: cli.File, bytes: [u8]) -> ValveLog {
 
   for damage in log.damage { warn("{file.text()}: {report.damage(damage)}") }
   log
+}
+
+fn save_log(file: cli.File, bytes: [u8]) {
+  io.save_new(file.path(), bytes) catch e {
+    fail Failure { exit: :output_lost, message: "{e.unquoted()}" }
+  }
 }
 
 fn as_text(name: Str, bytes: [u8]) -> Text {
@@ -244,11 +255,23 @@ fn pack(scans: cli.FileOrDash, log: cli.File, options: PackOptions) -> Exit {
     })
   }
 
-  io.save_new(log.path(), packed) catch e {
-    fail Failure { exit: :output_lost, message: "{e.unquoted()}" }
+  save_log(log, packed)
+  :ok
+}
+
+fn excerpt(file: cli.File, first: When, last: When, new: cli.File, options: PackOptions) -> Exit {
+  log = read_log(file)
+  bytes = excerpts.cut(log, first.time, last.time, options.snapshot_every) catch refusal {
+    fail bad_input(match refusal {
+      :outside_log(time) => "{times.format(time)} is outside the log"
+      :backward => "the excerpt would start at {first}, and end earlier, at {last}"
+      :unknown_valves(time) =>
+        "damage leaves the valves unknown at {times.format(time)}, so that time can't be copied"
+    })
   }
 
-  :ok
+  save_log(new, bytes)
+  exit_for(log)
 }
 
 fn run(command: Command) -> Exit {
@@ -260,6 +283,7 @@ fn run(command: Command) -> Exit {
     :changes(log, before, after) => changes(log, before, after)
     :compare(log) => compare(log)
     :pack(scans, log, options) => pack(scans, log, options)
+    :excerpt(log, first, last, new, options) => excerpt(log, first, last, new, options)
   }
 }
 

@@ -37,6 +37,17 @@ expect_text out 'waits in transfer-line for 2m0s'
 expect_exit 0 "$PROGRAM" openings log "$example/lab.txt"
 expect_text out '1 opening to look into, and 0 routine'
 
+# The line was filled before this excerpt starts, so its venting shows no loss.
+expect_exit 0 "$PROGRAM" excerpt log 2027-01-08T09:11:00Z 2027-01-08T09:30:00Z part
+expect_exit 0 "$PROGRAM" routes part "$example/lab.txt"
+expect_text out '0 routes through open valves, and 0 through unknown ones'
+
+# NEW may be written wherever it's named, and wherever the option comes.
+mkdir sent
+expect_exit 0 "$PROGRAM" excerpt --snapshot-every 4 log \
+  2027-01-08T09:00:00Z 2027-01-08T10:00:00Z "$PWD/sent/whole"
+cmp log sent/whole
+
 # Overwrite a byte of the second record. The next snapshot is the fifth record.
 printf x | dd of=log bs=1 seek=25 conv=notrunc 2> /dev/null
 expect_exit 1 "$PROGRAM" states log
@@ -62,3 +73,5 @@ expect_text err 'no such file or folder'
 expect_exit 0 "$PROGRAM" --help
 expect_text out usage
 expect_text out 'openings LOG DIAGRAM'
+expect_text out 'excerpt LOG FIRST LAST NEW'
+expect_text out 'holds nothing from before FIRST'
