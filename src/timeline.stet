@@ -180,3 +180,33 @@ pub fn Timeline.time_in(self, valve: Size, state: State, period: Span) -> Int {
 
   total
 }
+
+// Reads a timeline's states at a series of rising times. It keeps its place in each valve's
+// history, which is several times faster than searching them all again.
+pub type Playback {
+  pub readonly timeline: read Timeline,
+  pub readonly time: Int,
+
+  // How many of each valve's changes have been passed.
+  counts: List<Size>,
+}
+  claim @counts.size == @timeline.tracks.size
+  claim every valve, count in @counts { count <= @timeline.tracks[valve].count_through(@time) }
+
+pub fn Timeline.play_from(self, time: Int) -> Playback {
+  Playback { timeline: self, time, counts: List.filled(@valve_count(), 0) }
+}
+
+pub fn Playback.advance_to(edit self, time: Int) -> List<State> {
+  require time >= @time
+
+  @time = time
+  var states = List.filled(@counts.size, State.unknown)
+  for valve, edit count in @counts {
+    changes = @timeline.tracks[valve].changes
+    while count < changes.size and changes[count].time <= time { count += 1 }
+    if count > 0 { states[valve] = changes[count - 1].state }
+  }
+
+  states
+}

@@ -43,3 +43,14 @@ test "stretches and lengths agree with a list of states" (
     expect timeline.unclosed_span(0, time, period) == expected
   }
 }
+
+test "a playback gives the same states as a lookup, however far it steps" (
+  edits: List<(Valve, Tick, State)>,
+  stops: List<Tick>,
+) {
+  var timeline = Timeline.new(2)
+  for (valve, start, state) in edits { timeline.set_from(valve, start, state) }
+
+  var playback = timeline.play_from(0)
+  for time in stops.sorted() { expect playback.advance_to(time) == timeline.states_at(time) }
+}

@@ -15,12 +15,18 @@ def at(second):
     return (datetime(2027, 1, 1) + timedelta(seconds=second)).isoformat() + ".000Z"
 
 
+def expect_whole_copy(log, record_count):
+    run("excerpt", log, at(0), at(record_count - 1), f"{log}-copy")
+    assert Path(f"{log}-copy").read_bytes() == Path(log).read_bytes()
+
+
 def pack(log, rows):
     scans = "".join(f"{at(second)} {row}\n" for second, row in enumerate(rows))
     Path("scans").write_text(scans)
     run("pack", "scans", log)
     assert run("states", log) == scans
     assert f"the whole log, which has {len(rows):,} records" in run("compare", log)
+    expect_whole_copy(log, len(rows))
 
 
 def write_chain(valve_count):
@@ -60,3 +66,10 @@ outlets = [f"valve {n} v{n} dewar roof\nroutine v{n} 1\n" for n in range(65535)]
 Path("lab").write_text("tank dewar\nvent roof\n" + "".join(outlets))
 pack("outlets", ["0" * 65535, "1" * 65535, "0" * 65535])
 assert "0 openings to look into, and 65,535 routine" in run("openings", "outlets", "lab")
+
+# A million records are copied whole, and then one night of them.
+Path("scans").write_text("".join(f"{at(n)} {1 << n % 96:096b}\n" for n in range(1_000_000)))
+run("pack", "scans", "million")
+expect_whole_copy("million", 1_000_000)
+run("excerpt", "million", at(500_000), at(529_999), "night")
+assert "the whole log, which has 30,000 records" in run("compare", "night")
