@@ -260,6 +260,10 @@ fn pack(scans: cli.FileOrDash, log: cli.File, options: PackOptions) -> Exit {
 }
 
 fn excerpt(file: cli.File, first: When, last: When, new: cli.File, options: PackOptions) -> Exit {
+  // A refusal writes no file, and nothing is saved but a finished excerpt.
+  claim if fails Failure { exit: :bad_input, .. } { io.save_new never called }
+  claim before io.save_new(_, saved, _) { excerpts.cut returned saved }
+
   log = read_log(file)
   bytes = excerpts.cut(log, first.time, last.time, options.snapshot_every) catch refusal {
     fail bad_input(match refusal {

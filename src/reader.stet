@@ -19,6 +19,28 @@ pub type ValveLog {
 // The time that the log covers, including a millisecond for any damage at either end.
 pub fn ValveLog.period(self) -> Span { Span { start: @times[0], end: @times[@times.size - 1] + 1 } }
 
+// Whether `times` is in order, and misses no change of state within the log.
+pub spec fn ValveLog.lists_every_change(self) -> Bool {
+  @times.size > 0
+    and are_rising(@times)
+    and changes_only_at(@timeline, @times, @times[@times.size - 1])
+}
+
+spec fn are_rising(times: [Int]) -> Bool {
+  every j in 0..times.size {
+    every i in 0..j { times[i] < times[j] }
+  }
+}
+
+// Whether, up to `last`, no valve changes or becomes unknown except at one of the times.
+spec fn changes_only_at(timeline: Timeline, times: [Int], last: Int) -> Bool {
+  every valve: Size, earlier: Int, later: Int {
+    if earlier <= later <= last and every time in times { not (earlier < time <= later) } {
+      timeline.state_at(valve, earlier) == timeline.state_at(valve, later)
+    }
+  }
+}
+
 pub type NoSnapshot {}
 
 pub fn read(bytes: [u8]) -> ValveLog {
@@ -35,6 +57,7 @@ pub fn read(bytes: [u8]) -> ValveLog {
   // A damaged log never passes for a whole one, and a whole one has a time for each record.
   claim if succeeds { result.damage.is_empty() == is_whole(log) }
   claim if succeeds and is_whole(log) { are_times_of(result.times, log) }
+  claim if succeeds { result.lists_every_change() }
 
   spec frames = bytes.parts(0xc0)
   var reader = Reader.new(), offset = 0
@@ -42,6 +65,7 @@ pub fn read(bytes: [u8]) -> ValveLog {
     invariant _rest.remaining() == frames[frames.size - _rest.remaining().size..]
     invariant reader.log == meaning.decoded(frames[..frames.size - _rest.remaining().size])
     invariant reader.agrees_with_log() and reader.has_noted_damage()
+    invariant reader.has_noted_changes()
 
     if not frame.is_empty() { reader.add(offset, records.decode(frame)) }
     offset += frame.size + 1
@@ -92,6 +116,21 @@ spec fn Reader.has_noted_damage(self) -> Bool {
     and if is_whole(@log) { are_times_of(@times, @log) }
 }
 
+spec fn Reader.has_noted_changes(self) -> Bool {
+  are_rising(@times)
+    and changes_only_at(@timeline, @times, @last_time)
+    and (@last_time >= 0 or @timeline.valve_count() == 0)
+    and (@times.last() else -1) == @last_time
+    and (@last_time >= 0 or @times.is_empty())
+    and if @damage_offset is none {
+      every valve: Size, time: Int {
+        if time > @last_time {
+          @timeline.state_at(valve, time) == @timeline.state_at(valve, @last_time)
+        }
+      }
+    }
+}
+
 pub spec fn are_times_of(times: [Int], log: [Record?]) -> Bool {
   times.size == log.size
     and every i, entry in log { entry is some(record) and record.time == times[i] }
@@ -120,6 +159,7 @@ fn Reader.add(edit self, offset: Size, decoded: Record?) {
   claim @log == before.log + [decoded]
   claim if before.agrees_with_log() { @agrees_with_log() }
   claim if before.agrees_with_log() and before.has_noted_damage() { @has_noted_damage() }
+  claim if before.has_noted_changes() { @has_noted_changes() }
 
   // No record rewrites what the earlier ones said.
   claim @last_time >= before.last_time
@@ -193,6 +233,7 @@ fn Reader.end_damage(edit self, next_snapshot: Time?) {
 }
 
 fn Reader.finish(take self) -> ValveLog {
+  claim if succeeds and (old self).has_noted_changes() { result.lists_every_change() }
   claim fails == ((old @timeline).valve_count() == 0)
   claim if succeeds {
     result.timeline.valve_count() == (old @timeline).valve_count()

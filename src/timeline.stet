@@ -199,6 +199,9 @@ pub fn Timeline.play_from(self, time: Int) -> Playback {
 
 pub fn Playback.advance_to(edit self, time: Int) -> List<State> {
   require time >= @time
+  claim @time == time and identical(@timeline, (old self).timeline)
+  claim result.size == @timeline.valve_count()
+  claim every valve, state in result { state == @timeline.state_at(valve, time) }
 
   @time = time
   var states = List.filled(@counts.size, State.unknown)
