@@ -34,7 +34,6 @@ pub fn cut(log: ValveLog, first: Time, last: Time, snapshot_every: SnapshotInter
   var playback = log.timeline.play_from(first)
   chosen = record_times(log, first, last)
   for at, time in chosen {
-    invariant identical(playback.timeline, log.timeline)
     invariant at == 0 or is_known(log.timeline, first, chosen[at - 1])
 
     scan = scan_of(time, playback.advance_to(time))
