@@ -96,8 +96,8 @@ log can't record that. If the damage is elsewhere in LOG, it warns, writes NEW a
 
 ## How sure it is
 The proofs are about calls that return, so they don't rule out a crash. They stop at the valves'
-states and the lists of routes and openings. Both ends of the program, where it reads what you typed
-and prints the answer, are only tested.
+states, the lists of routes and openings, and an excerpt's scans. Both ends of the program, where it
+reads what you typed and prints the answer, are only tested.
 
 **Proved of the reader,** for every file (src/reader.stet and src/guarantees.stet):
 - A record is decoded if it follows the format in legacy/valvelog.h, and never otherwise.
@@ -137,6 +137,14 @@ src/search.stet and src/losses.stet):
   of its routes was open from tank to vent, so it's never too long. That the routes show all the
   time that tanks drained, or may have, is only tested.
 
+**Proved of an excerpt,** for every log and pair of times (src/excerpts.stet and src/main.stet):
+- It's refused if its times are out of order or outside the log, or if a valve is unknown at any
+  millisecond of it, and never otherwise. A refusal writes no file.
+- The times chosen for its records are FIRST, LAST and the log's own between them, in order and
+  once each. The log shows no change and no unknown valve between one of them and the next.
+- Each scan that's given to the C writer holds the valves as the log shows them at its time. That
+  NEW then has just those records, and that the old reader reads it, are only tested.
+
 **Checked by the compiler:** the only way the program writes a file is to create a new one. The C
 code runs in a sandbox, and is given no files.
 
@@ -151,9 +159,13 @@ code runs in a sandbox, and is given no files.
   generated labs. Their logs have records garbled, lost, repeated and reordered, and the time that
   tanks really drained has to be at least an outlet's total draining, and at most that plus its
   total unknown.
+- An excerpt's bytes, against what `pack` writes from the true scans of generated logs, whole and
+  damaged. The old reader reads those excerpts back from end to end.
 - Looking up a valve's state at a time, which the proofs share with the code.
 - The exit codes, the warnings, and what `connections`, `states`, `changes`, `compare` and `pack` do
   beyond reading the log.
 
 On a log of a million records and 96 valves, `routes` and `pack` each took about 1.5 seconds,
-`states` 3 and `compare` 5. `openings` takes about as long as `routes`.
+`states` 3 and `compare` 5. `openings` takes about as long as `routes`, and `excerpt` of the whole log
+about as long as `pack`. If half the valves change in every record, reading the log takes 6 seconds,
+and copying it 9.
