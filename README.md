@@ -168,4 +168,4 @@ code runs in a sandbox, and is given no files.
 On a log of a million records and 96 valves, `routes` and `pack` each took about 1.5 seconds,
 `states` 3 and `compare` 5. `openings` takes about as long as `routes`, and `excerpt` of the whole log
 about as long as `pack`. If half the valves change in every record, reading the log takes 6 seconds,
-and copying it 9.
+and copying it about 10.
