@@ -99,6 +99,9 @@ The proofs are about calls that return, so they don't rule out a crash. They sto
 states, the lists of routes and openings, and an excerpt's scans. Both ends of the program, where it
 reads what you typed and prints the answer, are only tested.
 
+For a damaged log, it's only tested where the log starts and ends, and which of its times have
+records. The default period rests on that, and so do an excerpt's records and "outside the log".
+
 **Proved of the reader,** for every file (src/reader.stet and src/guarantees.stet):
 - A record is decoded if it follows the format in legacy/valvelog.h, and never otherwise.
 - An intact log is accepted, with no damage reported. At every time in it, each valve is as the last
@@ -117,27 +120,27 @@ reads what you typed and prints the answer, are only tested.
 src/search.stet and src/losses.stet):
 - Each route leads from a tank to a vent, through valves that were open or unknown, in time order,
   and never comes back from a vent. That's also checked on every run.
-- Each route that's listed gets to the vent within the period.
-- If gas could have gone from a tank out through a vent valve, even in stages, a route from that
-  tank through that valve is found, and it gets there no later. If the gas needed only open valves,
-  so does that route. The first route for each tank and valve is enough to satisfy this, and a
-  `--since` after the log's start may leave that one out. That they're reported again for each later
-  loss, as when a second sealed pipe is vented, is only tested.
-- A `--since` after the log's start keeps every route, unchanged, that the same search without it
-  shows getting out in the period. That no loss is hidden by `--until`, or by a `--since` before
-  the log, is only tested, against what the whole log shows.
+- Each listed route's last stage, the one to the vent, lies at least partly within the period.
+- If gas could have gone from a tank out through an outlet, even in stages, the search finds a route
+  for the first time that it could. If it could through open valves alone, the same goes for the
+  first such time, with a route through open valves. **That each later loss from that tank through
+  that outlet gets a route too is only tested.** So is the opening that such a loss belongs to.
+- A `--since` after the log's start drops only the routes that are over by then, and changes none of
+  the rest. That no loss is hidden by `--until`, or by a `--since` before the log, is only tested.
 
 **Proved of the openings,** for every log, diagram, period and choice of tanks (src/openings.stet):
 - Each route belongs to exactly one opening. Each opening has a route, and is a whole stretch in
   which its outlet is open or unknown, cut off only where the search starts or ends.
 - An opening is routine if the log shows its outlet closed, then open for no longer than its limit,
   and then closed again, and never otherwise. The period and the tanks play no part in that.
-- Every other opening is listed, longest draining plus unknown first. Ties are only tested.
-- An opening's open and unknown times are exact. Its draining time is exactly the time in which one
-  of its routes was open from tank to vent, so it's never too long. That the routes show all the
-  time that tanks drained, or may have, is only tested.
+- Each opening that isn't routine is listed, longest draining plus unknown first. Ties are only
+  tested.
+- An opening's open and unknown times are exact. Its draining time is the time in which one of its
+  routes was open from tank to vent, so it's never too long. That it's never too short is only
+  tested.
 
-**Proved of an excerpt,** for every log and pair of times (src/excerpts.stet and src/main.stet):
+**Proved of an excerpt,** for every readable log and pair of times (src/excerpts.stet and
+src/main.stet):
 - It's refused if its times are out of order or outside the log, or if a valve is unknown at any
   millisecond of it, and never otherwise. A refusal writes no file.
 - The times chosen for its records are FIRST, LAST and the log's own between them, in order and
