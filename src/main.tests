@@ -864,6 +864,66 @@ test "whatever fails, excerpt leaves a whole log or none" with scenarios {
   })
 }
 
+const example_lab = embed "../example/lab.txt"
+
+// Writes the example lab, and `log`. Each row is a time of day and the valves, as in "09:05 0110".
+fn with_example_lab(rows: [Str], options: Str, scene: fn()) {
+  with_tool(() => {
+    write_file("lab", example_lab)
+    pack_rows("log {options}", rows)
+    scene()
+  })
+}
+
+fn pack_rows(arguments: Str, rows: [Str]) {
+  scans = rows.map(row => "2027-01-08T{row.replace(" ", ":00Z ")}\n")
+  expect run_command("pack - {arguments}", input: scans.join("")) == CommandResult {}
+}
+
+// The dewar fills the bag at 09:05. The transfer line is purged, filled and purged again. At 09:50
+// the bag's gas is let back into it, and at 22:00 that's purged too.
+fn with_gas_let_back(scene: fn()) {
+  rows: List<Str> = [
+    "09:00 000000", "09:05 111100", "09:10 000000", "09:20 011010", "09:30 100000",
+    "09:40 000010", "09:50 011100", "10:00 000000", "22:00 000010", "23:00 000000",
+  ]
+
+  with_example_lab(rows, "--snapshot-every 2", scene)
+}
+
+test "a second --tank is followed as well as the first" with scenarios {
+  with_gas_let_back(() => {
+    expect run_command("openings log lab --tank bag --tank cryostat --tank bag") == CommandResult {
+      stdout: """
+        From 2027-01-08T09:00:00.000Z through 2027-01-08T23:00:00.000Z: 3 openings to look into, and 0 routine.
+
+        purge to roof, from 2027-01-08T09:20:00.000Z to 2027-01-08T09:30:00.000Z
+          open 10m0s, draining 10m0s, unknown 0s
+          gas from cryostat (10m0s), bag
+
+        purge to roof, from 2027-01-08T09:40:00.000Z to 2027-01-08T09:50:00.000Z
+          open 10m0s, draining 0s, unknown 0s
+          gas from cryostat, bag
+
+        purge to roof, from 2027-01-08T22:00:00.000Z to 2027-01-08T23:00:00.000Z
+          open 1h0m0s, draining 0s, unknown 0s
+          gas from cryostat, bag
+
+        Totals
+          purge: 3 openings (0 routine), open 1h20m0s, draining 10m0s, unknown 0s
+
+        """,
+    }
+  })
+}
+
+test "a name that isn't a tank's is refused, even if a tank's comes after it" with scenarios {
+  with_gas_let_back(() => {
+    expect run_command("routes log lab --tank return-line --tank dewar")
+      == refusal("the diagram has no tank named return-line")
+  })
+}
+
 // Writes the inquiry's log with the C writer, and cuts the record of each row that's unknown. The
 // rows from there to the next snapshot become unknown too, and all are moved to begin at `start`.
 fn write_log(edit inquiry: Inquiry, snapshot_every: ShortInterval, start: Size = 0) {
