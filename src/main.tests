@@ -924,6 +924,42 @@ test "a name that isn't a tank's is refused, even if a tank's comes after it" wi
   })
 }
 
+// The example lab's tanks, and then three names that aren't a tank's.
+const place_names: List<Text> = ["dewar", "cryostat", "bag", "return-line", "roof", "purge"]
+type NameIndex = Int where 0 <= it <= 5
+
+fn run_for_tanks(command: Str, names: [Text]) -> CommandResult {
+  run_command("{command} log lab {names.map(name => "--tank {name}").join(" ")}")
+}
+
+fn printed_routes(ran: CommandResult) -> List<Text> {
+  ran.stdout.trim_end().split_text("\n\n").map(part => copy part).split_off(1)
+}
+
+test "every name after a --tank counts, once, in whatever order they come" (
+  first: NameIndex,
+  rest: List<NameIndex>,
+) with scenarios {
+  names = ([first] + rest).map(index => copy place_names[index])
+  tanks = place_names[..3].filter(name => names.has(name))
+  with_gas_let_back(() => {
+    if names.first_where(name => not tanks.has(name)) is some(wrong) {
+      for command in ["routes", "openings"] {
+        expect run_for_tanks(command, names) == refusal("the diagram has no tank named {wrong}")
+      }
+    }
+
+    named = names.filter(name => tanks.has(name))
+    if named.is_empty() { return }
+    expect printed_routes(run_for_tanks("routes", named))
+      == printed_routes(run_for_tanks("routes", [])).filter(text => tanks.has(text.cut(' ').0))
+    for command in ["routes", "openings"] {
+      expect run_for_tanks(command, named) == run_for_tanks(command, tanks)
+      expect run_for_tanks(command, named + place_names[..3]) == run_for_tanks(command, [])
+    }
+  })
+}
+
 // Writes the inquiry's log with the C writer, and cuts the record of each row that's unknown. The
 // rows from there to the next snapshot become unknown too, and all are moved to begin at `start`.
 fn write_log(edit inquiry: Inquiry, snapshot_every: ShortInterval, start: Size = 0) {
