@@ -22,14 +22,17 @@ You need a C compiler. `stet build` writes tmp/main, which needs tmp/main.foreig
 
 | Command | What it does |
 |-|-|
-| `routes LOG DIAGRAM [--tank NAME] [--since TIME] [--until TIME]` | Lists the routes from tanks to the vent. A valve that was unknown is marked `?`. |
-| `openings LOG DIAGRAM [--tank NAME] [--since TIME] [--until TIME]` | Lists the vent openings that those routes get out in, worst first, and sets the routine ones aside. |
+| `routes LOG DIAGRAM [--tank NAME]... [--since TIME] [--until TIME]` | Lists the routes from tanks to the vent. A valve that was unknown is marked `?`. |
+| `openings LOG DIAGRAM [--tank NAME]... [--since TIME] [--until TIME]` | Lists the vent openings that those routes get out in, worst first, and sets the routine ones aside. |
 | `connections LOG DIAGRAM TIME` | Lists the tanks and pipes that were connected. |
 | `states LOG [--at TIME]` | Prints the valves at each record: 1 open, 0 closed, ? unknown. |
 | `changes LOG BEFORE AFTER` | Lists the valves that differ between two times. |
 | `compare LOG` | Runs the old C reader beside the new one, and checks that every state matches. |
 | `pack SCANS LOG [--snapshot-every N]` | Writes a new log with the C writer. SCANS may be `-`. |
 | `excerpt LOG FIRST LAST NEW [--snapshot-every N]` | Copies the times from FIRST through LAST to a new log, which the old reader can read too. |
+
+`--tank` may be given several times. Each tank that's named is followed once, so naming them all, in
+any order, is the same as naming none. A name that isn't a tank's is refused.
 
 `--since` and `--until` are both included in the period. `--since` chooses routes by when the gas gets
 out, however long before it left its tank. Gas is followed from the start of the log, or from
@@ -61,7 +64,7 @@ are the true ones, with "the start" and "the end" as in a route. Its lengths cou
 between the period's two ends, so 09:00 through 10:00 is 1h0m0s:
 - **open:** the outlet was known to be open.
 - **draining:** valves known to be open led from a tank out through it. Time counts once, however
-  many tanks drained. With `--tank`, only that tank counts.
+  many tanks drained. With `--tank`, only the named tanks count.
 - **unknown:** the outlet was unknown.
 
 The longest draining plus unknown comes first. Ties go to the earlier start, and then to the

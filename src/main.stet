@@ -46,9 +46,9 @@ When is FromText {
 }
 
 data RoutesOptions {
-  tank: Text?,   // follow only this tank's gas
-  since: When?,  // list only gas that gets out from here on, whenever it left its tank
-  until: When?,  // stop here, and not at the log's last record
+  tanks: List<Text>,  // follow only this tank's gas
+  since: When?,       // list only gas that gets out from here on, whenever it left its tank
+  until: When?,       // stop here, and not at the log's last record
 }
 
 data StatesOptions {
@@ -62,7 +62,7 @@ data PackOptions {
 Command is cli.Cli
 
 RoutesOptions is cli.Cli {
-  tank as "--tank NAME", since as "--since TIME", until as "--until TIME"
+  tanks as "--tank NAME", since as "--since TIME", until as "--until TIME"
 }
 
 StatesOptions is cli.Cli { at as "--at TIME" }
@@ -140,17 +140,25 @@ fn print(fill: fn(fn([u8]) fails io.Error) fails io.Error) {
   }
 }
 
-fn chosen_tanks(plumbing: Diagram, name: Text?) -> List<Size> {
+// Returns the tanks once each, in the diagram's order.
+fn chosen_tanks(plumbing: Diagram, names: [Text]) -> List<Size> {
+  claim succeeds == every name in names {
+    any place in plumbing.places { place.kind == :tank and place.name == name }
+  }
+
   claim if succeeds {
     every index, place in plumbing.places {
-      result.has(index) == (place.kind == :tank and (name is none or name == place.name))
+      result.has(index) == (place.kind == :tank and (names.is_empty() or names.has(place.name)))
     }
   }
 
-  wanted = name else return plumbing.tanks()
-  tanks = plumbing.tanks().filter(tank => plumbing.places[tank].name == wanted)
-  if tanks.is_empty() { fail bad_input("the diagram has no tank named {wanted}") }
-  tanks
+  for name in names {
+    if not plumbing.places.any(place => place.kind == :tank and place.name == name) {
+      fail bad_input("the diagram has no tank named {name}")
+    }
+  }
+
+  plumbing.tanks().filter(tank => names.is_empty() or names.has(plumbing.places[tank].name))
 }
 
 fn chosen_period(log: ValveLog, options: RoutesOptions) -> Span {
@@ -179,7 +187,7 @@ type Findings { log: ValveLog, plumbing: Diagram, period: Span, lost: Losses }
 fn follow_gas(log_file: cli.File, diagram_file: cli.File, options: RoutesOptions) -> Findings {
   log = read_log(log_file)
   plumbing = read_diagram(diagram_file, log)
-  tanks = chosen_tanks(plumbing, options.tank)
+  tanks = chosen_tanks(plumbing, options.tanks)
   period = chosen_period(log, options)
   lost = losses.find(plumbing, log, tanks, period)
   Findings { log, plumbing, period, lost }
