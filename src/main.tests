@@ -960,6 +960,100 @@ test "every name after a --tank counts, once, in whatever order they come" (
   })
 }
 
+fn overwrite_byte(name: Str, offset: Size) {
+  var bytes = read_file_bytes(name) else panic("{name} is missing")
+  bytes[offset] = 'x'
+  write_file(name, bytes)
+}
+
+fn damage_warning(offset: Size, when: Str) -> Text {
+  "valvelog: log: a record is damaged or missing at byte {offset}, so the valves are unknown {when}\n"
+}
+
+test "after damage, a log lasts until its last sound record" with scenarios {
+  rows: List<Str> = ["09:00 000000", "09:05 000001", "09:10 000000", "22:00 100010", "23:00 000000"]
+  stderr = damage_warning(21, "after 2027-01-08T09:00:00.000Z to the end")
+  with_example_lab(rows, "", () => {
+    overwrite_byte("log", 25)
+    expect run_command("openings log lab") == CommandResult {
+      exit_code: 1,
+      stderr,
+      stdout: """
+        From 2027-01-08T09:00:00.000Z through 2027-01-08T23:00:00.000Z: 2 openings to look into, and 0 routine.
+
+        purge to roof, from 2027-01-08T09:00:00.001Z to the end
+          open 0s, draining 0s, unknown 13h59m59.999s
+          gas from dewar?, cryostat?, bag?
+
+        relief to roof, from 2027-01-08T09:00:00.001Z to the end
+          open 0s, draining 0s, unknown 13h59m59.999s
+          gas from dewar?, cryostat?, bag?
+
+        Totals
+          purge: 1 opening (0 routine), open 0s, draining 0s, unknown 13h59m59.999s
+          relief: 1 opening (0 routine), open 0s, draining 0s, unknown 13h59m59.999s
+
+        """,
+    }
+
+    expect run_command("states log").stdout == """
+      2027-01-08T09:00:00.000Z 000000
+      2027-01-08T09:00:00.001Z ??????
+      2027-01-08T23:00:00.000Z ??????
+
+      """
+
+    // No command says that the evening is outside the log.
+    evening = "2027-01-08T21:00:00.000Z"
+    for command in [
+      "routes log lab --since {evening}",
+      "connections log lab {evening}",
+      "states log --at {evening}",
+      "changes log {evening} {evening}",
+    ] {
+      expect run_command(command).stderr == stderr
+    }
+
+    expect run_command("excerpt log {evening} {evening} new") == CommandResult {
+      exit_code: 2,
+      stderr: stderr
+        + "valvelog: damage leaves the valves unknown at {evening}, so that time can't be copied\n",
+    }
+  })
+}
+
+test "if its first snapshot is damaged, a log starts at its first sound record" with scenarios {
+  rows: List<Str> = ["09:00 000000", "09:05 100010", "10:05 000000", "11:00 000000"]
+  with_example_lab(rows, "--snapshot-every 3", () => {
+    overwrite_byte("log", 5)
+    expect run_command("states log").stdout
+      == "2027-01-08T09:05:00.000Z ??????\n2027-01-08T11:00:00.000Z 000000\n"
+    expect run_command("openings log lab").stdout
+      .contains("  purge: 1 opening (0 routine), open 0s, draining 0s, unknown 1h55m0s\n")
+  })
+}
+
+test "two logs that are joined in the wrong order cover the time of both" with scenarios {
+  with_example_lab(["21:00 000000", "22:00 000000"], "", () => {
+    pack_rows("morning", ["09:00 000000", "09:05 100010", "10:05 000000"])
+    write_file("log", joined(["log", "morning"].filter_map(name => read_file_bytes(name))))
+    expect run_command("states log").stdout == """
+      2027-01-08T09:00:00.000Z ??????
+      2027-01-08T21:00:00.000Z 000000
+      2027-01-08T22:00:00.000Z 000000
+      2027-01-08T22:00:00.001Z ??????
+
+      """
+    expect run_command("openings log lab").stdout
+      .contains("  purge: 2 openings (0 routine), open 0s, draining 0s, unknown 12h0m0s\n")
+    expect run_command("compare log") == CommandResult {
+      exit_code: 1,
+      stdout: "The readers agree on 2 records, up to the damage at byte 38 that stops the old one.\n",
+      stderr: damage_warning(38, "after 2027-01-08T22:00:00.000Z to the end"),
+    }
+  })
+}
+
 // Writes the inquiry's log with the C writer, and cuts the record of each row that's unknown. The
 // rows from there to the next snapshot become unknown too, and all are moved to begin at `start`.
 fn write_log(edit inquiry: Inquiry, snapshot_every: ShortInterval, start: Size = 0) {
