@@ -1,5 +1,5 @@
 import random
-import ./samples { History, forged, frames_of, joined, scan }
+import ./samples { History, Pick, forged, frames_of, joined, scan }
 import ./times { max_time }
 
 test "the readers agree on an intact log" (history: History) {
@@ -23,6 +23,13 @@ test "the readers agree on where damage begins" (history: History, at: u16, byte
   index = Int(at) % bytes.size
   if byte is some(new_byte) { bytes[index] = new_byte } else { _ = bytes.remove(index) }
   expect_agreement(bytes)
+}
+
+test "the readers agree on a jumbled log" (history: History, picks: List<Pick>) {
+  expect_agreement(history.jumbled([Pick.sound(0)] + picks))
+
+  // A log's first record may be later than all the rest.
+  expect_agreement(forged('S', 0, 1 << 20, [1, 0, 0]) + history.jumbled(picks))
 }
 
 // The checksums are all right, so only the format's other rules can tell the readers apart. Each

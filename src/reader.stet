@@ -59,6 +59,20 @@ pub fn read(bytes: [u8]) -> ValveLog {
   claim if succeeds and is_whole(log) { are_times_of(result.times, log) }
   claim if succeeds { result.lists_every_change() }
 
+  // The log covers every sound record, used or not, and ends within a millisecond of one each way.
+  claim if succeeds {
+    are_within(log, result.times[0], result.times[result.times.size - 1])
+  }
+
+  claim if succeeds {
+    has_record_at(log, result.times[0]) or has_record_at(log, result.times[0] + 1)
+  }
+
+  claim if succeeds {
+    last = result.times[result.times.size - 1]
+    has_record_at(log, last) or has_record_at(log, last - 1)
+  }
+
   spec frames = bytes.parts(0xc0)
   var reader = Reader.new(), offset = 0
   for frame in bytes.split(records.frame_end) {
@@ -134,6 +148,16 @@ spec fn Reader.has_noted_changes(self) -> Bool {
 pub spec fn are_times_of(times: [Int], log: [Record?]) -> Bool {
   times.size == log.size
     and every i, entry in log { entry is some(record) and record.time == times[i] }
+}
+
+pub spec fn are_within(log: [Record?], first: Int, last: Int) -> Bool {
+  every entry in log {
+    if entry is some(record) { first <= record.time <= last }
+  }
+}
+
+pub spec fn has_record_at(log: [Record?], time: Int) -> Bool {
+  any entry in log { entry is some(record) and record.time == time }
 }
 
 // Whether the record can come after the last one that was used, perhaps with others lost between.

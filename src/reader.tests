@@ -1,5 +1,5 @@
 import ./legacy { OldReader, Scan }
-import ./samples { History, forged, frames_of, joined, scan }
+import ./samples { History, Pick, forged, frames_of, joined, scan }
 
 // Reads digits as `scan` does, and `?` as unknown.
 fn states(symbols: Str) -> List<State> {
@@ -79,6 +79,40 @@ test "damage leaves the valves unknown until the next snapshot, and every other 
     expect is_listed == (log.timeline.state_at(0, time) == :unknown)
     expect log.times.has(time) or log.timeline.states_at(time) == log.timeline.states_at(time - 1)
   }
+}
+
+test "a log is just wide enough for its sound records, and lists where each unknown stretch begins" (
+  history: History,
+  picks: List<Pick>,
+) {
+  log = read(history.jumbled(picks)) catch _ { return }
+  scans = history.scans()
+  sound = picks.filter_map(pick => {
+    :sound(index) = pick else return none
+    Int(scans[Int(index) % scans.size].time)
+  })
+
+  // Damage at either end takes a millisecond, unless a sound record lies further out.
+  used = sound.filter(time => log.timeline.state_at(0, time) != :unknown).sorted()
+  var covered = copy sound
+  if log.damage.any(run => run.last_good is none) { covered.push(used[0] - 1) }
+  if log.damage.any(run => run.next_snapshot is none) { covered.push(used[used.size - 1] + 1) }
+  covered.sort()
+  (first, last) = (covered[0], covered[covered.size - 1])
+  expect log.period() == Span { start: first, end: last + 1 }
+
+  var expected = List<Int>()
+  for time in first..=last {
+    is_listed = if log.timeline.state_at(0, time) == :unknown {
+      time == first or time == last or log.timeline.state_at(0, time - 1) != :unknown
+    } else {
+      log.times.has(time) and sound.has(time)
+    }
+
+    if is_listed { expected.push(time) }
+  }
+
+  expect log.times == expected
 }
 
 fn six_frames() -> List<List<u8>> {

@@ -49,3 +49,14 @@ pub fn forged(kind: u8, sequence: u32, time: u64, body: [u8]) -> List<u8> {
   record.put_le32(crc.crc32(0, record))
   concat([[0xc0], record.replace([0xdb], [0xdb, 0xdd]).replace([0xc0], [0xdb, 0xdc]), [0xc0]])
 }
+
+// A jumbled log is made of picks from a history's records, so any may be lost, repeated or moved.
+pub type Pick = sound(u8) | garbled
+
+pub fn History.jumbled(self, picks: [Pick]) -> List<u8> {
+  frames = @frames()
+  joined(picks.map(pick => match pick {
+    :sound(index) => frames[Int(index) % frames.size]
+    :garbled => frames[0][..9]
+  }))
+}
