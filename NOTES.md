@@ -1,7 +1,7 @@
 # Notes
 
 ## Open questions
-- What should `excerpt` do if damage leaves the valves unknown at some time from FIRST through LAST? The ticket doesn't say. A record can't hold "unknown", a guess or a skipped stretch would break rules 3 and 4, and copying the damage would break rule 11. So it refuses, with exit code 2, since 1 means that the output is complete. The parts before and after the damage can each be copied.
+None.
 
 ## Rules that must always hold
 1. Every reported route leads from a tank to the vent, and gets there within the period, through valves that were open, or unknown, in the required time order.
@@ -16,14 +16,17 @@
 10. However a log is damaged, the time that tanks really drained through an outlet in the period is at least its total draining, and at most that plus its total unknown.
 11. The old reader reads every log that `excerpt` writes, from end to end.
 12. When `excerpt` refuses, it writes no file.
+13. `excerpt` refuses, with exit code 2, if damage leaves the valves unknown at any time from FIRST through LAST.
+14. Every sound record's time lies within the log, even if the record can't be used. A sound record is one that's well formed and has a good checksum.
 
 ## Other rules
 - The log's format is the old C module's, in legacy/valvelog.h. It doesn't say which log a record is from, so another log's record passes as intact if its sequence number, time and valves fit, and can give wrong states.
 - Valve states are compared in two ways: between the two readers by `compare`, and between two times by `changes`.
 - Valves are unknown before a log's first record and after its last, since a log that was cut between two records looks whole.
 - A record that's missing, repeated, no later than the one before, or wrong about the number of valves counts as damaged.
-- A damaged record's time can't be trusted, so the valves are unknown from a millisecond after the last good record. Damage at the start of a log is listed a millisecond before its first good snapshot.
-- A log with no snapshot after its last damage ends a millisecond after its last good record, even if later toggles can be read. So a later time is outside the log, and a later `--since` is refused unless `--until` is given.
+- A damaged record's time can't be trusted, so the valves are unknown from a millisecond after the last good record.
+- Damage at either end of a log takes up one millisecond, unless a sound record lies further out. Any time beyond that is outside the log, so a later `--since` is refused unless `--until` is given.
+- A warning of damage gives the good records on either side of it in the file. So if two logs are joined in the wrong order, it doesn't mention the unknown time before the first good record.
 - A log with no readable snapshot is refused.
 - The valves in one record change at the same instant. A valve that opened and closed between two records can't be seen.
 - Gas crosses a valve either way and at once, and can wait in a pipe or another tank for any length of time. Pressure and volume aren't considered.
@@ -37,7 +40,6 @@
 - The first line of `routes` gives the period that was asked for, and counts only the routes that are listed. Both counts group their digits, as in 1,898.
 - A valve between two vents is an outlet, so it may have a `routine` line. No route uses it, so none of its openings counts.
 - An opening that starts at the period's last instant counts, though all its lengths are 0s.
-- Damage at either end of a log adds at most a millisecond to an opening's unknown time, unless `--since` or `--until` takes the period further out.
 - Openings that are printed as from "the start" have the same start, when a tie is broken.
 - An opening's "gas from" and its `?` marks go by the routes that are listed for the period, and not by those that were over before it.
 - Damage that leaves no time unknown from FIRST through LAST doesn't stop `excerpt`. It warns, writes NEW and exits with 1.

@@ -40,6 +40,10 @@ out, however long before it left its tank. Gas is followed from the start of the
 last stage is over by `--since`, so one that ends "to 09:13" is kept at 09:12:59.999 and not at 09:13.
 The rest are printed whole, with their true times. `--until` stops the search, and is "the end".
 
+A damaged log is widened just enough to cover every sound record, which is one that's well formed and
+has a good checksum, even if it can't be used. The valves are unknown in the added time. `states`
+prints a line of `?` where each unknown stretch begins, and its last line is at the log's end.
+
 Times are in RFC 3339. example/lab.txt shows the form of a diagram, and example/scans.txt that of
 scans. legacy/valvelog.h describes the log.
 
@@ -102,8 +106,8 @@ The proofs are about calls that return, so they don't rule out a crash. They sto
 states, the lists of routes and openings, and an excerpt's scans. Both ends of the program, where it
 reads what you typed and prints the answer, are only tested.
 
-For a damaged log, it's only tested where the log starts and ends, and which of its times have
-records. The default period rests on that, and so do an excerpt's records and "outside the log".
+For a damaged log, it's only tested which of its times have records, and whether its ends take in a
+millisecond more than its sound records do. An excerpt's records rest on the first of those.
 
 **Proved of the reader,** for every file (src/reader.stet and src/guarantees.stet):
 - A record is decoded if it follows the format in legacy/valvelog.h, and never otherwise.
@@ -116,6 +120,8 @@ records. The default period rests on that, and so do an excerpt's records and "o
 - However records are lost, garbled, repeated or reordered, each state is the true one or unknown.
   This assumes that a garbled record fails its CRC-32, that no record comes from another log, and
   that the log has fewer than 2^32 records.
+- The log covers the time of every sound record, and goes at most a millisecond beyond them at
+  either end.
 - A log with a damaged or missing record is noted as damaged, unless only its last records are
   missing, which can't be seen. Where the damage is said to be is only tested.
 

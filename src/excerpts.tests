@@ -51,7 +51,9 @@ test "damage is refused if it reaches into the excerpt, even by a millisecond" {
 test "damage at a log's ends isn't copied" {
   frames = seven_frames()
   log = reader.read(joined(frames[1..5]) + frames[5][..9])
-  expect cut(log, 38, 50, 2) fails :outside_log(38)
+  expect cut(log, 19, 50, 2) fails :outside_log(19)
+  expect cut(log, 20, 50, 2) fails :unknown_valves(20)
+  expect cut(log, 38, 50, 2) fails :unknown_valves(38)
   expect cut(log, 39, 50, 2) fails :unknown_valves(39)
   expect cut(log, 40, 51, 2) fails :unknown_valves(51)
   expect cut(log, 40, 52, 2) fails :outside_log(52)

@@ -12,11 +12,13 @@ pub type ValveLog {
   pub readonly timeline: Timeline,
   pub readonly damage: List<Damage>,
 
-  // In order, the time of each record that was used, and a time for each damaged run.
+  // In order, the time of each record that was used, of the start of each unknown stretch, and of
+  // the log's end.
   pub readonly times: List<Int>,
 }
 
-// The time that the log covers, including a millisecond for any damage at either end.
+// The time that the log covers. That includes every sound record, which is one that can be decoded,
+// and at least a millisecond for any damage at either end.
 pub fn ValveLog.period(self) -> Span { Span { start: @times[0], end: @times[@times.size - 1] + 1 } }
 
 // Whether `times` is in order, and misses no change of state within the log.
@@ -74,18 +76,29 @@ pub fn read(bytes: [u8]) -> ValveLog {
   }
 
   spec frames = bytes.parts(0xc0)
-  var reader = Reader.new(), offset = 0
+  var reader = Reader.new(), offset = 0, earliest = max_time + 1, latest = -1
   for frame in bytes.split(records.frame_end) {
     invariant _rest.remaining() == frames[frames.size - _rest.remaining().size..]
     invariant reader.log == meaning.decoded(frames[..frames.size - _rest.remaining().size])
     invariant reader.agrees_with_log() and reader.has_noted_damage()
     invariant reader.has_noted_changes()
+    invariant are_within(reader.log, earliest, latest) and reader.is_within(earliest, latest)
+    invariant (earliest == max_time + 1 and latest == -1)
+      or (has_record_at(reader.log, earliest) and has_record_at(reader.log, latest))
 
-    if not frame.is_empty() { reader.add(offset, records.decode(frame)) }
+    if not frame.is_empty() {
+      decoded = records.decode(frame)
+      reader.add(offset, decoded)
+      if decoded is some(record) {
+        earliest = min(earliest, record.time)
+        latest = max(latest, record.time)
+      }
+    }
+
     offset += frame.size + 1
   }
 
-  reader.finish()
+  reader.finish(earliest, latest)
 }
 
 type Reader {
@@ -143,6 +156,10 @@ spec fn Reader.has_noted_changes(self) -> Bool {
         }
       }
     }
+}
+
+spec fn Reader.is_within(self, first: Int, last: Int) -> Bool {
+  every time in @times { first <= time <= last }
 }
 
 pub spec fn are_times_of(times: [Int], log: [Record?]) -> Bool {
@@ -249,14 +266,16 @@ fn Reader.end_damage(edit self, next_snapshot: Time?) {
   @damage.push(Damage { offset, last_good, next_snapshot })
 
   // Two records that are a millisecond apart leave no time unknown between them.
-  if last_good is some(time) {
-    if next_snapshot != time + 1 { @times.push(time + 1) }
-  } else if next_snapshot is some(time) {
-    @times.push(time - 1)
-  }
+  if last_good is some(time) and next_snapshot != time + 1 { @times.push(time + 1) }
 }
 
-fn Reader.finish(take self) -> ValveLog {
+// `earliest` and `latest` are the extremes among the times of all the sound records.
+fn Reader.finish(take self, earliest: Int, latest: Int) -> ValveLog {
+  claim if succeeds and (old self).has_noted_changes() and (old self).is_within(earliest, latest) {
+    earliest - 1 <= result.times[0] <= earliest
+      and latest <= result.times[result.times.size - 1] <= latest + 1
+  }
+
   claim if succeeds and (old self).has_noted_changes() { result.lists_every_change() }
   claim fails == ((old @timeline).valve_count() == 0)
   claim if succeeds {
@@ -272,6 +291,15 @@ fn Reader.finish(take self) -> ValveLog {
 
   if @timeline.valve_count() == 0 { fail NoSnapshot {} }
   @end_damage(none)
+
+  // The log is widened to take in the records that couldn't be used.
+  starts_damaged = @damage.first() is some(run) and run.last_good is none
+  start = if starts_damaged { min(earliest, @times[0] - 1) } else { earliest }
+  if start < @times[0] { @times.insert(0, start) }
+  if latest > @times[@times.size - 1] {
+    if @times.last() == @last_time and latest > @last_time + 1 { @times.push(@last_time + 1) }
+    @times.push(latest)
+  }
 
   // A log that was cut between two records looks whole, so nothing is known after its last one.
   forget_from(edit @timeline, @last_time + 1)

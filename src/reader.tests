@@ -128,7 +128,7 @@ test "damage is listed with its place and the times around it" {
 
   start = read(joined(frames[1..]))
   expect start.damage == [Damage { offset: 1, last_good: none, next_snapshot: 40 }]
-  expect start.period() == Span { start: 39, end: 61 }
+  expect start.period() == Span { start: 20, end: 61 }
 
   end = read(frames[0] + frames[1][..5])
   expect end.damage == [Damage { offset: frames[0].size + 1, last_good: 10, next_snapshot: none }]
