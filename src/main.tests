@@ -1054,6 +1054,63 @@ test "two logs that are joined in the wrong order cover the time of both" with s
   })
 }
 
+const that_night = "--since 2027-01-08T21:00:00Z"
+
+test "after damage, the loss of gas that came back from the bag is reported" with scenarios {
+  with_gas_let_back(() => {
+    overwrite_byte("log", 25)
+    expect run_command("routes log lab --tank dewar {that_night}").stdout == """
+      From 2027-01-08T21:00:00.000Z through 2027-01-08T23:00:00.000Z: 0 routes through open valves, and 1 through unknown ones.
+
+      dewar to roof, in 3 stages, if the valves marked ? were open
+        from 2027-01-08T09:00:00.001Z to 2027-01-08T09:10:00.000Z: dewar -[supply?]-> transfer-line -[inlet?]-> cryostat -[boil-off?]-> return-line -[recovery?]-> bag
+          waits in bag for 40m0s
+        from 2027-01-08T09:50:00.000Z to 2027-01-08T10:00:00.000Z: bag -[recovery]-> return-line -[boil-off]-> cryostat -[inlet]-> transfer-line
+          waits in transfer-line for 12h0m0s
+        from 2027-01-08T22:00:00.000Z to 2027-01-08T23:00:00.000Z: transfer-line -[purge]-> roof
+
+      """
+    expect run_command("openings log lab --tank dewar {that_night}").stdout == """
+      From 2027-01-08T21:00:00.000Z through 2027-01-08T23:00:00.000Z: 1 opening to look into, and 0 routine.
+
+      purge to roof, from 2027-01-08T22:00:00.000Z to 2027-01-08T23:00:00.000Z
+        open 1h0m0s, draining 0s, unknown 0s
+        gas from dewar?
+
+      Totals
+        purge: 1 opening (0 routine), open 1h0m0s, draining 0s, unknown 0s
+
+      """
+  })
+}
+
+test "gas that came back from the bag doesn't wait in the line that was purged" with scenarios {
+  from_dewar = """
+    dewar to roof, in 3 stages
+      from 2027-01-08T09:05:00.000Z to 2027-01-08T09:10:00.000Z: dewar -[supply]-> transfer-line -[inlet]-> cryostat -[boil-off]-> return-line -[recovery]-> bag
+        waits in bag for 40m0s
+
+    """
+  from_bag = """
+      from 2027-01-08T09:50:00.000Z to 2027-01-08T10:00:00.000Z: bag -[recovery]-> return-line -[boil-off]-> cryostat -[inlet]-> transfer-line
+        waits in transfer-line for 12h0m0s
+      from 2027-01-08T22:00:00.000Z to 2027-01-08T23:00:00.000Z: transfer-line -[purge]-> roof
+
+    """
+  period = "From 2027-01-08T21:00:00.000Z through 2027-01-08T23:00:00.000Z"
+  with_gas_let_back(() => {
+    expect run_command("routes log lab --tank dewar {that_night}") == CommandResult {
+      stdout: "{period}: 1 route through open valves, and 0 through unknown ones.\n\n"
+        + "{from_dewar}{from_bag}",
+    }
+
+    expect run_command("routes log lab --tank bag --tank dewar {that_night}") == CommandResult {
+      stdout: "{period}: 2 routes through open valves, and 0 through unknown ones.\n\n"
+        + "{from_dewar}{from_bag}\nbag to roof, in 2 stages\n{from_bag}",
+    }
+  })
+}
+
 // Writes the inquiry's log with the C writer, and cuts the record of each row that's unknown. The
 // rows from there to the next snapshot become unknown too, and all are moved to begin at `start`.
 fn write_log(edit inquiry: Inquiry, snapshot_every: ShortInterval, start: Size = 0) {
