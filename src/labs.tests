@@ -65,6 +65,25 @@ pub fn Lab.plain_inquiry(self) -> Inquiry {
   Inquiry { lab: self, rows: @rows(), end: @moments.size }
 }
 
+// A long log of a lab whose places are mostly in a row. Few valves are open at once, and the tank's
+// seldom is, so the same gas goes a long way to and fro.
+pub fn winding_inquiry(seed: u64, length: Size) -> Inquiry {
+  var rng = random.new(seed), rows = List<Text>()
+  spare = (1 + rng.below(3), 1 + rng.below(2))
+  lab = Lab { valves: [(0, 1), (1, 1), (2, 1), (1, 3), (2, 2), (3, 2), spare], moments: [:damage] }
+  for _ in 0..length {
+    one = [1, 1, 1, 2, 2, 2, 3, 4, 5, 6][rng.below(10)]
+    other = if rng.below(8) == 0 { 1 + rng.below(6) } else { one }
+    rows.push(match rng.below(30) {
+      0 => "???????"
+      1..=2 => "1000000"
+      else => ((0x40 >> one) | (0x40 >> other)).to_radix(2, 7)
+    })
+  }
+
+  Inquiry { lab, rows, end: rows.size }
+}
+
 // The diagram is shuffled and may leave valves out, and the period may go outside the log.
 pub fn Lab.random_inquiry(self, seed: u64) -> Inquiry {
   var rng = random.new(seed), inquiry = @plain_inquiry()
@@ -198,7 +217,12 @@ pub fn Inquiry.expect_none_missed(self, leaks: [Leak], since: Int) {
     }
   }
 
-  // Whenever a place's gas is let out, a route shows that outlet in use at that very time.
+  @expect_dumps_shown(leaks, since)
+}
+
+// Whenever a place's gas is let out, a route shows that outlet in use at that very time.
+pub fn Inquiry.expect_dumps_shown(self, leaks: [Leak], since: Int) {
+  all_open = leaks.filter(leak => leak.is_all_open)
   for tank in @tanks {
     for (time, outlet) in @dumps(tank, "1") {
       expect time < since or all_open.any(leak => leak.vents_at(tank, time, outlet))

@@ -1,4 +1,4 @@
-import ./labs { Inquiry, Lab, Leak, random_lab }
+import ./labs { Inquiry, Lab, Leak, random_lab, winding_inquiry }
 
 // Each row has a symbol for each valve, and lasts for one millisecond. As in a log, nothing is
 // known after the last.
@@ -135,24 +135,29 @@ test "a valve is read by its number in the log, and not by its place in the diag
     == ["relief 1-2"]
 }
 
-fn expect_matches_model(inquiry: Inquiry) {
-  plumbing = diagram.parse(inquiry.plumbing(), 7)
-  routes = find_routes(
-    plumbing,
+// `more_places` comes last in the diagram.
+fn routes_of(inquiry: Inquiry, more_places: Str = "") -> List<Route> {
+  find_routes(
+    diagram.parse(inquiry.plumbing() + more_places, 7),
     timeline_of(inquiry.rows.map(row => row[..])),
     inquiry.tanks.filter_map(tank => inquiry.places.find(tank)),
     Span { start: inquiry.start, end: inquiry.end },
   )
+}
 
+fn leaks_of(inquiry: Inquiry) -> List<Leak> {
+  routes = routes_of(inquiry)
   for found in routes { expect routes.count(other => other == found) == 1 }
-  inquiry.expect_leaks(routes.map(found => Leak {
+  routes.map(found => Leak {
     tank: inquiry.places[found.first_hop().source],
     leaves: (found.first_hop().span.start, found.first_hop().span.end),
     outlet: inquiry.valves[found.last_hop().valve],
     vents: (found.last_hop().span.start, found.last_hop().span.end),
     is_all_open: found.hops.all(hop => hop.state == :open),
-  }))
+  })
 }
+
+fn expect_matches_model(inquiry: Inquiry) { inquiry.expect_leaks(leaks_of(inquiry)) }
 
 test "the routes match a flood of the lab from every time" (lab: Lab, seed: u64) {
   expect_matches_model(lab.plain_inquiry())
@@ -163,4 +168,20 @@ test "the routes match a flood in busy labs too" (lab_seed: u64, seed: u64) {
   lab = random_lab(lab_seed)
   expect_matches_model(lab.plain_inquiry())
   expect_matches_model(lab.random_inquiry(seed))
+}
+
+test "the routes match a flood when gas goes a long way" (seed: u64) {
+  expect_matches_model(winding_inquiry(seed, 60))
+
+  // A flood from every time would take too long on this one.
+  long = winding_inquiry(~seed, 1000)
+  long.expect_dumps_shown(leaks_of(long), since: 0)
+}
+
+test "a place that joins nothing changes no route" (seed: u64) {
+  for inquiry in [winding_inquiry(seed, 300), random_lab(seed).random_inquiry(seed)] {
+    for more_places in ["pipe a", "tank a\nvent b\npipe c"] {
+      expect routes_of(inquiry, more_places) == routes_of(inquiry)
+    }
+  }
 }
