@@ -18,6 +18,8 @@ None.
 12. When `excerpt` refuses, it writes no file.
 13. `excerpt` refuses, with exit code 2, if damage leaves the valves unknown at any time from FIRST through LAST.
 14. Every sound record's time lies within the log, even if the record can't be used. A sound record is one that's well formed and has a good checksum.
+15. Whenever gas that a place still holds could get out, a route shows that outlet in use then, however the log is damaged.
+16. Adding a place that joins nothing changes no route.
 
 ## Other rules
 - The log's format is the old C module's, in legacy/valvelog.h. It doesn't say which log a record is from, so another log's record passes as intact if its sequence number, time and valves fit, and can give wrong states.

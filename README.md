@@ -40,6 +40,10 @@ out, however long before it left its tank. Gas is followed from the start of the
 last stage is over by `--since`, so one that ends "to 09:13" is kept at 09:12:59.999 and not at 09:13.
 The rest are printed whole, with their true times. `--until` stops the search, and is "the end".
 
+**A route waits in one place at most twice.** If gas is passed back and forth until it comes to wait
+there a third time, the stages since the second are left out. So a route's second wait in a place may
+span a time when that place was empty. No other route is cut short.
+
 A damaged log is widened just enough to cover every sound record, which is one that's well formed and
 has a good checksum, even if it can't be used. The valves are unknown in the added time. `states`
 prints a line of `?` where each unknown stretch begins, and its last line is at the log's end.

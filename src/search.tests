@@ -91,6 +91,11 @@ test "routes stay short, however often the same gas is passed back and forth" {
   routes =
     routes_in(plumbing, List.filled_by(401, n => if n == 0 { "1000" } else { cycle[(n - 1) % 4] }))
   expect routes.size == 200 and routes.all(found => found.count(",") < 8)
+
+  // They're whole until the gas would wait in `p` a third time.
+  expect routes[2] == "fill 0-1, link 1-2, link 3-4, out 6-7"
+  expect routes[3] == "fill 0-1, link 1-2, link 3-4, link 5-6, other 8-9"
+  expect routes[4] == "fill 0-1, link 1-2, link 3-4, out 10-11"
 }
 
 test "pipes that were filled together are each reported when they're vented" {

@@ -5,8 +5,31 @@
 // it's open to a vent while it's cut off from the tank.
 part of search
 
-// The gas in one place. `moves` counts the valves that it has crossed since `trail` was started.
-data Pocket { trail: Frozen<Trail>, moves: Int = 0 }
+// The gas in one place, and where it last waited on its way there.
+data Pocket { trail: Frozen<Trail>, last_wait: Frozen<Wait>? = none }
+data Wait { place: Size, until: Int, gas: Pocket }
+
+// Gas can be passed back and forth without end, and each route would be longer than the last. So
+// if it has already waited twice in this place, it's taken to have stayed since the second time.
+fn Plant.cut_short(self, search: Search, gas: Pocket, place: Size, now: Int) -> Pocket {
+  proved require search.could_hold(self, place, gas, now)
+  claim search.could_hold(self, place, result, now)
+
+  var second: Pocket? = none, rest = copy gas.last_wait
+  while rest is some(wait) {
+    invariant search.could_wait(self, rest, now)
+    invariant if second is some(found) { search.could_hold(self, place, found, now) }
+
+    if wait.place == place {
+      if second is some(found) { return found }
+      second = wait.gas
+    }
+
+    rest = copy wait.gas.last_wait
+  }
+
+  gas
+}
 
 type Pockets {
   // For each place.
@@ -63,14 +86,8 @@ fn Pockets.release(edit self, plant: Plant, search: Search, origin: Size, now: I
   proved require search.is_at(plant, now) and @is_sound(plant, search, now)
   claim @is_sound(plant, search, now)
 
-  var gas = copy (@held[origin] else return)
-
-  // Gas can be passed back and forth without end, and each route would be longer than the last.
-  if gas.moves > @held.size {
-    newest = search.gas[origin] else panic("the search has reached every place that holds gas")
-    gas = Pocket { trail: newest.trail }
-  }
-
+  held = plant.cut_short(search, @held[origin] else return, origin, now)
+  gas = Pocket { ..held, last_wait: Frozen.of(Wait { place: origin, until: now, gas: held }) }
   region = @flood(plant, search, origin, gas, now)
 
   // If it was already open to a vent, it's the end of a route that has been reported.
@@ -107,7 +124,7 @@ fn Pockets.flood(
   gas: Pocket,
   now: Int,
 ) -> Region {
-  proved require search.is_at(plant, now) and search.could_reach(plant, origin, gas.trail, now)
+  proved require search.is_at(plant, now) and search.could_hold(plant, origin, gas, now)
   claim result.is_sound(plant, search, now)
 
   var region = Region { places: [(origin, gas)] }, next = 0, is_certain = true
@@ -127,7 +144,7 @@ fn Pockets.flood(
       } else if @visited_at[target] != now {
         @visited_at[target] = now
         trail = Frozen.of(Trail.after(pocket.trail, crossing))
-        region.places.push((target, Pocket { trail, moves: pocket.moves + 1 }))
+        region.places.push((target, Pocket { ..pocket, trail }))
       }
     }
   }

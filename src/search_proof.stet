@@ -363,10 +363,21 @@ spec fn Search.could_reach(self, plant: Plant, place: Size, trail: Trail, now: I
     and plant.is_trail(trail, place, now, @tank, @crosses_unknown)
 }
 
+spec fn Search.could_hold(self, plant: Plant, place: Size, gas: Pocket, now: Int) -> Bool {
+  @could_reach(plant, place, gas.trail, now) and @could_wait(plant, gas.last_wait, now)
+}
+
+spec fn Search.could_wait(self, plant: Plant, last: Frozen<Wait>?, now: Int) -> Bool {
+  wait = last else return true
+  wait.until <= now
+    and @could_reach(plant, wait.place, wait.gas.trail, wait.until)
+    and @could_wait(plant, wait.gas.last_wait, wait.until)
+}
+
 // All the gas that's left, and all the routes of the gas that's gone, are really possible.
 spec fn Pockets.is_sound(self, plant: Plant, search: Search, now: Int) -> Bool {
   every place, held in @held {
-    if held is some(pocket) { search.could_reach(plant, place, pocket.trail, now) }
+    if held is some(pocket) { search.could_hold(plant, place, pocket, now) }
   }
     and every found in @routes {
       plant.is_route(found.hops, search.tank, search.crosses_unknown)
@@ -374,7 +385,7 @@ spec fn Pockets.is_sound(self, plant: Plant, search: Search, now: Int) -> Bool {
 }
 
 spec fn Region.is_sound(self, plant: Plant, search: Search, now: Int) -> Bool {
-  every (place, pocket) in @places { search.could_reach(plant, place, pocket.trail, now) }
+  every (place, pocket) in @places { search.could_hold(plant, place, pocket, now) }
     and every (trail, outlet) in @outlets {
       search.could_reach(plant, outlet.source, trail, outlet.time)
         and plant.is_crossing(outlet, search.crosses_unknown)
