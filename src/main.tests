@@ -1111,6 +1111,69 @@ test "gas that came back from the bag doesn't wait in the line that was purged" 
   })
 }
 
+// `sealed` and `header` are filled, and the header is purged at 09:20. The sealed pipe's gas gets
+// out through the header at 11:00. At 12:20, it's let into the header while that's draining the
+// dewar.
+fn with_header(scene: fn()) {
+  plumbing = """
+    tank dewar
+    pipe sealed
+    pipe header
+    vent roof
+    valve 0 fill dewar sealed
+    valve 1 feed dewar header
+    valve 2 dump sealed header
+    valve 3 purge header roof
+    valve 4 relief header roof
+    """
+  rows: List<Str> = [
+    "08:00 00000", "09:00 10000", "09:10 01000", "09:20 00010", "09:30 00000", "11:00 00101",
+    "11:10 00000", "12:00 10000", "12:10 01010", "12:20 01110", "12:30 00000", "13:00 00000",
+  ]
+
+  with_tool(() => {
+    write_file("lab", plumbing)
+    pack_rows("log", rows)
+    scene()
+  })
+}
+
+test "the pipe that held the gas is named, after the one that was emptied" with scenarios {
+  with_header(() => {
+    expect run_command("routes log lab --since 2027-01-08T10:00:00Z --until 2027-01-08T11:30:00Z")
+      == CommandResult {
+        stdout: """
+          From 2027-01-08T10:00:00.000Z through 2027-01-08T11:30:00.000Z: 2 routes through open valves, and 0 through unknown ones.
+
+          dewar to roof, in 2 stages
+            from 2027-01-08T09:10:00.000Z to 2027-01-08T09:20:00.000Z: dewar -[feed]-> header
+              waits in header for 1h40m0s
+            from 2027-01-08T11:00:00.000Z to 2027-01-08T11:10:00.000Z: header -[relief]-> roof
+
+          dewar to roof, in 2 stages
+            from 2027-01-08T09:00:00.000Z to 2027-01-08T09:10:00.000Z: dewar -[fill]-> sealed
+              waits in sealed for 1h50m0s
+            from 2027-01-08T11:00:00.000Z to 2027-01-08T11:10:00.000Z: sealed -[dump]-> header -[relief]-> roof
+
+          """,
+      }
+  })
+}
+
+test "gas that's let into a line which is draining its tank gets no route" with scenarios {
+  with_header(() => {
+    expect run_command("routes log lab --since 2027-01-08T12:00:00Z") == CommandResult {
+      stdout: """
+        From 2027-01-08T12:00:00.000Z through 2027-01-08T13:00:00.000Z: 1 route through open valves, and 0 through unknown ones.
+
+        dewar to roof, directly
+          from 2027-01-08T12:10:00.000Z to 2027-01-08T12:30:00.000Z: dewar -[feed]-> header -[purge]-> roof
+
+        """,
+    }
+  })
+}
+
 // Writes the inquiry's log with the C writer, and cuts the record of each row that's unknown. The
 // rows from there to the next snapshot become unknown too, and all are moved to begin at `start`.
 fn write_log(edit inquiry: Inquiry, snapshot_every: ShortInterval, start: Size = 0) {
