@@ -165,30 +165,61 @@ pub fn Inquiry.outlets(self, origin: Size, time: Int, passable: Str) -> List<Siz
   })
 }
 
-// Each time and outlet at which a place that holds the tank's gas is newly opened to a vent. A
-// place holds gas until it's seen to be open to a vent while it's cut off from the tank.
-fn Inquiry.dumps(self, tank: Size, passable: Str) -> Set<(Int, Int)> {
-  var holds_gas = [false; 6], is_vented = [false; 6], dumps = Set<(Int, Int)>()
+// Where one tank's gas is. A place holds it until it's seen to be open to a vent while it's cut off
+// from the tank.
+data Whereabouts {
+  // Each time and place at which there's gas.
+  held: Set<(Int, Int)> = Set(),
+
+  // Each time and outlet at which a place that holds gas is newly opened to a vent.
+  dumps: Set<(Int, Int)> = Set(),
+}
+
+fn Inquiry.whereabouts(self, tank: Size, passable: Str) -> Whereabouts {
+  var is_vented = [false; 6], gas = Whereabouts {}
   for time in @start..@end {
-    held_gas = copy holds_gas
     for place in 0..4 {
-      if held_gas[place] and not is_vented[place] {
-        for outlet in @outlets(place, time, passable) { dumps.add((time, outlet)) }
+      if gas.held.has((time - 1, place)) and not is_vented[place] {
+        for outlet in @outlets(place, time, passable) { gas.dumps.add((time, outlet)) }
       }
 
       joined = @reach(place, time, passable)
       is_vented[place] = not @outlets(place, time, "1").is_empty()
-      holds_gas[place] =
-        joined.has(tank) or (joined.any(other => held_gas[other]) and not is_vented[place])
+      meets_gas = joined.any(other => gas.held.has((time - 1, other)))
+      if joined.has(tank) or (meets_gas and not is_vented[place]) { gas.held.add((time, place)) }
     }
   }
 
-  dumps
+  gas
 }
 
-// What a route says of its two ends. Gas leaves the tank, and later the outlet, from the first time
-// of a pair up to the second.
-pub data Leak { tank: Size, leaves: (Int, Int), outlet: Size, vents: (Int, Int), is_all_open: Bool }
+// Whether each place held gas for the whole of the leak's wait in it. A second wait in one place is
+// let off, since that's where a route is cut short.
+fn Whereabouts.bears_out(self, leak: Leak) -> Bool {
+  for index, wait in leak.waits {
+    if leak.waits[..index].any(earlier => earlier.place == wait.place) { continue }
+    for time in wait.since..wait.until {
+      if not @held.has((time, wait.place)) { return false }
+    }
+  }
+
+  true
+}
+
+// Gas comes to a place in a stage that starts at `since`, and goes on in one that starts at
+// `until`.
+pub data Wait { place: Size, since: Int, until: Int }
+
+// What a route says of its two ends, and of the waits between. Gas leaves the tank, and later the
+// outlet, from the first time of a pair up to the second.
+pub data Leak {
+  tank: Size,
+  leaves: (Int, Int),
+  waits: List<Wait>,
+  outlet: Size,
+  vents: (Int, Int),
+  is_all_open: Bool,
+}
 
 fn Leak.is_direct(self) -> Bool { @leaves == @vents }
 
@@ -220,16 +251,23 @@ pub fn Inquiry.expect_none_missed(self, leaks: [Leak], since: Int) {
   @expect_dumps_shown(leaks, since)
 }
 
-// Whenever a place's gas is let out, a route shows that outlet in use at that very time.
+// Whenever a place's gas is let out, a route shows that outlet in use at that very time, and waits
+// only where there was gas.
 pub fn Inquiry.expect_dumps_shown(self, leaks: [Leak], since: Int) {
-  all_open = leaks.filter(leak => leak.is_all_open)
-  for tank in @tanks {
-    for (time, outlet) in @dumps(tank, "1") {
-      expect time < since or all_open.any(leak => leak.vents_at(tank, time, outlet))
+  for leak in leaks {
+    for wait in leak.waits {
+      expect leak.waits.count(other => other.place == wait.place) <= 2
     }
+  }
 
-    for (time, outlet) in @dumps(tank, "1?") {
-      expect time < since or leaks.any(leak => leak.vents_at(tank, time, outlet))
+  for tank in @tanks {
+    for passable in ["1", "1?"] {
+      gas = @whereabouts(tank, passable)
+      borne_out =
+        leaks.filter(leak => (leak.is_all_open or passable.has('?')) and gas.bears_out(leak))
+      for (time, outlet) in gas.dumps {
+        expect time < since or borne_out.any(leak => leak.vents_at(tank, time, outlet))
+      }
     }
   }
 }
@@ -246,14 +284,16 @@ pub fn Inquiry.expect_leaks(self, leaks: [Leak]) {
   }
 
   // A route through open valves tells of newer gas than the earlier ones did, or of another time at
-  // which a place's gas was let out. But of two parallel ways that were open all the way at once,
-  // the one that closed first may be reported as well.
+  // which a place's gas was let out, or follows a route that blames an emptied place for that. But
+  // of two parallel ways that were open all the way at once, the one that closed first may be
+  // reported as well.
   all_open = leaks.filter(leak => leak.is_all_open)
   for index, leak in all_open {
-    is_dump = not leak.is_direct() and @dumps(leak.tank, "1").has((leak.vents.0, leak.outlet))
+    gas = @whereabouts(leak.tank, "1")
+    is_dump = not leak.is_direct() and gas.dumps.has((leak.vents.0, leak.outlet))
     for other in all_open[..index] {
       if not other.covers(leak.tank, leak.leaves.1 - 1, @end, leak.outlet) { continue }
-      if is_dump and other.vents.0 < leak.vents.0 { continue }
+      if is_dump and (other.vents.0 < leak.vents.0 or not gas.bears_out(other)) { continue }
       expect leak.is_direct() and other.is_direct()
       expect other.vents.1 != leak.vents.1
     }

@@ -1,7 +1,7 @@
 // These tests run the real main, and the real C code, on a simulated machine.
 import random
 import server/scenarios { CommandResult, read_file, read_file_bytes, run_command, write_file }
-import ./labs { Inquiry, Leak, random_lab }
+import ./labs { Inquiry, Leak, Wait, random_lab }
 import ./legacy { Legacy }
 import ./samples { ShortInterval, frames_of, joined, scan }
 
@@ -1204,6 +1204,7 @@ fn follow_printed(text: Str, inquiry: Inquiry) -> Leak {
   lines = text.lines()
   tank = number_in(lines[0].cut(' ').0)
   var place = tank, outlet = 0, stages = List<(Int, Int)>(), is_all_open = true, wait = ""
+  var waits = List<Wait>()
   for line in lines[1..] {
     if line.starts_with("    waits") {
       wait += line
@@ -1217,6 +1218,7 @@ fn follow_printed(text: Str, inquiry: Inquiry) -> Leak {
     expect wait
       == if start > last_end { "    waits in {place} for {start - last_end}ms" } else { "" }
     wait.clear()
+    if not stages.is_empty() { waits.push(Wait { place, since: last_start, until: start }) }
     stages.push((start, end))
 
     words = way.words().list()
@@ -1240,7 +1242,7 @@ fn follow_printed(text: Str, inquiry: Inquiry) -> Leak {
   doubt = if is_all_open { "" } else { ", if the valves marked ? were open" }
   expect lines[0] == "{tank} to {place}, {manner}{doubt}"
   expect labs.kinds[place] == "vent" and wait == ""
-  Leak { tank, leaves: stages[0], outlet, vents: stages[stages.size - 1], is_all_open }
+  Leak { tank, leaves: stages[0], waits, outlet, vents: stages[stages.size - 1], is_all_open }
 }
 
 // Runs `routes` for the inquiry's tanks. Returns the first line, and the text of each route.

@@ -1,4 +1,4 @@
-import ./labs { Inquiry, Lab, Leak, random_lab, winding_inquiry }
+import ./labs { Inquiry, Lab, Leak, Wait, random_lab, winding_inquiry }
 
 // Each row has a symbol for each valve, and lasts for one millisecond. As in a log, nothing is
 // known after the last.
@@ -150,12 +150,22 @@ fn routes_of(inquiry: Inquiry, more_places: Str = "") -> List<Route> {
   )
 }
 
+fn waits_of(found: Route, inquiry: Inquiry) -> List<Wait> {
+  firsts = found.hops.chunks_by(hop => hop.span).map(stage => stage[0])
+  List.filled_by(firsts.size - 1, n => Wait {
+    place: inquiry.places[firsts[n + 1].source],
+    since: firsts[n].span.start,
+    until: firsts[n + 1].span.start,
+  })
+}
+
 fn leaks_of(inquiry: Inquiry) -> List<Leak> {
   routes = routes_of(inquiry)
   for found in routes { expect routes.count(other => other == found) == 1 }
   routes.map(found => Leak {
     tank: inquiry.places[found.first_hop().source],
     leaves: (found.first_hop().span.start, found.first_hop().span.end),
+    waits: waits_of(found, inquiry),
     outlet: inquiry.valves[found.last_hop().valve],
     vents: (found.last_hop().span.start, found.last_hop().span.end),
     is_all_open: found.hops.all(hop => hop.state == :open),
