@@ -20,6 +20,7 @@ None.
 14. Every sound record's time lies within the log, even if the record can't be used. A sound record is one that's well formed and has a good checksum.
 15. Whenever gas that a place still holds could get out, a route shows that outlet in use then, however the log is damaged.
 16. Adding a place that joins nothing changes no route.
+17. Whenever gas that a place still holds gets out, a listed route shows it, waiting only in places that held the gas for the whole wait. Only a route that has already waited twice in one place may be cut short.
 
 ## Other rules
 - The log's format is the old C module's, in legacy/valvelog.h. It doesn't say which log a record is from, so another log's record passes as intact if its sequence number, time and valves fit, and can give wrong states.
@@ -35,8 +36,8 @@ None.
 - A diagram may have several vents. Gas never comes back from one, so sharing a vent doesn't connect two places.
 - A valve that the diagram leaves out is ignored, with a warning.
 - A pipe holds a tank's gas until it's open to a vent, through valves that are known to be open, while it's cut off from that tank. If it's vented again without being refilled, that's reported only if it's through another vent valve, which nothing as recent has used.
-- For each tank and each valve to the vent, one route is reported every time that gas which left the tank since the last report could get out there, and every time that a place which still holds the tank's gas is opened to it.
-- Of several ways to the same vent valve at the same time, only one need be shown. So if two pipes are vented at the same instant, or are joined first, naming one is enough.
+- For each tank and each valve to the vent, one route is reported every time that gas which left the tank since the last report could get out there, and every time that a place which still holds the tank's gas is opened to it. Gas that's let into a line which is already draining its tank gets no route of its own.
+- Of several ways to the same vent valve at the same time, only one need be shown. So if two pipes are vented at the same instant, or are joined first, naming one is enough. But a route that waits in an emptied place doesn't stand for gas that's still held, whose route is listed after it.
 - Routes through unknown valves are reported as well as those through open ones, and never in their place.
 - Routes are listed in the order in which they reach the vent.
 - The first line of `routes` gives the period that was asked for, and counts only the routes that are listed. Both counts group their digits, as in 1,898.

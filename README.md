@@ -40,6 +40,10 @@ out, however long before it left its tank. Gas is followed from the start of the
 last stage is over by `--since`, so one that ends "to 09:13" is kept at 09:12:59.999 and not at 09:13.
 The rest are printed whole, with their true times. `--until` stops the search, and is "the end".
 
+A place holds a tank's gas until it's open to a vent while it's cut off from that tank. Whenever that
+gas is let out, a route shows it, waiting only in places that held it. If a pipe that was emptied is
+vented again through another outlet, that may get a route as well, which comes first.
+
 **A route waits in one place at most twice.** If gas is passed back and forth until it comes to wait
 there a third time, the stages since the second are left out. So a route's second wait in a place may
 span a time when that place was empty. No other route is cut short.

@@ -165,11 +165,19 @@ fn Plant.follow(self, tank: Size, events: [Event], crosses_unknown: Bool) -> Lis
     spec done = end
   }
 
-  arrivals = Set.of(search.routes.map(found => arrival(found)))
-  take search.routes + pockets.routes.filter(found => not arrivals.has(arrival(found)))
+  // One route is enough for each arrival, unless the newest gas was gone by then. A route that's
+  // cut short can come out the same as that one.
+  var by_arrival = Map<(Size, Int), Size>()
+  for index, found in search.routes { by_arrival[arrival(found)] = index }
+  older = pockets.routes.filter(found => {
+    newest = search.routes[by_arrival.get(arrival(found)) else return true]
+    pockets.has_emptied(newest) and newest != found
+  })
+
+  take search.routes + older
 }
 
-// A route's outlet, and when it gets there. One route is enough for each of these.
+// A route's outlet, and when it gets there.
 fn arrival(found: Route) -> (Size, Int) { (found.last_hop().valve, found.last_hop().span.start) }
 
 // Gas that could have left the tank at `left_at`, and the way it came. While a place stays

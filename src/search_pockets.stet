@@ -36,6 +36,7 @@ type Pockets {
   held: List<Pocket?>,
   is_vented: List<Bool>,
   visited_at: List<Int?>,
+  emptied_at: List<List<Int>>,
   routes: List<Route> = [],
 }
 
@@ -44,6 +45,7 @@ fn Pockets.new(place_count: Size) -> Pockets {
     held: List.filled(place_count, none),
     is_vented: List.filled(place_count, false),
     visited_at: List.filled(place_count, none),
+    emptied_at: List.filled(place_count, List<Int>()),
   }
 }
 
@@ -101,10 +103,23 @@ fn Pockets.release(edit self, plant: Plant, search: Search, origin: Size, now: I
     @is_vented[place] = region.is_vented
     if region.is_vented {
       @held[place] = none
+      @emptied_at[place].push(now)
     } else if @held[place] is none {
       @held[place] = pocket
     }
   }
+}
+
+// Whether the route waits in a place that was emptied after its gas came there.
+fn Pockets.has_emptied(self, found: Route) -> Bool {
+  for i in 1..found.hops.size {
+    (came, goes) = (found.hops[i - 1], found.hops[i])
+    emptied_at = @emptied_at[goes.source]
+    next = emptied_at.get(emptied_at.partition_point(time => time < came.span.start))
+    if next is some(time) and time < goes.span.start { return true }
+  }
+
+  false
 }
 
 // The places and outlets that some gas can get to at one time, and its way to each.
