@@ -84,6 +84,20 @@ pub fn winding_inquiry(seed: u64, length: Size) -> Inquiry {
   Inquiry { lab, rows, end: rows.size }
 }
 
+// One valve changes in each record. Some labs keep most of their valves closed, and so have few loops.
+pub fn one_change_at_a_time(seed: u64) -> Inquiry {
+  var rng = random.new(~seed), bits = 0, rows = List<Text>()
+  most_open = 2 + rng.below(6)
+  while rows.size < 60 {
+    next = bits ^ (1 << rng.below(7))
+    if next.to_radix(2, 7).count("1") > most_open { continue }
+    bits = next
+    rows.push(if rng.below(40) == 0 { "???????" } else { bits.to_radix(2, 7) })
+  }
+
+  Inquiry { lab: random_lab(seed), rows, end: rows.size }
+}
+
 // The diagram is shuffled and may leave valves out, and the period may go outside the log.
 pub fn Lab.random_inquiry(self, seed: u64) -> Inquiry {
   var rng = random.new(seed), inquiry = @plain_inquiry()

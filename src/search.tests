@@ -1,4 +1,4 @@
-import ./labs { Inquiry, Lab, Leak, Wait, random_lab, winding_inquiry }
+import ./labs { Inquiry, Lab, Leak, Wait, one_change_at_a_time, random_lab, winding_inquiry }
 
 // Each row has a symbol for each valve, and lasts for one millisecond. As in a log, nothing is
 // known after the last.
@@ -199,4 +199,24 @@ test "a place that joins nothing changes no route" (seed: u64) {
       expect routes_of(inquiry, more_places) == routes_of(inquiry)
     }
   }
+}
+
+// The extra valve changes along with each of the others, and it's at the tank, so no step of the
+// search can be taken as a small one.
+test "a valve that flaps between the tank and a dead end changes no route" (seed: u64) {
+  for inquiry in [winding_inquiry(seed, 300), one_change_at_a_time(seed)] {
+    var rows = copy inquiry.rows
+    for time, edit row in rows {
+      row.add(if row.has('?') { "?" } else { "{time % 2}" })
+    }
+
+    flapping = diagram.parse(inquiry.plumbing() + "pipe end\nvalve 7 flap 0 end", 8)
+    period = Span { start: 0, end: rows.size }
+    expect find_routes(flapping, timeline_of(rows.map(row => row[..])), [0], period)
+      == routes_of(inquiry)
+  }
+}
+
+test "the routes match a flood when one valve changes at a time" (seed: u64) {
+  expect_matches_model(one_change_at_a_time(seed))
 }

@@ -1,6 +1,7 @@
 #!/usr/bin/env python3
 """Times the built program on labs in which 47 dewars share one header."""
 import os
+import random
 import resource
 import subprocess
 from datetime import datetime, timedelta
@@ -50,6 +51,23 @@ def blinking(count, first_valve, is_vented):
         yield "".join(row)
 
 
+def wandering(count):
+    """Any dewar's valve may change, so most tanks are cut off. The header is often vented."""
+    rng, row = random.Random(1), list("10" + "1" * 94)
+    for n in range(count):
+        valve = 1 if n % 5000 in (4900, 4950) else rng.randrange(2, 96)
+        row[valve] = "10"[int(row[valve])]
+        yield "".join(row)
+
+
 write_lab()
 printed = search("routes", "boil", blinking(1_000_000, 2, lambda n: 999_900 <= n < 999_950))
 assert printed.count("to roof, directly\n") == printed.count("to roof") == 48
+
+# It's as quick at the header's own valves, with the vent open, and with the tanks shut off.
+printed = search("openings", "tie", blinking(200_000, 3, lambda n: 199_900 <= n < 199_950))
+assert "relief: 1 opening (0 routine), open 50s, draining 50s," in printed
+printed = search("openings", "vented", blinking(200_000, 2, lambda n: True))
+assert "relief: 1 opening (0 routine), open 55h33m19s, draining 55h33m19s," in printed
+printed = search("openings", "wandering", wandering(200_000))
+assert "relief: 40 openings (0 routine), open 33m20s, draining 33m20s," in printed
