@@ -185,7 +185,17 @@ code runs in a sandbox, and is given no files.
 - The exit codes, the warnings, and what `connections`, `states`, `changes`, `compare` and `pack` do
   beyond reading the log.
 
-On a log of a million records and 96 valves, `routes` and `pack` each took about 1.5 seconds,
-`states` 3 and `compare` 5. `openings` takes about as long as `routes`, and `excerpt` of the whole log
-about as long as `pack`. If half the valves change in every record, reading the log takes 6 seconds,
-and copying it about 10.
+## Speed
+On a log of a million records and 96 valves, `routes` for one tank and `pack` each took about 1.5
+seconds, `states` 3 and `compare` 5. `openings` takes about as long as `routes`, and `excerpt` of
+the whole log about as long as `pack`. If half the valves change in every record, reading the log
+takes 6 seconds, and copying it about 10.
+
+`routes` and `openings` follow each tank separately, and twice if any valve is unknown, so `--tank`
+saves time and `--since` doesn't. With 47 dewars on one header, and a million records in which one
+valve changes at a time, they take 5 to 7 seconds, or 11 if there are half a million routes.
+
+**They're still slow when many tanks are joined together and either several valves change in one
+record, or the valve that changes is on a loop,** such as one with an open bypass. Such a record has
+everything that's joined to each tank searched again. A million of them would take about two and a
+half minutes in that lab.

@@ -84,7 +84,8 @@ pub fn winding_inquiry(seed: u64, length: Size) -> Inquiry {
   Inquiry { lab, rows, end: rows.size }
 }
 
-// One valve changes in each record. Some labs keep most of their valves closed, and so have few loops.
+// One valve changes in each record. Some labs keep most of their valves closed, and so have few
+// loops.
 pub fn one_change_at_a_time(seed: u64) -> Inquiry {
   var rng = random.new(~seed), bits = 0, rows = List<Text>()
   most_open = 2 + rng.below(6)

@@ -5,6 +5,9 @@
 // route is reported when an outlet, which is a valve to a vent, passes gas that's newer than it has
 // passed before. Older gas that was sealed in a pipe can still be lost later, and
 // search_pockets.stet reports that.
+//
+// Gas that's still flowing from the tank is newer than any other, and stays so until it's cut off.
+// So when one valve changes, only the places that it joins or cuts off have to be visited.
 part search_pockets, search_proof
 
 import ./diagram { Diagram }
@@ -133,6 +136,7 @@ fn Plant.follow(self, tank: Size, events: [Event], crosses_unknown: Bool) -> Lis
     states: List.filled(@diagram.valves.size, State.unknown),
     gas: List.filled(@diagram.places.size, none),
     reported_until: List.filled(@diagram.valves.size, @period.start),
+    drains_until: Int.min_value(),
   }
 
   var pockets = Pockets.new(@diagram.places.size)
@@ -158,6 +162,8 @@ fn Plant.follow(self, tank: Size, events: [Event], crosses_unknown: Bool) -> Lis
     proof chunk_has_changes(self, events, done, end)
     proof nothing_changes_between(self, events, done)
     spec before = search
+    cut_off = search.cut_off(self, simultaneous)
+    pockets.fill(self, search, cut_off, simultaneous[0].time)
     search.advance(self, simultaneous)
     pockets.advance(self, search, simultaneous)
     proof follows_further(before, search, self, events[done].time, @time_of(events, end))
@@ -180,12 +186,15 @@ fn Plant.follow(self, tank: Size, events: [Event], crosses_unknown: Bool) -> Lis
 // A route's outlet, and when it gets there.
 fn arrival(found: Route) -> (Size, Int) { (found.last_hop().valve, found.last_hop().span.start) }
 
-// Gas that could have left the tank at `left_at`, and the way it came. While a place stays
-// connected to the tank, its `left_at` is the tank's own, which is when those connections last
-// changed.
+// Gas that could have left the tank at `left_at`, and the way it came. While a place stays joined
+// to the tank by that way, its `left_at` is `still_flowing`.
 data Gas { left_at: Int, trail: Frozen<Trail> }
 type Trail = start | after(Frozen<Trail>, Crossing)
-data Crossing { time: Int, valve: Size, source: Size }
+
+const still_flowing = Int.max_value()
+
+// If the gas was flowing from the tank, all the crossings before this one were still going on.
+data Crossing { time: Int, valve: Size, source: Size, is_flowing: Bool = false }
 
 type Search {
   tank: Size,
@@ -197,11 +206,73 @@ type Search {
 
   // For each outlet, gas that left the tank before this time has been reported.
   reported_until: List<Int>,
+
+  // Valves that are known to be open lead from the tank to a vent, up to this time.
+  drains_until: Int,
   routes: List<Route> = [],
 }
 
 fn Search.can_cross(self, valve: Size) -> Bool {
   @states[valve] == :open or (@states[valve] == :unknown and @crosses_unknown)
+}
+
+fn Search.is_flowing(self, place: Size) -> Bool { @gas[place]?.left_at == still_flowing }
+
+// Whether the place's gas came in through this valve.
+fn Search.is_fed_by(self, place: Size, valve: Size) -> Bool {
+  @gas[place] is some(gas) and gas.trail is :after(_, last) and last.valve == valve
+}
+
+// Stops the flow to each place whose way from the tank these changes may alter, and returns those
+// places. If the tank is among them, `advance` floods the lab from there again.
+fn Search.cut_off(edit self, plant: Plant, events: [Event]) -> List<Size> {
+  proved require events.size > 0 and @is_sound(plant, events[0].time - 1)
+  proved require @has_reported(plant) and @is_settled(plant)
+  proved require events[0].time > plant.period.start or every held in @gas { held is none }
+  claim @is_sound(plant, events[0].time - 1) and @has_reported(plant) and @is_settled(plant)
+  claim @has_grown_from(old self)
+
+  (now, changed) = (events[0].time, events[0].valve)
+  var origin = @tank
+  if events.size == 1 {
+    valve = plant.diagram.valves[changed]
+    if not @is_flowing(valve.one_end) or not @is_flowing(valve.other_end) { return [] }
+
+    // Only what lies beyond the valve is cut off. If it's on a loop, that includes the tank.
+    origin = if @is_fed_by(valve.one_end, changed) { valve.one_end } else { valve.other_end }
+  } else if not events.any(event => {
+    valve = plant.diagram.valves[event.valve]
+    @is_flowing(valve.one_end) or @is_flowing(valve.other_end)
+  }) {
+    return []
+  }
+
+  var places: List<Size> = [origin], next = 0
+  @stop_flow(origin, now)
+  while places.get(next) is some(source) {
+    invariant @is_sound(plant, now - 1) and @has_reported(plant) and @is_settled(plant)
+    invariant @has_grown_from(old self)
+
+    next += 1
+    for valve in plant.valves_at[source] {
+      invariant @is_sound(plant, now - 1) and @has_reported(plant) and @is_settled(plant)
+      invariant @has_grown_from(old self)
+
+      if not @can_cross(valve) or (events.size == 1 and valve == changed) { continue }
+      target = plant.diagram.valves[valve].across_from(source)
+      if @is_flowing(target) {
+        @stop_flow(target, now)
+        places.push(target)
+      }
+    }
+  }
+
+  places
+}
+
+fn Search.stop_flow(edit self, place: Size, now: Int) {
+  edit gas = @gas[place] else panic("a place that's joined to the tank has gas")
+  gas.left_at = now - 1
 }
 
 // Applies all the changes of one time, and only then lets the gas move.
@@ -216,12 +287,20 @@ fn Search.advance(edit self, plant: Plant, events: [Event]) {
 
   now = events[0].time
   proof stays_sound(self, plant, now - 1, now)
-  tank_left_at = @gas[@tank]?.left_at
-  var reaches_tank = tank_left_at is none, sources = List<(Int, Size)>()
+
+  // If one valve changes, gas has already crossed all the others that it can.
+  if events is [event] and @is_flowing(@tank) {
+    @states[event.valve] = event.state
+    valve = plant.diagram.valves[event.valve]
+    @spread(plant, valve.one_end, [event.valve], now)
+    @spread(plant, valve.other_end, [event.valve], now)
+    return
+  }
+
+  var sources = List<(Int, Size)>()
   for at, event in events {
     invariant @states.size == plant.diagram.valves.size
     invariant @is_settled_but_for(plant, sources)
-    invariant reaches_tank or tank_left_at is not none
     invariant every valve in 0..@states.size {
       @states[valve]
         == if has_event(events[..at], valve, now) {
@@ -235,14 +314,13 @@ fn Search.advance(edit self, plant: Plant, events: [Event]) {
     valve = plant.diagram.valves[event.valve]
     for place in [valve.one_end, valve.other_end] {
       left_at = @gas[place]?.left_at else continue
-      if left_at == tank_left_at { reaches_tank = true }
       if @can_cross(event.valve) { sources.push((left_at, place)) }
     }
   }
 
-  if reaches_tank {
-    @gas[@tank] = Gas { left_at: now, trail: Frozen.of(Trail.start) }
-    sources.push((now, @tank))
+  if not @is_flowing(@tank) {
+    @gas[@tank] = Gas { left_at: still_flowing, trail: Frozen.of(Trail.start) }
+    sources.push((still_flowing, @tank))
   }
 
   // The newest gas goes first, so each place is filled at most once, and older gas that it replaces
@@ -259,50 +337,79 @@ fn Search.advance(edit self, plant: Plant, events: [Event]) {
     invariant @has_reported(plant) and @has_grown_from(old self) and @gas[@tank] is not none
     invariant @is_sound(plant, now) and @has_states(plant, now)
 
-    if @gas[place]?.left_at == left_at { @spread(plant, place, now) }
+    if @gas[place]?.left_at == left_at { @spread(plant, place, plant.valves_at[place], now) }
   }
 }
 
-// Moves a place's gas to everywhere that it can reach now, and that only has older gas or none.
-fn Search.spread(edit self, plant: Plant, origin: Size, now: Int) {
+// Moves a place's gas through some of its valves, and on to everywhere that it can reach now and
+// that only has older gas or none.
+fn Search.spread(edit self, plant: Plant, origin: Size, valves: [Size], now: Int) {
   proved require @is_sound(plant, now) and @has_states(plant, now)
   proved require @has_reported(plant)
+  proved require every valve in valves { touches(plant.diagram, valve, origin) }
   claim @is_sound(plant, now) and @has_reported(plant) and @has_grown_from(old self)
   claim every valve: Size, place: Size {
     @has_passed(plant, valve, place)
-      or (place != origin and @is_as_before(old self, plant, valve, place))
+      or (not (place == origin and valves.has(valve))
+        and @is_as_before(old self, plant, valve, place))
   }
 
   var waiting = Deque<Size>()
-  waiting.push_back(origin)
+  @cross(plant, origin, valves, now, edit waiting)
   while waiting.pop_front() is some(source) {
+    invariant @is_sound(plant, now) and @has_reported(plant) and @has_grown_from(old self)
     invariant every valve: Size, place: Size {
       @has_passed(plant, valve, place)
         or waiting.items().has(place)
-        or (place != origin and @is_as_before(old self, plant, valve, place))
+        or (not (place == origin and valves.has(valve))
+          and @is_as_before(old self, plant, valve, place))
     }
 
-    gas = copy (@gas[source] else panic("only a place with gas is spread from"))
-    for at, valve in plant.valves_at[source] {
-      invariant @is_sound(plant, now) and @has_reported(plant) and @has_grown_from(old self)
-      invariant @left_at(source) is not none and gas.left_at >= plant.period.start
-      invariant every i in 0..at { @has_passed(plant, plant.valves_at[source][i], source) }
-      invariant every other: Size, place: Size {
-        @has_passed(plant, other, place)
-          or place == source
-          or waiting.items().has(place)
-          or (place != origin and @is_as_before(old self, plant, other, place))
-      }
+    @cross(plant, source, plant.valves_at[source], now, edit waiting)
+  }
+}
 
-      if not @can_cross(valve) { continue }
-      target = plant.diagram.valves[valve].across_from(source)
-      crossing = Crossing { time: now, valve, source }
-      if plant.diagram.is_vent(target) {
-        if gas.left_at >= @reported_until[valve] { @report(plant, gas.trail, crossing) }
-      } else if @gas[target] is not some(present) or present.left_at < gas.left_at {
-        @gas[target] = Gas { ..gas, trail: Frozen.of(Trail.after(gas.trail, crossing)) }
-        waiting.push_back(target)
-      }
+// Moves a place's gas across some of its valves, and adds the places that it fills to `filled`.
+fn Search.cross(
+  edit self,
+  plant: Plant,
+  source: Size,
+  valves: [Size],
+  now: Int,
+  edit filled: Deque<Size>,
+) {
+  proved require @is_sound(plant, now) and @has_states(plant, now)
+  proved require @has_reported(plant)
+  proved require every valve in valves { touches(plant.diagram, valve, source) }
+  claim @is_sound(plant, now) and @has_reported(plant) and @has_grown_from(old self)
+  claim every valve in valves { @has_passed(plant, valve, source) }
+  claim every place in (old filled).items() { filled.items().has(place) }
+  claim every valve: Size, place: Size {
+    @has_passed(plant, valve, place)
+      or filled.items().has(place)
+      or @is_as_before(old self, plant, valve, place)
+  }
+
+  gas = copy (@gas[source] else return)
+  for at, valve in valves {
+    invariant @is_sound(plant, now) and @has_reported(plant) and @has_grown_from(old self)
+    invariant @left_at(source) is not none and gas.left_at >= plant.period.start
+    invariant every i in 0..at { @has_passed(plant, valves[i], source) }
+    invariant every place in (old filled).items() { filled.items().has(place) }
+    invariant every other: Size, place: Size {
+      @has_passed(plant, other, place)
+        or filled.items().has(place)
+        or @is_as_before(old self, plant, other, place)
+    }
+
+    if not @can_cross(valve) { continue }
+    target = plant.diagram.valves[valve].across_from(source)
+    crossing = Crossing { time: now, valve, source, is_flowing: gas.left_at == still_flowing }
+    if plant.diagram.is_vent(target) {
+      if min(gas.left_at, now) >= @reported_until[valve] { @report(plant, gas.trail, crossing) }
+    } else if @gas[target] is not some(present) or present.left_at < gas.left_at {
+      @gas[target] = Gas { ..gas, trail: Frozen.of(Trail.after(gas.trail, crossing)) }
+      filled.push_back(target)
     }
   }
 }
@@ -320,6 +427,10 @@ fn Search.report(edit self, plant: Plant, trail: Frozen<Trail>, outlet: Crossing
 
   // An outlet that's unknown may have been closed, so its next opening is reported too.
   if @states[outlet.valve] == :open { @reported_until[outlet.valve] = found.first_hop().span.end }
+  if outlet.is_flowing and found.is_all_open() {
+    @drains_until = max(@drains_until, found.last_hop().span.end)
+  }
+
   @routes.push(found)
 }
 
@@ -351,12 +462,23 @@ fn Plant.route_out(
     invariant every one in crossings { @is_crossing(one, crosses_unknown) }
     invariant every i in 1..crossings.size { @leads_to(crossings[i], crossings[i - 1]) }
 
-    crossings.push(crossing)
+    later = crossings[crossings.size - 1]
+    crossings.push(if later.is_flowing { @put_off(crossing, later.time) } else { crossing })
     rest = copy earlier
   }
 
   crossings.reverse()
   @route_along(crossings)
+}
+
+// Gas that flows from the tank makes all its crossings in one stage, whenever each valve opened.
+fn Plant.put_off(self, crossing: Crossing, time: Int) -> Crossing {
+  valve = @diagram.valves[crossing.valve].number
+  if @timeline.state_at(valve, time) != @timeline.state_at(valve, crossing.time) {
+    panic("gas stops flowing when a valve on its way changes")
+  }
+
+  Crossing { ..crossing, time }
 }
 
 // Crossings at the same time become a stage, which lasts as long as none of its valves changes.

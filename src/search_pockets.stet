@@ -32,7 +32,7 @@ fn Plant.cut_short(self, search: Search, gas: Pocket, place: Size, now: Int) -> 
 }
 
 type Pockets {
-  // For each place.
+  // For each place. `held` and `is_vented` aren't kept up while it's joined to the tank.
   held: List<Pocket?>,
   is_vented: List<Bool>,
   visited_at: List<Int?>,
@@ -49,6 +49,18 @@ fn Pockets.new(place_count: Size) -> Pockets {
   }
 }
 
+// Takes over the gas of the places that have just been cut off from the tank.
+fn Pockets.fill(edit self, plant: Plant, search: Search, places: [Size], now: Int) {
+  proved require search.is_sound(plant, now - 1) and @is_sound(plant, search, now - 1)
+  claim @is_sound(plant, search, now - 1)
+
+  for place in places {
+    gas = search.gas[place] else panic("a place that was joined to the tank has gas")
+    @held[place] = Pocket { trail: gas.trail }
+    @is_vented[place] = search.drains_until >= now
+  }
+}
+
 // Follows the changes of one time, which `search` has already applied.
 fn Pockets.advance(edit self, plant: Plant, search: Search, events: [Event]) {
   proved require events.size > 0 and search.is_at(plant, events[0].time)
@@ -56,14 +68,16 @@ fn Pockets.advance(edit self, plant: Plant, search: Search, events: [Event]) {
   claim @is_sound(plant, search, events[0].time)
 
   now = events[0].time
-  if search.gas[search.tank]?.left_at == now { @refill(plant, search, now) }
+  if not events.any(event => @is_stirred_by(plant, search, event)) { return }
 
   // Gas that was sealed in goes first, since it has a loss to report if it's now let out.
   for is_vented in [false, true] {
     for event in events {
       valve = plant.diagram.valves[event.valve]
       for place in [valve.one_end, valve.other_end] {
-        if @is_vented[place] == is_vented and @visited_at[place] != now {
+        if @is_vented[place] == is_vented
+            and @visited_at[place] != now
+            and not search.is_flowing(place) {
           @release(plant, search, place, now)
         }
       }
@@ -71,16 +85,14 @@ fn Pockets.advance(edit self, plant: Plant, search: Search, events: [Event]) {
   }
 }
 
-// Gives fresh gas to every place that's joined to the tank.
-fn Pockets.refill(edit self, plant: Plant, search: Search, now: Int) {
-  proved require search.is_at(plant, now) and @is_sound(plant, search, now)
-  claim @is_sound(plant, search, now)
-
-  region = @flood(plant, search, search.tank, Pocket { trail: Frozen.of(Trail.start) }, now)
-  for (place, pocket) in region.places {
-    @held[place] = pocket
-    @is_vented[place] = region.is_vented
-  }
+// Whether the change may let some gas out or into an empty place, or may seal a place that was
+// vented.
+fn Pockets.is_stirred_by(self, plant: Plant, search: Search, event: Event) -> Bool {
+  valve = plant.diagram.valves[event.valve]
+  [valve.one_end, valve.other_end].any(place => {
+    meets_none = search.can_cross(event.valve) and @held[valve.across_from(place)] is none
+    @held[place] is not none and not search.is_flowing(place) and (@is_vented[place] or meets_none)
+  })
 }
 
 // Lets any gas in a place that's cut off from the tank spread, or escape.
