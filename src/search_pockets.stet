@@ -5,20 +5,30 @@
 // it's open to a vent while it's cut off from the tank.
 part of search
 
-// The gas in one place, and where it last waited on its way there.
-data Pocket { trail: Frozen<Trail>, last_wait: Frozen<Wait>? = none }
+// The gas in one place, when it was cut off from the tank, and where it last waited on its way.
+data Pocket { trail: Frozen<Trail>, cut_off_at: Int, last_wait: Frozen<Wait>? = none }
 data Wait { place: Size, until: Int, gas: Pocket }
 
 // Gas can be passed back and forth without end, and each route would be longer than the last. So
 // if it has already waited twice in this place, it's taken to have stayed since the second time.
-fn Plant.cut_short(self, search: Search, gas: Pocket, place: Size, now: Int) -> Pocket {
-  proved require search.could_hold(self, place, gas, now)
-  claim search.could_hold(self, place, result, now)
+fn Pockets.cut_short(
+  self,
+  plant: Plant,
+  search: Search,
+  gas: Pocket,
+  place: Size,
+  now: Int,
+) -> Pocket {
+  proved require search.could_hold(plant, place, gas, now)
+  claim search.could_hold(plant, place, result, now)
+
+  // Gas only comes back to a place that has been emptied, so most long trails needn't be read.
+  if @emptied_at[place].last_items(2).count(time => time >= gas.cut_off_at) < 2 { return gas }
 
   var second: Pocket? = none, rest = copy gas.last_wait
   while rest is some(wait) {
-    invariant search.could_wait(self, rest, now)
-    invariant if second is some(found) { search.could_hold(self, place, found, now) }
+    invariant search.could_wait(plant, rest, now)
+    invariant if second is some(found) { search.could_hold(plant, place, found, now) }
 
     if wait.place == place {
       if second is some(found) { return found }
@@ -56,7 +66,7 @@ fn Pockets.fill(edit self, plant: Plant, search: Search, places: [Size], now: In
 
   for place in places {
     gas = search.gas[place] else panic("a place that was joined to the tank has gas")
-    @held[place] = Pocket { trail: gas.trail }
+    @held[place] = Pocket { trail: gas.trail, cut_off_at: now }
     @is_vented[place] = search.drains_until >= now
   }
 }
@@ -100,7 +110,7 @@ fn Pockets.release(edit self, plant: Plant, search: Search, origin: Size, now: I
   proved require search.is_at(plant, now) and @is_sound(plant, search, now)
   claim @is_sound(plant, search, now)
 
-  held = plant.cut_short(search, @held[origin] else return, origin, now)
+  held = @cut_short(plant, search, @held[origin] else return, origin, now)
   gas = Pocket { ..held, last_wait: Frozen.of(Wait { place: origin, until: now, gas: held }) }
   region = @flood(plant, search, origin, gas, now)
 

@@ -1,14 +1,17 @@
 #!/usr/bin/env python3
 """Runs the built program on a long log, and on one with as many valves as the format allows."""
 import os
+import struct
 import subprocess
+import zlib
 from datetime import datetime, timedelta
 from pathlib import Path
 
 
-def run(*arguments):
+def run(*arguments, timeout=None):
     command = [os.environ["PROGRAM"], *arguments]
-    return subprocess.run(command, check=True, stdout=subprocess.PIPE, text=True).stdout
+    ran = subprocess.run(command, check=True, stdout=subprocess.PIPE, text=True, timeout=timeout)
+    return ran.stdout
 
 
 def at(second):
@@ -27,6 +30,13 @@ def pack(log, rows):
     assert run("states", log) == scans
     assert f"the whole log, which has {len(rows):,} records" in run("compare", log)
     expect_whole_copy(log, len(rows))
+
+
+def framed(sequence, kind, body):
+    """A record as legacy/valvelog.h describes it, whose time is its sequence number."""
+    record = kind + struct.pack("<I", sequence) + sequence.to_bytes(6, "little") + body
+    record += struct.pack("<I", zlib.crc32(record))
+    return b"\xc0" + record.replace(b"\xdb", b"\xdb\xdd").replace(b"\xc0", b"\xdb\xdc") + b"\xc0"
 
 
 def write_chain(valve_count):
@@ -53,6 +63,13 @@ assert routes.count("]->") == 65535 and "waits in p65534 for 1s" in routes
 assert run("connections", "wide", "lab", at(0)).count("\n") == 1
 assert run("changes", "wide", at(0), at(2)).count("\n") == 65535
 assert "gas from p0\n" in run("openings", "wide", "lab")
+
+# Gas is carried along that whole row, one valve at a time. Its scans would take 4 GB, so the records
+# are written here. Reading back the gas's earlier waits at each stage would take half a minute.
+sweep = [(b"S", struct.pack("<H", 65535) + (1).to_bytes(8192, "little"))]
+sweep += [(b"T", struct.pack("<HH", n, n + 1)) for n in range(65534)]
+Path("sweep").write_bytes(b"".join(framed(n, *record) for n, record in enumerate(sweep)))
+assert "p0 to p65535, in 65535 stages\n" in run("routes", "sweep", "lab", timeout=10)
 
 # One opening has 50,000 routes, since its outlet stays open while the tank's valve flaps.
 write_chain(2)
