@@ -36,7 +36,7 @@ None.
 - A diagram may have several vents. Gas never comes back from one, so sharing a vent doesn't connect two places.
 - A valve that the diagram leaves out is ignored, with a warning.
 - A pipe holds a tank's gas until it's open to a vent, through valves that are known to be open, while it's cut off from that tank. If it's vented again without being refilled, that's reported only if it's through another vent valve, which nothing as recent has used.
-- For each tank and each valve to the vent, one route is reported every time that gas which left the tank since the last report could get out there, and every time that a place which still holds the tank's gas is opened to it. Gas that's let into a line which is already draining its tank gets no route of its own.
+- For each tank and each valve to the vent, one route is reported every time that gas which left the tank since the last report could get out there, and every time that a place which still holds the tank's gas is opened to it. Gas that's let into a line which is already draining its tank gets no route of its own, and nor does what's left in that line when the tank is shut off from it.
 - Of several ways to the same vent valve at the same time, only one need be shown. So if two pipes are vented at the same instant, or are joined first, naming one is enough. But a route that waits in an emptied place doesn't stand for gas that's still held, whose route is listed after it.
 - Routes through unknown valves are reported as well as those through open ones, and never in their place.
 - Routes are listed in the order in which they reach the vent.

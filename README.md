@@ -172,7 +172,10 @@ code runs in a sandbox, and is given no files.
 - The C code. The old reader is run beside the new one on written, damaged and forged logs.
   `compare` does that for a log of yours.
 - Later losses, the order of the routes, and that they don't repeat each other, against a model that
-  floods generated labs from every time, and follows which pipes still hold gas.
+  floods generated labs from every time, and follows which pipes still hold gas. The same goes for
+  where a route says that gas waited, and on long logs with damage too.
+- That a place which joins nothing changes no route, and that the quick search for a change of one
+  valve finds the same routes as a flood from the tank.
 - Reading the diagram and the options, working out the period from them, and printing. What `routes`
   prints is read back and followed through generated labs, valve by valve and wait by wait.
 - Each tank's draining time and mark, the order of ties, and the totals, against a model that floods
