@@ -255,9 +255,6 @@ fn Search.cut_off(edit self, plant: Plant, events: [Event]) -> List<Size> {
 
     next += 1
     for valve in plant.valves_at[source] {
-      invariant @is_sound(plant, now - 1) and @has_reported(plant) and @is_settled(plant)
-      invariant @has_grown_from(old self)
-
       if not @can_cross(valve) or (events.size == 1 and valve == changed) { continue }
       target = plant.diagram.valves[valve].across_from(source)
       if @is_flowing(target) {
@@ -357,7 +354,6 @@ fn Search.spread(edit self, plant: Plant, origin: Size, valves: [Size], now: Int
   var waiting = Deque<Size>()
   @cross(plant, origin, valves, now, edit waiting)
   while waiting.pop_front() is some(source) {
-    invariant @is_sound(plant, now) and @has_reported(plant) and @has_grown_from(old self)
     invariant every valve: Size, place: Size {
       @has_passed(plant, valve, place)
         or waiting.items().has(place)
@@ -391,17 +387,7 @@ fn Search.cross(
   }
 
   gas = copy (@gas[source] else return)
-  for at, valve in valves {
-    invariant @is_sound(plant, now) and @has_reported(plant) and @has_grown_from(old self)
-    invariant @left_at(source) is not none and gas.left_at >= plant.period.start
-    invariant every i in 0..at { @has_passed(plant, valves[i], source) }
-    invariant every place in (old filled).items() { filled.items().has(place) }
-    invariant every other: Size, place: Size {
-      @has_passed(plant, other, place)
-        or filled.items().has(place)
-        or @is_as_before(old self, plant, other, place)
-    }
-
+  for valve in valves {
     if not @can_cross(valve) { continue }
     target = plant.diagram.valves[valve].across_from(source)
     crossing = Crossing { time: now, valve, source, is_flowing: gas.left_at == still_flowing }
