@@ -196,7 +196,7 @@ takes 6 seconds, and copying it about 10.
 
 `routes` and `openings` follow each tank separately, and twice if any valve is unknown, so `--tank`
 saves time and `--since` doesn't. With 47 dewars on one header, and a million records in which one
-valve changes at a time, they take 5 to 7 seconds, or 11 if there are half a million routes.
+valve changes at a time, they take 5 to 8 seconds, or 12 if there are half a million routes.
 
 **They're still slow when many tanks are joined together and either several valves change in one
 record, or the valve that changes is on a loop,** such as one with an open bypass. Such a record has
