@@ -171,7 +171,7 @@ pub fn Inquiry.reach(self, origin: Size, time: Int, passable: Str = "1?") -> Lis
   @places.filter(place => has_gas[place])
 }
 
-// The valves to a vent that gas from this place can get through at one time.
+// The outlets that gas from this place can get through at one time.
 pub fn Inquiry.outlets(self, origin: Size, time: Int, passable: Str) -> List<Size> {
   reached = @reach(origin, time, passable)
   @valves.filter(valve => {

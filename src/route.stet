@@ -39,7 +39,7 @@ spec fn is_true_hop(hop: Hop, diagram: Diagram, timeline: Timeline, period: Span
 }
 
 // Whether a reported route tells of this way out. It leaves the same tank, and gets to the same
-// vent valve no later. If the way is all through open valves, so is the route.
+// outlet no later. If the way is all through open valves, so is the route.
 pub spec fn tells_of(reported: [Hop], way: [Hop]) -> Bool {
   reported.size > 0
     and way.size > 0
