@@ -143,10 +143,13 @@ test "changes lists the valves that differ, or might" with scenarios {
 
 test "a log or a time that can't be read is refused" with scenarios {
   with_logs(() => {
-    write_file("notes", "not a log")
     expect run_command("states nothing") == refusal("nothing: no such file or folder")
-    expect run_command("states notes")
-      == refusal("notes: it has no readable snapshot, so no valve's state is known")
+    for text in ["not a log", "2027-01-08T08:00:00Z 00000\n"] {
+      write_file("notes", text)
+      expect run_command("states notes")
+        == refusal("notes: it has no readable snapshot, so no valve's state is known")
+    }
+
     late = run_command("states log --at noon")
     expect late.exit_code == 2 and late.stderr.contains("--at must be a time from 1970 on")
   })
@@ -1170,6 +1173,134 @@ test "gas that's let into a line which is draining its tank gets no route" with 
           from 2027-01-08T12:10:00.000Z to 2027-01-08T12:30:00.000Z: dewar -[feed]-> header -[purge]-> roof
 
         """,
+    }
+  })
+}
+
+// The line is filled and purged from 09:05, and a bypass takes over from `fill` on the way. What's
+// left at 09:40 is then passed to and fro between `line` and `spare`, which are vented in turn.
+fn with_bypass(scene: fn()) {
+  plumbing = """
+    tank dewar
+    pipe line
+    pipe spare
+    vent roof
+    vent yard
+    valve 0 fill dewar line
+    valve 1 bypass dewar line
+    valve 2 purge line roof
+    valve 3 link line spare
+    valve 4 dump spare yard
+    """
+  rows: List<Str> = [
+    "08:00 00000", "09:00 10000", "09:05 10100", "09:10 11100", "09:20 01100", "09:30 01000",
+    "09:40 00000", "10:00 00010", "10:10 00000", "10:20 00100", "10:30 00000", "11:00 00010",
+    "11:10 00000", "11:20 00001", "11:30 00000", "12:00 00010", "12:10 00000", "12:20 00100",
+    "12:30 00000", "13:00 00010", "13:10 00000", "13:20 00001", "13:30 00000", "14:00 00100",
+    "14:10 00000", "15:00 00000",
+  ]
+
+  with_tool(() => {
+    write_file("lab", plumbing)
+    pack_rows("log", rows)
+    scene()
+  })
+}
+
+test "a bypass that takes over gets a route of its own" with scenarios {
+  with_bypass(() => {
+    expect run_command("routes log lab --until 2027-01-08T09:35:00Z") == CommandResult {
+      stdout: """
+        From 2027-01-08T08:00:00.000Z through 2027-01-08T09:35:00.000Z: 2 routes through open valves, and 0 through unknown ones.
+
+        dewar to roof, directly
+          from 2027-01-08T09:05:00.000Z to 2027-01-08T09:20:00.000Z: dewar -[fill]-> line -[purge]-> roof
+
+        dewar to roof, directly
+          from 2027-01-08T09:10:00.000Z to 2027-01-08T09:30:00.000Z: dewar -[bypass]-> line -[purge]-> roof
+
+        """,
+    }
+  })
+}
+
+test "a route is cut short where it would wait in a place a third time" with scenarios {
+  with_bypass(() => {
+    expect run_command("routes log lab --since 2027-01-08T13:00:00Z") == CommandResult {
+      stdout: """
+        From 2027-01-08T13:00:00.000Z through 2027-01-08T15:00:00.000Z: 2 routes through open valves, and 0 through unknown ones.
+
+        dewar to yard, in 5 stages
+          from 2027-01-08T09:10:00.000Z to 2027-01-08T09:40:00.000Z: dewar -[bypass]-> line
+            waits in line for 20m0s
+          from 2027-01-08T10:00:00.000Z to 2027-01-08T10:10:00.000Z: line -[link]-> spare
+            waits in spare for 50m0s
+          from 2027-01-08T11:00:00.000Z to 2027-01-08T11:10:00.000Z: spare -[link]-> line
+            waits in line for 50m0s
+          from 2027-01-08T12:00:00.000Z to 2027-01-08T12:10:00.000Z: line -[link]-> spare
+            waits in spare for 1h10m0s
+          from 2027-01-08T13:20:00.000Z to 2027-01-08T13:30:00.000Z: spare -[dump]-> yard
+
+        dewar to roof, in 4 stages
+          from 2027-01-08T09:10:00.000Z to 2027-01-08T09:40:00.000Z: dewar -[bypass]-> line
+            waits in line for 20m0s
+          from 2027-01-08T10:00:00.000Z to 2027-01-08T10:10:00.000Z: line -[link]-> spare
+            waits in spare for 50m0s
+          from 2027-01-08T11:00:00.000Z to 2027-01-08T11:10:00.000Z: spare -[link]-> line
+            waits in line for 2h50m0s
+          from 2027-01-08T14:00:00.000Z to 2027-01-08T14:10:00.000Z: line -[purge]-> roof
+
+        """,
+    }
+  })
+}
+
+test "a second --until replaces the first" with scenarios {
+  with_bypass(() => {
+    expect run_command("openings log lab --until 2027-01-08T15:00:00Z --until 2027-01-08T09:35:00Z")
+      == CommandResult {
+        stdout: """
+          From 2027-01-08T08:00:00.000Z through 2027-01-08T09:35:00.000Z: 1 opening to look into, and 0 routine.
+
+          purge to roof, from 2027-01-08T09:05:00.000Z to 2027-01-08T09:30:00.000Z
+            open 25m0s, draining 25m0s, unknown 0s
+            gas from dewar (25m0s)
+
+          Totals
+            purge: 1 opening (0 routine), open 25m0s, draining 25m0s, unknown 0s
+
+          """,
+      }
+  })
+}
+
+test "connections takes a time in any zone, and names a place once if two valves join it"
+    with scenarios {
+  with_bypass(() => {
+    expect run_command("connections log lab 2027-01-08T10:10:00+01:00")
+      == CommandResult { stdout: "dewar, line: open to roof\nspare: not vented\n" }
+  })
+}
+
+test "changes compares two times, whatever happened between them" with scenarios {
+  with_bypass(() => {
+    expect run_command("changes log 2027-01-08T09:20:00Z 2027-01-08T11:00:00Z") == CommandResult {
+      stdout: """
+        valve 1: open -> closed
+        valve 2: open -> closed
+        valve 3: closed -> open
+
+        """,
+    }
+  })
+}
+
+test "the valves are unknown from a millisecond after the last record" with scenarios {
+  with_bypass(() => {
+    after = "2027-01-08T15:00:00.001Z"
+    expect run_command("states log --at {after}") == CommandResult {
+      stdout: "{after} ?????\n",
+      stderr: "valvelog: {after} is outside the log, so the valves are unknown\n",
     }
   })
 }
