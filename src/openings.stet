@@ -216,7 +216,7 @@ fn Escape.of(found: Route) -> Escape {
     outlet: last.valve,
     span: last.span,
     is_all_open: found.is_all_open(),
-    is_direct: found.hops.all(hop => hop.span == last.span),
+    is_direct: found.is_direct(),
   }
 }
 

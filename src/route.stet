@@ -12,6 +12,7 @@ pub data Route { hops: List<Hop> } where hops.size > 0
 
 pub fn Route.first_hop(self) -> Hop { @hops[0] }
 pub fn Route.last_hop(self) -> Hop { @hops[@hops.size - 1] }
+pub fn Route.is_direct(self) -> Bool { @hops.all(hop => hop.span == @last_hop().span) }
 pub fn Route.is_all_open(self) -> Bool { @hops.all(hop => hop.state == :open) }
 
 // Gas that crosses each valve at the start of its span gets from a tank to a vent, never meets a

@@ -136,10 +136,9 @@ fn Plant.follow(self, tank: Size, events: [Event], crosses_unknown: Bool) -> Lis
     states: List.filled(@diagram.valves.size, State.unknown),
     gas: List.filled(@diagram.places.size, none),
     reported_until: List.filled(@diagram.valves.size, @period.start),
-    drains_until: Int.min_value(),
   }
 
-  var pockets = Pockets.new(@diagram.places.size)
+  var pockets = Pockets.new(self)
   spec chunks = events.chunks_by(event => event.time)
   spec var done = 0
   for at, simultaneous in events.chunks_by(event => event.time) {
@@ -163,28 +162,16 @@ fn Plant.follow(self, tank: Size, events: [Event], crosses_unknown: Bool) -> Lis
     proof nothing_changes_between(self, events, done)
     spec before = search
     cut_off = search.cut_off(self, simultaneous)
-    pockets.fill(self, search, cut_off, simultaneous[0].time)
     search.advance(self, simultaneous)
-    pockets.advance(self, search, simultaneous)
+    pockets.advance(self, search, simultaneous, cut_off)
     proof follows_further(before, search, self, events[done].time, @time_of(events, end))
     proof stays_sound(search, self, events[done].time, @time_of(events, end) - 1)
     spec done = end
   }
 
-  // One route is enough for each arrival, unless the newest gas was gone by then. A route that's
-  // cut short can come out the same as that one.
-  var by_arrival = Map<(Size, Int), Size>()
-  for index, found in search.routes { by_arrival[arrival(found)] = index }
-  older = pockets.routes.filter(found => {
-    newest = search.routes[by_arrival.get(arrival(found)) else return true]
-    pockets.has_emptied(newest) and newest != found
-  })
-
-  take search.routes + older
+  held = pockets.routes_not_shown_by(search.routes)
+  take search.routes + held
 }
-
-// A route's outlet, and when it gets there.
-fn arrival(found: Route) -> (Size, Int) { (found.last_hop().valve, found.last_hop().span.start) }
 
 type Search {
   tank: Size,
@@ -196,9 +183,6 @@ type Search {
 
   // For each outlet, gas that left the tank before this time has been reported.
   reported_until: List<Int>,
-
-  // Valves that are known to be open lead from the tank to a vent, up to this time.
-  drains_until: Int,
   routes: List<Route> = [],
 }
 
@@ -403,9 +387,5 @@ fn Search.report(edit self, plant: Plant, trail: Frozen<Trail>, outlet: Crossing
 
   // An outlet that's unknown may have been closed, so its next opening is reported too.
   if @states[outlet.valve] == :open { @reported_until[outlet.valve] = found.first_hop().span.end }
-  if outlet.is_flowing and found.is_all_open() {
-    @drains_until = max(@drains_until, found.last_hop().span.end)
-  }
-
   @routes.push(found)
 }

@@ -47,37 +47,52 @@ type Pockets {
   is_vented: List<Bool>,
   visited_at: List<Int?>,
   emptied_at: List<List<Int>>,
+  draining: Draining,
   routes: List<Route> = [],
 }
 
-fn Pockets.new(place_count: Size) -> Pockets {
+fn Pockets.new(plant: Plant) -> Pockets {
+  place_count = plant.diagram.places.size
   Pockets {
     held: List.filled(place_count, none),
     is_vented: List.filled(place_count, false),
     visited_at: List.filled(place_count, none),
     emptied_at: List.filled(place_count, List<Int>()),
+    draining: Draining { until: plant.period.start },
   }
 }
 
-// Takes over the gas of the places that have just been cut off from the tank.
-fn Pockets.fill(edit self, plant: Plant, search: Search, places: [Size], now: Int) {
-  proved require search.is_sound(plant, now - 1) and @is_sound(plant, search, now - 1)
-  claim @is_sound(plant, search, now - 1)
+// Valves that are known to be open lead from the tank to a vent up to this time, as the first
+// `routes_read` of the search's routes show.
+data Draining { until: Int, routes_read: Size = 0 }
 
-  for place in places {
-    gas = search.gas[place] else panic("a place that was joined to the tank has gas")
-    @held[place] = Pocket { trail: gas.trail, cut_off_at: now }
-    @is_vented[place] = search.drains_until >= now
+fn Draining.catch_up(edit self, routes: [Route]) {
+  for found in routes[@routes_read..] {
+    if found.is_direct() and found.is_all_open() { @until = max(@until, found.last_hop().span.end) }
   }
+
+  @routes_read = routes.size
 }
 
-// Follows the changes of one time, which `search` has already applied.
-fn Pockets.advance(edit self, plant: Plant, search: Search, events: [Event]) {
+// Follows the changes of one time. `search` has already applied them, and stopped the tank's flow
+// to the places in `cut_off`.
+fn Pockets.advance(edit self, plant: Plant, search: Search, events: [Event], cut_off: [Size]) {
   proved require events.size > 0 and search.is_at(plant, events[0].time)
   proved require @is_sound(plant, search, events[0].time)
   claim @is_sound(plant, search, events[0].time)
 
+  // Whether the tank was draining just before now goes by the routes from before now.
   now = events[0].time
+  was_draining = @draining.until >= now
+  @draining.catch_up(search.routes)
+  for place in cut_off {
+    // The tank may have been joined to it again at once, by another way.
+    if search.is_flowing(place) { continue }
+    gas = search.gas[place] else panic("a place that was joined to the tank has gas")
+    @held[place] = Pocket { trail: gas.trail, cut_off_at: now }
+    @is_vented[place] = was_draining
+  }
+
   if not events.any(event => @is_stirred_by(plant, search, event)) { return }
 
   // Gas that was sealed in goes first, since it has a loss to report if it's now let out.
@@ -131,6 +146,22 @@ fn Pockets.release(edit self, plant: Plant, search: Search, origin: Size, now: I
     }
   }
 }
+
+// Returns the routes of held gas that add to those of the newest gas. One route is enough for each
+// arrival, unless the newest gas was gone by then.
+fn Pockets.routes_not_shown_by(self, newest: [Route]) -> List<Route> {
+  var by_arrival = Map<(Size, Int), Size>()
+  for index, found in newest { by_arrival[arrival(found)] = index }
+  @routes.filter(found => {
+    shown = newest[by_arrival.get(arrival(found)) else return true]
+
+    // A route that's cut short can come out the same as the newest gas's.
+    @has_emptied(shown) and shown != found
+  })
+}
+
+// A route's outlet, and when it gets there.
+fn arrival(found: Route) -> (Size, Int) { (found.last_hop().valve, found.last_hop().span.start) }
 
 // Whether the route waits in a place that was emptied after its gas came there.
 fn Pockets.has_emptied(self, found: Route) -> Bool {
