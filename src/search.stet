@@ -10,7 +10,7 @@
 // So when one valve changes, only the places that it joins or cuts off have to be visited.
 part search_pockets, search_proof, search_trails
 
-import ./diagram { Diagram }
+import ./diagram { Diagram, Valve }
 import ./route { Hop, Route }
 import ./timeline { State, Timeline }
 import ./times { Span }
@@ -161,8 +161,9 @@ fn Plant.follow(self, tank: Size, events: [Event], crosses_unknown: Bool) -> Lis
     proof chunk_has_changes(self, events, done, end)
     proof nothing_changes_between(self, events, done)
     spec before = search
-    cut_off = search.cut_off(self, simultaneous)
-    search.advance(self, simultaneous)
+
+    // The pockets go second, since they take over the gas that the search cuts off.
+    cut_off = search.advance(self, simultaneous)
     pockets.advance(self, search, simultaneous, cut_off)
     proof follows_further(before, search, self, events[done].time, @time_of(events, end))
     proof stays_sound(search, self, events[done].time, @time_of(events, end) - 1)
@@ -192,82 +193,89 @@ fn Search.can_cross(self, valve: Size) -> Bool {
 
 fn Search.is_flowing(self, place: Size) -> Bool { @gas[place]?.left_at == still_flowing }
 
+fn Search.touches_flow(self, valve: Valve) -> Bool {
+  @is_flowing(valve.one_end) or @is_flowing(valve.other_end)
+}
+
 // Whether the place's gas came in through this valve.
 fn Search.is_fed_by(self, place: Size, valve: Size) -> Bool {
   @gas[place] is some(gas) and gas.trail is :after(_, last) and last.valve == valve
 }
 
-// Stops the flow to each place whose way from the tank these changes may alter, and returns those
-// places. If the tank is among them, `advance` floods the lab from there again.
-fn Search.cut_off(edit self, plant: Plant, events: [Event]) -> List<Size> {
-  proved require events.size > 0 and @is_sound(plant, events[0].time - 1)
-  proved require @has_reported(plant) and @is_settled(plant)
-  proved require events[0].time > plant.period.start or every held in @gas { held is none }
-  claim @is_sound(plant, events[0].time - 1) and @has_reported(plant) and @is_settled(plant)
-  claim @has_grown_from(old self)
+// Applies all the changes of one time, and only then lets the gas move. Returns the places to which
+// the tank's flow was stopped, though it may have reached some of them again.
+fn Search.advance(edit self, plant: Plant, events: [Event]) -> List<Size> {
+  proved require @is_ready_for(plant, events)
+  claim @has_stepped_from(old self, plant, events[0].time)
 
-  (now, changed) = (events[0].time, events[0].valve)
-  var origin = @tank
-  if events.size == 1 {
-    valve = plant.diagram.valves[changed]
-    if not @is_flowing(valve.one_end) or not @is_flowing(valve.other_end) { return [] }
-
-    // Only what lies beyond the valve is cut off. If it's on a loop, that includes the tank.
-    origin = if @is_fed_by(valve.one_end, changed) { valve.one_end } else { valve.other_end }
-  } else if not events.any(event => {
-    valve = plant.diagram.valves[event.valve]
-    @is_flowing(valve.one_end) or @is_flowing(valve.other_end)
-  }) {
-    return []
+  // The tank is flowing at every time but the first, when every valve counts as changed.
+  if events is [event] and @is_flowing(@tank) {
+    @change_one_valve(plant, event)
+  } else {
+    @change_many_valves(plant, events)
   }
-
-  var places: List<Size> = [origin], next = 0
-  @stop_flow(origin, now)
-  while places.get(next) is some(source) {
-    invariant @is_sound(plant, now - 1) and @has_reported(plant) and @is_settled(plant)
-    invariant @has_grown_from(old self)
-
-    next += 1
-    for valve in plant.valves_at[source] {
-      if not @can_cross(valve) or (events.size == 1 and valve == changed) { continue }
-      target = plant.diagram.valves[valve].across_from(source)
-      if @is_flowing(target) {
-        @stop_flow(target, now)
-        places.push(target)
-      }
-    }
-  }
-
-  places
 }
 
-fn Search.stop_flow(edit self, place: Size, now: Int) {
-  edit gas = @gas[place] else panic("a place that's joined to the tank has gas")
-  gas.left_at = now - 1
+// The quick step. Gas has already crossed all the other valves that it can, so this visits only the
+// places that the one valve cuts off or joins.
+fn Search.change_one_valve(edit self, plant: Plant, event: Event) -> List<Size> {
+  proved require @is_ready_for(plant, [event]) and @gas[@tank] is not none
+  claim @has_stepped_from(old self, plant, event.time)
+
+  Event { time: now, valve, state } = event
+  ends = plant.diagram.valves[valve]
+  var cut_off = List<Size>()
+  if @is_flowing(ends.one_end) and @is_flowing(ends.other_end) {
+    // If the valve is on a loop, what lies beyond it includes the tank, whose flow starts afresh.
+    beyond = if @is_fed_by(ends.one_end, valve) { ends.one_end } else { ends.other_end }
+    cut_off = @stop_flow(plant, beyond, now, except: valve)
+  }
+
+  proof stays_sound(self, plant, now - 1, now)
+  @states[valve] = state
+  if not @is_flowing(@tank) { @start_flow(plant, now) }
+  @spread(plant, ends.one_end, [valve], now)
+  @spread(plant, ends.other_end, [valve], now)
+  cut_off
 }
 
-// Applies all the changes of one time, and only then lets the gas move.
-fn Search.advance(edit self, plant: Plant, events: [Event]) {
-  proved require events.size > 0 and @is_sound(plant, events[0].time - 1)
-  proved require @is_behind_by(plant, events)
-  claim @is_sound(plant, events[0].time) and @has_states(plant, events[0].time)
-  proved require @has_reported(plant) and @is_settled(plant)
-  claim @has_reported(plant) and @is_settled(plant) and @gas[@tank] is not none
-  claim @has_grown_from(old self)
-  claim @tank == old @tank and @crosses_unknown == old @crosses_unknown
+// The full step. If any of the valves touches the tank's flow, the lab is flooded afresh from the
+// tank.
+fn Search.change_many_valves(edit self, plant: Plant, events: [Event]) -> List<Size> {
+  proved require @is_ready_for(plant, events)
+  claim @has_stepped_from(old self, plant, events[0].time)
 
   now = events[0].time
-  proof stays_sound(self, plant, now - 1, now)
-
-  // If one valve changes, gas has already crossed all the others that it can.
-  if events is [event] and @is_flowing(@tank) {
-    @states[event.valve] = event.state
-    valve = plant.diagram.valves[event.valve]
-    @spread(plant, valve.one_end, [event.valve], now)
-    @spread(plant, valve.other_end, [event.valve], now)
-    return
+  var cut_off = List<Size>()
+  if events.any(event => @touches_flow(plant.diagram.valves[event.valve])) {
+    cut_off = @stop_flow(plant, @tank, now)
   }
 
+  proof stays_sound(self, plant, now - 1, now)
+  sources = @set_valves(plant, events)
+
+  // The newest gas goes first, so each place is filled at most once, and older gas that it replaces
+  // isn't followed.
+  if not @is_flowing(@tank) { @start_flow(plant, now) }
+  for at, (left_at, place) in sources {
+    invariant @is_settled_but_for(plant, sources[at..])
+    invariant @has_reported(plant) and @has_grown_from(old self) and @gas[@tank] is not none
+    invariant @is_sound(plant, now) and @has_states(plant, now)
+
+    if @gas[place]?.left_at == left_at { @spread(plant, place, plant.valves_at[place], now) }
+  }
+
+  cut_off
+}
+
+// Gives the valves their new states. Returns the places whose gas can cross one of them, each with
+// the age of its gas, and the newest first.
+fn Search.set_valves(edit self, plant: Plant, events: [Event]) -> List<(Int, Size)> {
+  proved require @is_behind_by(plant, events) and @is_settled(plant)
+  claim @has_states(plant, events[0].time) and @is_settled_but_for(plant, result)
+  claim identical(self, Search { ..old self, states: @states })
+
+  spec now = events[0].time
   var sources = List<(Int, Size)>()
   for at, event in events {
     invariant @states.size == plant.diagram.valves.size
@@ -289,27 +297,65 @@ fn Search.advance(edit self, plant: Plant, events: [Event]) {
     }
   }
 
-  if not @is_flowing(@tank) {
-    @gas[@tank] = Gas { left_at: still_flowing, trail: Frozen.of(Trail.start) }
-    sources.push((still_flowing, @tank))
-  }
-
-  // The newest gas goes first, so each place is filled at most once, and older gas that it replaces
-  // isn't followed.
-  prove @is_settled_but_for(plant, sources)
   spec unsorted = sources
   sources.sort()
   sources.dedup()
-  spec queue = sources.reversed()
   prove every source in unsorted { sources.has(source) }
-  prove every source in unsorted { queue.has(source) }
-  for at, (left_at, place) in sources.reversed() {
-    invariant @is_settled_but_for(plant, queue[at..])
-    invariant @has_reported(plant) and @has_grown_from(old self) and @gas[@tank] is not none
-    invariant @is_sound(plant, now) and @has_states(plant, now)
+  sources.reverse()
+  prove every source in unsorted { sources.has(source) }
+  sources
+}
 
-    if @gas[place]?.left_at == left_at { @spread(plant, place, plant.valves_at[place], now) }
+// Cuts off the flowing gas in a place, and in all that are joined to it by valves other than
+// `except`. Returns those places.
+fn Search.stop_flow(
+  edit self,
+  plant: Plant,
+  origin: Size,
+  now: Int,
+  except: Size? = none,
+) -> List<Size> {
+  proved require @is_sound(plant, now - 1) and @has_reported(plant) and @is_settled(plant)
+  proved require now > plant.period.start
+  claim @is_sound(plant, now - 1) and @has_reported(plant) and @is_settled(plant)
+  claim @has_grown_from(old self)
+
+  var places: List<Size> = [origin], next = 0
+  @cut_off(origin, now)
+  while places.get(next) is some(source) {
+    invariant @is_sound(plant, now - 1) and @has_reported(plant) and @is_settled(plant)
+    invariant @has_grown_from(old self)
+
+    next += 1
+    for valve in plant.valves_at[source] {
+      if not @can_cross(valve) or valve == except { continue }
+      target = plant.diagram.valves[valve].across_from(source)
+      if @is_flowing(target) {
+        @cut_off(target, now)
+        places.push(target)
+      }
+    }
   }
+
+  places
+}
+
+fn Search.cut_off(edit self, place: Size, now: Int) {
+  edit gas = @gas[place] else panic("a place that's joined to the tank has gas")
+  gas.left_at = now - 1
+}
+
+// Floods the lab with fresh gas from the tank.
+fn Search.start_flow(edit self, plant: Plant, now: Int) {
+  proved require @is_at(plant, now) and @has_reported(plant)
+  claim @is_sound(plant, now) and @has_reported(plant) and @has_grown_from(old self)
+  claim @gas[@tank] is not none
+  claim every valve: Size, place: Size {
+    @has_passed(plant, valve, place) or @is_as_before(old self, plant, valve, place)
+  }
+
+  @gas[@tank] = Gas { left_at: still_flowing, trail: Frozen.of(Trail.start) }
+  @spread(plant, @tank, plant.valves_at[@tank], now)
 }
 
 // Moves a place's gas through some of its valves, and on to everywhere that it can reach now and

@@ -261,6 +261,26 @@ spec fn Search.is_settled_but_for(self, plant: Plant, sources: [(Int, Size)]) ->
   }
 }
 
+// The search has settled just before the events' time.
+spec fn Search.is_ready_for(self, plant: Plant, events: [Event]) -> Bool {
+  @is_behind_by(plant, events)
+    and @is_sound(plant, events[0].time - 1)
+    and @has_reported(plant)
+    and @is_settled(plant)
+    and (events[0].time > plant.period.start or every held in @gas { held is none })
+}
+
+// The search has settled again at `now`.
+spec fn Search.has_stepped_from(self, before: Search, plant: Plant, now: Int) -> Bool {
+  @has_grown_from(before)
+    and @tank == before.tank
+    and @crosses_unknown == before.crosses_unknown
+    and @is_at(plant, now)
+    and @has_reported(plant)
+    and @is_settled(plant)
+    and @left_at(@tank) is not none
+}
+
 spec fn Search.has_kept_up(self, plant: Plant, way: [Hop], until: Int) -> Bool {
   every hop in way {
     if hop.span.start < until { @has_reached(plant, hop.valve, hop.target, hop.span.start) }
@@ -276,16 +296,9 @@ spec fn Search.has_followed(self, plant: Plant, until: Int) -> Bool {
 
 // The search has settled at `now`, and no valve changes again before `until`.
 spec fn Search.has_advanced(self, before: Search, plant: Plant, now: Int, until: Int) -> Bool {
-  @has_grown_from(before)
-    and @tank == before.tank
-    and @crosses_unknown == before.crosses_unknown
-    and @is_sound(plant, now)
-    and @has_states(plant, now)
-    and @is_settled(plant)
-    and @left_at(@tank) is not none
-    and every valve in 0..plant.diagram.valves.size {
-      every time in now..until { plant.state_at(valve, time) == plant.state_at(valve, now) }
-    }
+  @has_stepped_from(before, plant, now) and every valve in 0..plant.diagram.valves.size {
+    every time in now..until { plant.state_at(valve, time) == plant.state_at(valve, now) }
+  }
 }
 
 proof fn follows_further(before: Search, after: Search, plant: Plant, now: Int, until: Int) {
