@@ -1,13 +1,11 @@
 // Finds the routes from tanks to vents.
 //
-// The search replays the valves' changes, once for each tank. For each place it keeps the gas that
-// left the tank most recently, since older gas there can't go anywhere that the newer can't. A
-// route is reported when an outlet, which is a valve to a vent, passes gas that's newer than it has
-// passed before. Older gas that was sealed in a pipe can still be lost later, and
-// search_pockets.stet reports that.
-//
-// Gas that's still flowing from the tank is newer than any other, and stays so until it's cut off.
-// So when one valve changes, only the places that it joins or cuts off have to be visited.
+// The valves' changes are replayed once for each tank, and two questions are asked of each place:
+// - `Search` keeps the newest gas that has ever reached it, since older gas there can't go anywhere
+//   that the newer can't. It never empties a place. It reports a route when an outlet passes gas
+//   that's newer than it has passed before, so it misses no way out.
+// - `Pockets` keeps the gas that it still holds while it's cut off from the tank. It reports a
+//   route when that's let out, even if newer gas has already used the outlet.
 part search_pockets, search_proof, search_trails
 
 import ./diagram { Diagram, Valve }
@@ -179,7 +177,7 @@ type Search {
   crosses_unknown: Bool,
   states: List<State>,
 
-  // For each place. Between times, places that are connected have gas of the same age.
+  // The newest gas in each place. Between times, places that are connected have gas of one age.
   gas: List<Gas?>,
 
   // For each outlet, gas that left the tank before this time has been reported.
@@ -191,7 +189,7 @@ fn Search.can_cross(self, valve: Size) -> Bool {
   @states[valve] == :open or (@states[valve] == :unknown and @crosses_unknown)
 }
 
-fn Search.is_flowing(self, place: Size) -> Bool { @gas[place]?.left_at == still_flowing }
+fn Search.is_flowing(self, place: Size) -> Bool { @gas[place] is some(gas) and gas.is_flowing() }
 
 fn Search.touches_flow(self, valve: Valve) -> Bool {
   @is_flowing(valve.one_end) or @is_flowing(valve.other_end)
@@ -257,29 +255,31 @@ fn Search.change_many_valves(edit self, plant: Plant, events: [Event]) -> List<S
   // The newest gas goes first, so each place is filled at most once, and older gas that it replaces
   // isn't followed.
   if not @is_flowing(@tank) { @start_flow(plant, now) }
-  for at, (left_at, place) in sources {
-    invariant @is_settled_but_for(plant, sources[at..])
+  for at, (left_before, place) in sources {
+    invariant @is_settled_but_for(plant, sources[at..], now)
     invariant @has_reported(plant) and @has_grown_from(old self) and @gas[@tank] is not none
     invariant @is_sound(plant, now) and @has_states(plant, now)
 
-    if @gas[place]?.left_at == left_at { @spread(plant, place, plant.valves_at[place], now) }
+    if @gas[place] is some(gas) and gas.left_before(now) == left_before {
+      @spread(plant, place, plant.valves_at[place], now)
+    }
   }
 
   cut_off
 }
 
-// Gives the valves their new states. Returns the places whose gas can cross one of them, each with
-// the age of its gas, and the newest first.
+// Gives the valves their new states. Returns the places whose gas can cross one of them, each after
+// its gas's `left_before`, and the newest first.
 fn Search.set_valves(edit self, plant: Plant, events: [Event]) -> List<(Int, Size)> {
   proved require @is_behind_by(plant, events) and @is_settled(plant)
-  claim @has_states(plant, events[0].time) and @is_settled_but_for(plant, result)
+  claim @has_states(plant, events[0].time) and @is_settled_but_for(plant, result, events[0].time)
   claim identical(self, Search { ..old self, states: @states })
 
-  spec now = events[0].time
+  now = events[0].time
   var sources = List<(Int, Size)>()
   for at, event in events {
     invariant @states.size == plant.diagram.valves.size
-    invariant @is_settled_but_for(plant, sources)
+    invariant @is_settled_but_for(plant, sources, now)
     invariant every valve in 0..@states.size {
       @states[valve]
         == if has_event(events[..at], valve, now) {
@@ -292,8 +292,8 @@ fn Search.set_valves(edit self, plant: Plant, events: [Event]) -> List<(Int, Siz
     @states[event.valve] = event.state
     valve = plant.diagram.valves[event.valve]
     for place in [valve.one_end, valve.other_end] {
-      left_at = @gas[place]?.left_at else continue
-      if @can_cross(event.valve) { sources.push((left_at, place)) }
+      gas = @gas[place] else continue
+      if @can_cross(event.valve) { sources.push((gas.left_before(now), place)) }
     }
   }
 
@@ -342,7 +342,7 @@ fn Search.stop_flow(
 
 fn Search.cut_off(edit self, place: Size, now: Int) {
   edit gas = @gas[place] else panic("a place that's joined to the tank has gas")
-  gas.left_at = now - 1
+  gas.cut_off_at = now
 }
 
 // Floods the lab with fresh gas from the tank.
@@ -354,7 +354,7 @@ fn Search.start_flow(edit self, plant: Plant, now: Int) {
     @has_passed(plant, valve, place) or @is_as_before(old self, plant, valve, place)
   }
 
-  @gas[@tank] = Gas { left_at: still_flowing, trail: Frozen.of(Trail.start) }
+  @gas[@tank] = Gas { trail: Frozen.of(Trail.start) }
   @spread(plant, @tank, plant.valves_at[@tank], now)
 }
 
@@ -407,29 +407,30 @@ fn Search.cross(
   }
 
   gas = copy (@gas[source] else return)
+  left_before = gas.left_before(now)
   for valve in valves {
     if not @can_cross(valve) { continue }
     target = plant.diagram.valves[valve].across_from(source)
-    crossing = Crossing { time: now, valve, source, is_flowing: gas.left_at == still_flowing }
+    crossing = Crossing { time: now, valve, source }
     if plant.diagram.is_vent(target) {
-      if min(gas.left_at, now) >= @reported_until[valve] { @report(plant, gas.trail, crossing) }
-    } else if @gas[target] is not some(present) or present.left_at < gas.left_at {
-      @gas[target] = Gas { ..gas, trail: Frozen.of(Trail.after(gas.trail, crossing)) }
+      if left_before > @reported_until[valve] { @report(plant, gas, crossing) }
+    } else if @gas[target] is not some(present) or present.left_before(now) < left_before {
+      @gas[target] = gas.after(crossing)
       filled.push_back(target)
     }
   }
 }
 
-fn Search.report(edit self, plant: Plant, trail: Frozen<Trail>, outlet: Crossing) {
+fn Search.report(edit self, plant: Plant, gas: Gas, outlet: Crossing) {
   proved require @is_sound(plant, outlet.time)
-  proved require plant.is_trail(trail, outlet.source, outlet.time, @tank, @crosses_unknown)
+  proved require plant.is_trail(gas.trail, outlet.source, outlet.time, @tank, @crosses_unknown)
   proved require plant.is_crossing(outlet, @crosses_unknown)
   proved require plant.diagram.places.get(plant.target_of(outlet))?.kind == :vent
   claim @is_sound(plant, outlet.time)
   claim @has_grown_from(old self) and is_vented(@routes, outlet.valve, outlet.time)
   claim if (old self).has_reported(plant) { @has_reported(plant) }
 
-  found = plant.route_out(trail, outlet, @tank, @crosses_unknown)
+  found = plant.route_out(gas, outlet, @tank, @crosses_unknown)
 
   // An outlet that's unknown may have been closed, so its next opening is reported too.
   if @states[outlet.valve] == :open { @reported_until[outlet.valve] = found.first_hop().span.end }

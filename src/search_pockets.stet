@@ -5,45 +5,11 @@
 // it's open to a vent while it's cut off from the tank.
 part of search
 
-// The gas in one place, when it was cut off from the tank, and where it last waited on its way.
-data Pocket { trail: Frozen<Trail>, cut_off_at: Int, last_wait: Frozen<Wait>? = none }
-data Wait { place: Size, until: Int, gas: Pocket }
-
-// Gas can be passed back and forth without end, and each route would be longer than the last. So
-// if it has already waited twice in this place, it's taken to have stayed since the second time.
-fn Pockets.cut_short(
-  self,
-  plant: Plant,
-  search: Search,
-  gas: Pocket,
-  place: Size,
-  now: Int,
-) -> Pocket {
-  proved require search.could_hold(plant, place, gas, now)
-  claim search.could_hold(plant, place, result, now)
-
-  // Gas only comes back to a place that has been emptied, so most long trails needn't be read.
-  if @emptied_at[place].last_items(2).count(time => time >= gas.cut_off_at) < 2 { return gas }
-
-  var second: Pocket? = none, rest = copy gas.last_wait
-  while rest is some(wait) {
-    invariant search.could_wait(plant, rest, now)
-    invariant if second is some(found) { search.could_hold(plant, place, found, now) }
-
-    if wait.place == place {
-      if second is some(found) { return found }
-      second = wait.gas
-    }
-
-    rest = copy wait.gas.last_wait
-  }
-
-  gas
-}
-
+// While a place is joined to the tank, its gas is the search's, and `held` and `is_vented` are out
+// of date. They take over from the time when it's cut off.
 type Pockets {
-  // For each place. `held` and `is_vented` aren't kept up while it's joined to the tank.
-  held: List<Pocket?>,
+  // For each place.
+  held: List<Gas?>,
   is_vented: List<Bool>,
   visited_at: List<Int?>,
   emptied_at: List<List<Int>>,
@@ -88,8 +54,7 @@ fn Pockets.advance(edit self, plant: Plant, search: Search, events: [Event], cut
   for place in cut_off {
     // The tank may have been joined to it again at once, by another way.
     if search.is_flowing(place) { continue }
-    gas = search.gas[place] else panic("a place that was joined to the tank has gas")
-    @held[place] = Pocket { trail: gas.trail, cut_off_at: now }
+    @held[place] = search.gas[place]
     @is_vented[place] = was_draining
   }
 
@@ -125,26 +90,53 @@ fn Pockets.release(edit self, plant: Plant, search: Search, origin: Size, now: I
   proved require search.is_at(plant, now) and @is_sound(plant, search, now)
   claim @is_sound(plant, search, now)
 
-  held = @cut_short(plant, search, @held[origin] else return, origin, now)
-  gas = Pocket { ..held, last_wait: Frozen.of(Wait { place: origin, until: now, gas: held }) }
+  gas = @cut_short(plant, search, @held[origin] else return, origin, now)
   region = @flood(plant, search, origin, gas, now)
 
   // If it was already open to a vent, it's the end of a route that has been reported.
   if not @is_vented[origin] {
-    for (trail, outlet) in region.outlets {
-      @routes.push(plant.route_out(trail, outlet, search.tank, search.crosses_unknown))
+    for (escaping, outlet) in region.outlets {
+      @routes.push(plant.route_out(escaping, outlet, search.tank, search.crosses_unknown))
     }
   }
 
-  for (place, pocket) in region.places {
+  for (place, arriving) in region.places {
     @is_vented[place] = region.is_vented
     if region.is_vented {
       @held[place] = none
       @emptied_at[place].push(now)
     } else if @held[place] is none {
-      @held[place] = pocket
+      @held[place] = arriving
     }
   }
+}
+
+// Gas can be passed back and forth without end, and each route would be longer than the last. So
+// if it has already waited twice in this place, it's taken to have stayed since the second time.
+fn Pockets.cut_short(self, plant: Plant, search: Search, gas: Gas, place: Size, now: Int) -> Gas {
+  proved require search.could_hold(plant, place, gas, now)
+  claim search.could_hold(plant, place, result, now)
+
+  // This would be its third wait here, so it has come back twice. A place only takes gas in when
+  // it's empty, so that takes two emptyings since it was cut off. Most trails needn't be read.
+  if @emptied_at[place].last_items(2).count(time => not gas.was_flowing_at(time)) < 2 { return gas }
+
+  // The trail is read backward, so the second wait is found before the first.
+  var second: Gas? = none, rest = copy gas.trail
+  while rest is :after(earlier, goes) and not gas.was_flowing_at(goes.time) {
+    invariant rest is not :after(before, last)
+      or search.could_hold(plant, last.source, Gas { ..gas, trail: before }, now)
+    invariant if second is some(found) { search.could_hold(plant, place, found, now) }
+
+    if goes.source == place and earlier is :after(_, came) and came.time < goes.time {
+      if second is some(found) { return found }
+      second = Gas { ..gas, trail: earlier }
+    }
+
+    rest = copy earlier
+  }
+
+  gas
 }
 
 // Returns the routes of held gas that add to those of the newest gas. One route is enough for each
@@ -177,8 +169,8 @@ fn Pockets.has_emptied(self, found: Route) -> Bool {
 
 // The places and outlets that some gas can get to at one time, and its way to each.
 data Region {
-  places: List<(Size, Pocket)>,
-  outlets: List<(Frozen<Trail>, Crossing)> = [],
+  places: List<(Size, Gas)>,
+  outlets: List<(Gas, Crossing)> = [],
 
   // Whether it's open to a vent for certain.
   is_vented: Bool = false,
@@ -189,7 +181,7 @@ fn Pockets.flood(
   plant: Plant,
   search: Search,
   origin: Size,
-  gas: Pocket,
+  gas: Gas,
   now: Int,
 ) -> Region {
   proved require search.is_at(plant, now) and search.could_hold(plant, origin, gas, now)
@@ -200,7 +192,7 @@ fn Pockets.flood(
   while next < region.places.size {
     invariant region.is_sound(plant, search, now)
 
-    (source, pocket) = copy region.places[next]
+    (source, passing) = copy region.places[next]
     next += 1
     for valve in plant.valves_at[source] {
       if not search.can_cross(valve) { continue }
@@ -208,11 +200,10 @@ fn Pockets.flood(
       target = plant.diagram.valves[valve].across_from(source)
       crossing = Crossing { time: now, valve, source }
       if plant.diagram.is_vent(target) {
-        region.outlets.push((pocket.trail, crossing))
+        region.outlets.push((passing, crossing))
       } else if @visited_at[target] != now {
         @visited_at[target] = now
-        trail = Frozen.of(Trail.after(pocket.trail, crossing))
-        region.places.push((target, Pocket { ..pocket, trail }))
+        region.places.push((target, passing.after(crossing)))
       }
     }
   }

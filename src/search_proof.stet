@@ -203,7 +203,7 @@ spec fn is_vented(routes: [Route], outlet: Int, time: Int) -> Bool {
 // Gas only goes unreported at an outlet that already has a route.
 spec fn Search.has_reported(self, plant: Plant) -> Bool {
   every held in @gas {
-    if held is some(gas) { gas.left_at >= plant.period.start }
+    if held is some(gas) and gas.cut_off_at is some(time) { time > plant.period.start }
   }
     and every valve, until in @reported_until {
       until <= plant.period.start or is_vented(@routes, valve, plant.period.end)
@@ -217,8 +217,8 @@ spec fn Search.has_grown_from(self, before: Search) -> Bool {
     and every place, held in before.gas { held is none or @gas[place] is not none }
 }
 
-spec fn Search.left_at(self, place: Int) -> Int? {
-  if 0 <= place < @gas.size { @gas[place]?.left_at } else { none }
+spec fn Search.gas_in(self, place: Int) -> Gas? {
+  if 0 <= place < @gas.size { @gas[place] } else { none }
 }
 
 // Whether gas has got to the target through this valve by this time.
@@ -226,7 +226,7 @@ spec fn Search.has_reached(self, plant: Plant, valve: Int, target: Int, time: In
   if plant.diagram.places.get(target)?.kind == :vent {
     is_vented(@routes, valve, time)
   } else {
-    @left_at(target) is not none
+    @gas_in(target) is not none
   }
 }
 
@@ -234,7 +234,7 @@ spec fn Search.has_reached(self, plant: Plant, valve: Int, target: Int, time: In
 spec fn Search.has_passed(self, plant: Plant, valve: Size, place: Size) -> Bool {
   state = @states.get(valve) else return true
   if touches(plant.diagram, valve, place)
-      and @left_at(place) is not none
+      and @gas_in(place) is not none
       and (state == :open or (state == :unknown and @crosses_unknown)) {
     @has_reached(
       plant,
@@ -246,7 +246,7 @@ spec fn Search.has_passed(self, plant: Plant, valve: Size, place: Size) -> Bool 
 }
 
 spec fn Search.is_as_before(self, before: Search, plant: Plant, valve: Size, place: Size) -> Bool {
-  @left_at(place) == before.left_at(place) and not before.has_passed(plant, valve, place)
+  @gas_in(place) == before.gas_in(place) and not before.has_passed(plant, valve, place)
 }
 
 spec fn Search.is_settled(self, plant: Plant) -> Bool {
@@ -254,10 +254,13 @@ spec fn Search.is_settled(self, plant: Plant) -> Bool {
 }
 
 // All the gas that has yet to move is among the sources.
-spec fn Search.is_settled_but_for(self, plant: Plant, sources: [(Int, Size)]) -> Bool {
+spec fn Search.is_settled_but_for(self, plant: Plant, sources: [(Int, Size)], now: Int) -> Bool {
   every valve: Size, place: Size {
-    @has_passed(plant, valve, place)
-      or any source in sources { source.1 == place and @left_at(place) == source.0 }
+    @has_passed(plant, valve, place) or any source in sources {
+      source.1 == place
+        and @gas_in(place) is some(gas)
+        and source.0 == (gas.cut_off_at else (now + 1))
+    }
   }
 }
 
@@ -278,7 +281,7 @@ spec fn Search.has_stepped_from(self, before: Search, plant: Plant, now: Int) ->
     and @is_at(plant, now)
     and @has_reported(plant)
     and @is_settled(plant)
-    and @left_at(@tank) is not none
+    and @gas_in(@tank) is not none
 }
 
 spec fn Search.has_kept_up(self, plant: Plant, way: [Hop], until: Int) -> Bool {
@@ -335,7 +338,7 @@ proof fn follows_hops(
 
     // The valve had this state when the gas settled, so the gas has crossed it.
     if now <= hop.span.start < until {
-      prove after.left_at(hop.source) is not none
+      prove after.gas_in(hop.source) is not none
       prove plant.state_at(hop.valve, hop.span.start) == hop.state
       prove after.states[hop.valve] == hop.state
       prove after.has_passed(plant, hop.valve, hop.source)
@@ -371,26 +374,15 @@ spec fn Search.is_at(self, plant: Plant, now: Int) -> Bool {
   @is_sound(plant, now) and @has_states(plant, now)
 }
 
-spec fn Search.could_reach(self, plant: Plant, place: Size, trail: Trail, now: Int) -> Bool {
+spec fn Search.could_hold(self, plant: Plant, place: Size, gas: Gas, now: Int) -> Bool {
   plant.diagram.places.get(place)?.kind != :vent
-    and plant.is_trail(trail, place, now, @tank, @crosses_unknown)
-}
-
-spec fn Search.could_hold(self, plant: Plant, place: Size, gas: Pocket, now: Int) -> Bool {
-  @could_reach(plant, place, gas.trail, now) and @could_wait(plant, gas.last_wait, now)
-}
-
-spec fn Search.could_wait(self, plant: Plant, last: Frozen<Wait>?, now: Int) -> Bool {
-  wait = last else return true
-  wait.until <= now
-    and @could_reach(plant, wait.place, wait.gas.trail, wait.until)
-    and @could_wait(plant, wait.gas.last_wait, wait.until)
+    and plant.is_trail(gas.trail, place, now, @tank, @crosses_unknown)
 }
 
 // All the gas that's left, and all the routes of the gas that's gone, are really possible.
 spec fn Pockets.is_sound(self, plant: Plant, search: Search, now: Int) -> Bool {
   every place, held in @held {
-    if held is some(pocket) { search.could_hold(plant, place, pocket, now) }
+    if held is some(gas) { search.could_hold(plant, place, gas, now) }
   }
     and every found in @routes {
       plant.is_route(found.hops, search.tank, search.crosses_unknown)
@@ -398,9 +390,9 @@ spec fn Pockets.is_sound(self, plant: Plant, search: Search, now: Int) -> Bool {
 }
 
 spec fn Region.is_sound(self, plant: Plant, search: Search, now: Int) -> Bool {
-  every (place, pocket) in @places { search.could_hold(plant, place, pocket, now) }
-    and every (trail, outlet) in @outlets {
-      search.could_reach(plant, outlet.source, trail, outlet.time)
+  every (place, gas) in @places { search.could_hold(plant, place, gas, now) }
+    and every (gas, outlet) in @outlets {
+      search.could_hold(plant, outlet.source, gas, outlet.time)
         and plant.is_crossing(outlet, search.crosses_unknown)
         and plant.diagram.places.get(plant.target_of(outlet))?.kind == :vent
     }

@@ -1,32 +1,33 @@
-// The trail that gas leaves as the search moves it, and the route that's made from one.
+// Gas and the trail that it leaves, and the route that's made from those when it gets out.
 part of search
 
-// Gas that could have left the tank at `left_at`, and the way it came. While a place stays joined
-// to the tank by that way, its `left_at` is `still_flowing`.
-data Gas { left_at: Int, trail: Frozen<Trail> }
+// Some of a tank's gas, and the way that it came. It's flowing for as long as that way stays open
+// from end to end, and `cut_off_at` is the first time at which it no longer is.
+data Gas { trail: Frozen<Trail>, cut_off_at: Int? = none }
 type Trail = start | after(Frozen<Trail>, Crossing)
+data Crossing { time: Int, valve: Size, source: Size }
 
-const still_flowing = Int.max_value()
+fn Gas.is_flowing(self) -> Bool { @cut_off_at is none }
+fn Gas.was_flowing_at(self, time: Int) -> Bool { @cut_off_at is not some(end) or time < end }
 
-// If the gas was flowing from the tank, all the crossings before this one were still going on.
-data Crossing { time: Int, valve: Size, source: Size, is_flowing: Bool = false }
+// The gas left its tank before this time, so the later that is, the newer the gas. Gas that's
+// flowing is still leaving it now.
+fn Gas.left_before(self, now: Int) -> Int { @cut_off_at else (now + 1) }
 
-// The route that follows a trail and then leaves by an outlet.
-fn Plant.route_out(
-  self,
-  trail: Frozen<Trail>,
-  outlet: Crossing,
-  tank: Size,
-  crosses_unknown: Bool,
-) -> Route {
+fn Gas.after(self, crossing: Crossing) -> Gas {
+  Gas { ..self, trail: Frozen.of(Trail.after(@trail, crossing)) }
+}
+
+// The route that follows the gas's trail and then leaves by an outlet.
+fn Plant.route_out(self, gas: Gas, outlet: Crossing, tank: Size, crosses_unknown: Bool) -> Route {
   proved require @diagram.places.get(tank)?.kind == :tank
-  proved require @is_trail(trail, outlet.source, outlet.time, tank, crosses_unknown)
+  proved require @is_trail(gas.trail, outlet.source, outlet.time, tank, crosses_unknown)
   proved require @is_crossing(outlet, crosses_unknown)
   proved require @diagram.places.get(@target_of(outlet))?.kind == :vent
   claim @is_route(result.hops, tank, crosses_unknown)
   claim result.last_hop().valve == outlet.valve and result.last_hop().span.start <= outlet.time
 
-  var crossings: List<Crossing> = [outlet], rest = copy trail
+  var crossings: List<Crossing> = [outlet], rest = copy gas.trail
   while rest is :after(earlier, crossing) {
     invariant crossings.size > 0 and crossings[0] == outlet
     invariant @is_trail(
@@ -40,7 +41,8 @@ fn Plant.route_out(
     invariant every i in 1..crossings.size { @leads_to(crossings[i], crossings[i - 1]) }
 
     later = crossings[crossings.size - 1]
-    crossings.push(if later.is_flowing { @put_off(crossing, later.time) } else { crossing })
+    is_same_stage = gas.was_flowing_at(later.time)
+    crossings.push(if is_same_stage { @put_off(crossing, later.time) } else { crossing })
     rest = copy earlier
   }
 
