@@ -5,12 +5,17 @@
 // it's open to a vent while it's cut off from the tank.
 part of search
 
-// While a place is joined to the tank, its gas is the search's, and `held` and `is_vented` are out
-// of date. They take over from the time when it's cut off.
+// While a place is joined to the tank, only the search says what's in it. Its pocket is left out of
+// date until `advance` is told that it has been cut off, and takes over the search's gas.
 type Pockets {
-  // For each place.
+  // For each place, the gas that it holds, and whether it's open to a vent.
   held: List<Gas?>,
   is_vented: List<Bool>,
+
+  // For each place, whether it has taken in gas that `cut_short` has yet to look at.
+  has_new_trail: List<Bool>,
+
+  // For each place, when `flood` last got there, and every time at which it was emptied.
   visited_at: List<Int?>,
   emptied_at: List<List<Int>>,
   draining: Draining,
@@ -22,6 +27,7 @@ fn Pockets.new(plant: Plant) -> Pockets {
   Pockets {
     held: List.filled(place_count, none),
     is_vented: List.filled(place_count, false),
+    has_new_trail: List.filled(place_count, false),
     visited_at: List.filled(place_count, none),
     emptied_at: List.filled(place_count, List<Int>()),
     draining: Draining { until: plant.period.start },
@@ -90,7 +96,8 @@ fn Pockets.release(edit self, plant: Plant, search: Search, origin: Size, now: I
   proved require search.is_at(plant, now) and @is_sound(plant, search, now)
   claim @is_sound(plant, search, now)
 
-  gas = @cut_short(plant, search, @held[origin] else return, origin, now)
+  @cut_short(plant, search, origin, now)
+  gas = copy (@held[origin] else return)
   region = @flood(plant, search, origin, gas, now)
 
   // If it was already open to a vent, it's the end of a route that has been reported.
@@ -107,36 +114,44 @@ fn Pockets.release(edit self, plant: Plant, search: Search, origin: Size, now: I
       @emptied_at[place].push(now)
     } else if @held[place] is none {
       @held[place] = arriving
+      @has_new_trail[place] = true
     }
   }
 }
 
 // Gas can be passed back and forth without end, and each route would be longer than the last. So
 // if it has already waited twice in this place, it's taken to have stayed since the second time.
-fn Pockets.cut_short(self, plant: Plant, search: Search, gas: Gas, place: Size, now: Int) -> Gas {
-  proved require search.could_hold(plant, place, gas, now)
-  claim search.could_hold(plant, place, result, now)
+fn Pockets.cut_short(edit self, plant: Plant, search: Search, place: Size, now: Int) {
+  proved require @is_sound(plant, search, now)
+  claim @is_sound(plant, search, now)
 
-  // This would be its third wait here, so it has come back twice. A place only takes gas in when
-  // it's empty, so that takes two emptyings since it was cut off. Most trails needn't be read.
-  if @emptied_at[place].last_items(2).count(time => not gas.was_flowing_at(time)) < 2 { return gas }
+  // A trail may be long, so it's read at most once in each place.
+  if not @has_new_trail[place] { return }
+  @has_new_trail[place] = false
+  gas = copy (@held[place] else return)
+
+  // For this to be its third wait here, the gas has come back twice. A place only takes gas in when
+  // it's empty, so this one must have been emptied twice since the gas was cut off.
+  if @emptied_at[place].last_items(2).count(time => not gas.was_flowing_at(time)) < 2 { return }
 
   // The trail is read backward, so the second wait is found before the first.
-  var second: Gas? = none, rest = copy gas.trail
+  var second: Gas? = none, rest: read Trail = gas.trail
   while rest is :after(earlier, goes) and not gas.was_flowing_at(goes.time) {
     invariant rest is not :after(before, last)
       or search.could_hold(plant, last.source, Gas { ..gas, trail: before }, now)
     invariant if second is some(found) { search.could_hold(plant, place, found, now) }
 
     if goes.source == place and earlier is :after(_, came) and came.time < goes.time {
-      if second is some(found) { return found }
+      if second is not none {
+        @held[place] = second
+        return
+      }
+
       second = Gas { ..gas, trail: earlier }
     }
 
-    rest = copy earlier
+    rest = earlier
   }
-
-  gas
 }
 
 // Returns the routes of held gas that add to those of the newest gas. One route is enough for each

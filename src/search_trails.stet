@@ -27,7 +27,7 @@ fn Plant.route_out(self, gas: Gas, outlet: Crossing, tank: Size, crosses_unknown
   claim @is_route(result.hops, tank, crosses_unknown)
   claim result.last_hop().valve == outlet.valve and result.last_hop().span.start <= outlet.time
 
-  var crossings: List<Crossing> = [outlet], rest = copy gas.trail
+  var crossings: List<Crossing> = [outlet], rest: read Trail = gas.trail
   while rest is :after(earlier, crossing) {
     invariant crossings.size > 0 and crossings[0] == outlet
     invariant @is_trail(
@@ -43,7 +43,7 @@ fn Plant.route_out(self, gas: Gas, outlet: Crossing, tank: Size, crosses_unknown
     later = crossings[crossings.size - 1]
     is_same_stage = gas.was_flowing_at(later.time)
     crossings.push(if is_same_stage { @put_off(crossing, later.time) } else { crossing })
-    rest = copy earlier
+    rest = earlier
   }
 
   crossings.reverse()
