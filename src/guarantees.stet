@@ -110,6 +110,33 @@ pub proof fn damage_lasts_until_a_snapshot(bytes: [u8], index: Size, valve: Size
   gap_states(records_in(bytes), index, valve, time)
 }
 
+// Whether this record is a snapshot of these valves, is later than every record before it, and has
+// as many valves as the snapshots before it.
+spec fn is_fresh_snapshot(log: [Record?], index: Int, time: Int, is_open: [Bool]) -> Bool {
+  0 <= index < log.size
+    and log[index] is some(record)
+    and record.time == time
+    and record.body is :snapshot(bits)
+    and bits == is_open
+    and every i in 0..index {
+      if log[i] is some(before) {
+        before.time < time and if before.body is :snapshot(others) { others.size == is_open.size }
+      }
+    }
+}
+
+// No damage before a snapshot spoils it, and no record after it rewrites what it said.
+pub proof fn a_snapshot_gives_every_state(bytes: [u8], index: Size, time: Int, is_open: [Bool]) {
+  require is_fresh_snapshot(records_in(bytes), index, time, is_open)
+  claim if read(bytes) returns log {
+    every valve in 0..is_open.size {
+      log.timeline.state_at(valve, time) == if is_open[valve] { :open } else { :closed }
+    }
+  }
+
+  snapshot_states(records_in(bytes), index, time, is_open)
+}
+
 proof fn intact_states(log: [Record?], written: [Record], valve_count: Int) {
   require is_intact(written, valve_count) and is_copy(log, written) and log.size > 0
   claim is_whole(log)
@@ -160,4 +187,34 @@ proof fn gap_states(log: [Record?], index: Int, valve: Int, time: Int) {
   claim position(log).is_damaged or time < position(log).time
 
   if log.size > index + 1 { gap_states(log[..log.size - 1], index, valve, time) }
+}
+
+proof fn snapshot_states(log: [Record?], index: Int, time: Int, is_open: [Bool]) {
+  require is_fresh_snapshot(log, index, time, is_open)
+  claim time <= position(log).time
+  claim every valve in 0..is_open.size {
+    state_in(log, valve, time) == if is_open[valve] { :open } else { :closed }
+  }
+
+  if log.size > index + 1 {
+    snapshot_states(log[..log.size - 1], index, time, is_open)
+  } else {
+    is_ready_for_snapshot(log[..index], time, is_open.size)
+  }
+}
+
+proof fn is_ready_for_snapshot(log: [Record?], time: Int, valve_count: Int) {
+  require time >= 0
+  require every entry in log {
+    if entry is some(record) {
+      record.time < time and if record.body is :snapshot(is_open) { is_open.size == valve_count }
+    }
+  }
+
+  claim position(log).time < time
+  claim position(log).valve_count == 0 or position(log).valve_count == valve_count
+
+  if log.size > 0 {
+    is_ready_for_snapshot(log[..log.size - 1], time, valve_count)
+  }
 }

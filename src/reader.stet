@@ -186,14 +186,6 @@ fn Reader.can_follow(self, record: Record) -> Bool {
   }
 }
 
-// Whether there's damage between the last record that was used and the end of this one.
-spec fn is_broken(reader: Reader, decoded: Record?) -> Bool {
-  record = decoded else return true
-  reader.damage_offset is not none
-    or record.sequence != reader.next_sequence
-    or not reader.can_follow(record)
-}
-
 // Takes the log's next record, which is none if it was damaged.
 fn Reader.add(edit self, offset: Size, decoded: Record?) {
   spec before = old self
@@ -201,35 +193,6 @@ fn Reader.add(edit self, offset: Size, decoded: Record?) {
   claim if before.agrees_with_log() { @agrees_with_log() }
   claim if before.agrees_with_log() and before.has_noted_damage() { @has_noted_damage() }
   claim if before.has_noted_changes() { @has_noted_changes() }
-
-  // No record rewrites what the earlier ones said.
-  claim @last_time >= before.last_time
-  claim every valve: Size, time: Int {
-    if time <= before.last_time {
-      @timeline.state_at(valve, time) == before.timeline.state_at(valve, time)
-    }
-  }
-
-  // After damage, every valve is unknown from the last good record on, and only a snapshot ends
-  // that.
-  claim if is_broken(before, decoded) {
-    if decoded is some(record) and record.body is :snapshot(_) and before.can_follow(record) {
-      every valve: Size, time: Int {
-        if before.last_time < time < record.time { @timeline.state_at(valve, time) == :unknown }
-      }
-    } else {
-      @damage_offset is not none and @last_time == before.last_time
-    }
-  }
-
-  // A snapshot gives the states, whatever came before it.
-  claim if decoded is some(record)
-      and record.body is :snapshot(is_open)
-      and before.can_follow(record) {
-    @damage_offset is none and @last_time == record.time and every valve in 0..is_open.size {
-      @timeline.state_at(valve, record.time) == if is_open[valve] { :open } else { :closed }
-    }
-  }
 
   @log = proof_only(@log + [decoded])
   if decoded is not some(record) or not @can_follow(record) {
