@@ -34,15 +34,13 @@ fn next_finding(edit old_reader: OldReader) -> Finding {
 }
 
 fn finding_at(log: ValveLog, index: Size) -> Finding {
-  // A damaged log may start before its first good record.
-  starts_unknown = log.timeline.state_at(0, log.times[0]) == :unknown
-  times = log.times[if starts_unknown { 1 } else { 0 }..]
+  next = log.record_times.get(index)
   if log.damage.first() is some(damage) {
     is_before_damage =
-      damage.last_good is some(last_good) and times.get(index) is some(time) and time <= last_good
+      damage.last_good is some(last_good) and next is some(time) and time <= last_good
     if not is_before_damage { return :damage(damage.offset) }
   }
 
-  time = times.get(index) else return :end
+  time = next else return :end
   :scan(time, log.timeline.states_at(time))
 }

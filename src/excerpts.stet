@@ -2,15 +2,15 @@
 import ./legacy { Scan, SnapshotInterval, Writer }
 import ./reader { ValveLog }
 import ./timeline { State, Timeline }
-import ./times { Time }
+import ./times { Span, Time }
 
 pub type Refusal = outside_log(Time) | backward | unknown_valves(Time)
 
 spec fn is_stretch_of(log: ValveLog, first: Time, last: Time) -> Bool {
-  log.times[0] <= first <= last <= log.times[log.times.size - 1]
+  log.period.start <= first <= last < log.period.end
 }
 
-spec fn is_known(timeline: Timeline, first: Time, last: Time) -> Bool {
+spec fn is_known(timeline: Timeline, first: Time, last: Int) -> Bool {
   every valve in 0..timeline.valve_count() {
     every time in first..=last { timeline.state_at(valve, time) != :unknown }
   }
@@ -45,7 +45,7 @@ pub fn cut(log: ValveLog, first: Time, last: Time, snapshot_every: SnapshotInter
   bytes
 }
 
-fn record_times(log: ValveLog, first: Time, last: Time) -> List<Time> {
+fn record_times(log: ValveLog, first: Time, last: Time) -> List<Int> {
   proved require log.lists_every_change()
   claim succeeds == is_stretch_of(log, first, last)
   claim if succeeds {
@@ -55,9 +55,11 @@ fn record_times(log: ValveLog, first: Time, last: Time) -> List<Time> {
   }
 
   claim if succeeds {
-    every time: Time {
+    every time: Int {
       result.has(time)
-        == (time == first or time == last or (first < time < last and log.times.has(time)))
+        == (time == first
+          or time == last
+          or (first < time < last and (log.record_times.has(time) or log.lapses.has(time))))
     }
   }
 
@@ -72,21 +74,14 @@ fn record_times(log: ValveLog, first: Time, last: Time) -> List<Time> {
     }
   }
 
-  if not log.period().has(first) { fail Refusal.outside_log(first) }
-  if not log.period().has(last) { fail Refusal.outside_log(last) }
+  if not log.period.has(first) { fail Refusal.outside_log(first) }
+  if not log.period.has(last) { fail Refusal.outside_log(last) }
   if first > last { fail Refusal.backward }
-
-  var chosen: List<Time> = [first]
-  for time in log.times {
-    if first < time < last { chosen.push(time) }
-  }
-
-  if first < last { chosen.push(last) }
-  chosen
+  log.times_in(Span { start: first, end: last + 1 })
 }
 
-// A record can't say that a valve is unknown, and a guess would pass for evidence. A log has a time
-// for each damaged run, so this also refuses damage that lies between two good records.
+// A record can't say that a valve is unknown, and a guess would pass for evidence. A log has a
+// lapse for each damaged run, so this also refuses damage that lies between two good records.
 fn scan_of(time: Time, states: [State]) -> Scan {
   if states.has(:unknown) { fail Refusal.unknown_valves(time) }
   Scan { time, is_open: states.map(state => state == :open) }

@@ -51,8 +51,13 @@ pub proof fn an_intact_log_gives_every_state(bytes: [u8], written: [Record], val
   require is_intact(written, valve_count)
   require records_in(bytes).size == written.size and is_copy(records_in(bytes), written)
   claim read(bytes).damage.is_empty()
-  claim read(bytes).times.size == written.size
-  claim every index, record in written { read(bytes).times[index] == record.time }
+  claim read(bytes).record_times.size == written.size
+  claim every index, record in written { read(bytes).record_times[index] == record.time }
+  claim every time: Int {
+    read(bytes).times_in(read(bytes).period).has(time)
+      == any record in written { record.time == time }
+  }
+
   claim every index: Size, valve: Size, time: Int {
     if valve < valve_count and is_current(written, index, time) {
       read(bytes).timeline.state_at(valve, time) == true_state(written, index, valve)

@@ -19,7 +19,7 @@ pub fn find(diagram: Diagram, log: ValveLog, tanks: [Size], period: Span) -> Los
   }
 
   // Starting the period later hides nothing that a search from the log's start shows in it.
-  spec from_log_start = Span { ..period, start: log.period().start }
+  spec from_log_start = Span { ..period, start: log.period.start }
   claim if period.start >= from_log_start.start {
     every found in search.find_routes(diagram, log.timeline, tanks, from_log_start) {
       every time in period.start..period.end {
@@ -37,7 +37,7 @@ pub fn find(diagram: Diagram, log: ValveLog, tanks: [Size], period: Span) -> Los
     }
   }
 
-  searched = Span { ..period, start: min(period.start, log.period().start) }
+  searched = Span { ..period, start: min(period.start, log.period.start) }
   var routes = search.find_routes(diagram, log.timeline, tanks, searched)
   routes.retain(found => found.last_hop().span.end > period.start)
   Losses { routes, searched }

@@ -123,9 +123,7 @@ fn read_diagram(file: cli.File, log: ValveLog) -> Diagram {
 }
 
 fn states_at(log: ValveLog, when: When) -> List<State> {
-  if not log.period().has(when.time) {
-    warn("{when} is outside the log, so the valves are unknown")
-  }
+  if not log.period.has(when.time) { warn("{when} is outside the log, so the valves are unknown") }
 
   log.timeline.states_at(when.time)
 }
@@ -162,7 +160,7 @@ fn chosen_tanks(plumbing: Diagram, names: [Text]) -> List<Size> {
 }
 
 fn chosen_period(log: ValveLog, options: RoutesOptions) -> Span {
-  logged = log.period()
+  logged = log.period
   first = if options.since is some(since) { Int(since.time) } else { logged.start }
   last = if options.until is some(until) { Int(until.time) } else { logged.end - 1 }
   if first > last {
@@ -232,7 +230,9 @@ fn states(file: cli.File, options: StatesOptions) -> Exit {
   log = read_log(file)
   print(add => match options.at {
     some(at) => add(report.states(at.time, states_at(log, at)))
-    none => for time in log.times { add(report.states(time, log.timeline.states_at(time))) }
+    none => for time in log.times_in(log.period) {
+      add(report.states(time, log.timeline.states_at(time)))
+    }
   })
 
   exit_for(log)

@@ -25,10 +25,7 @@ fn openings_in(rows: [(Int, Str)], since: Int? = none, until: Int? = none) -> Li
 
   log = reader.read(joined(frames))
   plumbing = diagram.parse(lab, 3)
-  period = Span {
-    start: since else log.period().start,
-    end: 1 + (until else (log.period().end - 1)),
-  }
+  period = Span { start: since else log.period.start, end: 1 + (until else (log.period.end - 1)) }
 
   find(plumbing, log.timeline, losses.find(plumbing, log, plumbing.tanks(), period), period)
 }
@@ -159,14 +156,14 @@ fn random_trial(seed: u64, snapshot_every: ShortInterval) -> Trial? {
   }
 
   var cuts = starts.flat_map(start => [start, start + 1, start + 2])
-  var ends = [log.period().start, log.period().end - 1]
+  var ends = [log.period.start, log.period.end - 1]
   for edit end in ends {
     if rng.below(2) == 0 { end = cuts[rng.below(cuts.size)] + 250 * rng.below(2) }
   }
 
   ends.sort()
   period = Span { start: ends[0], end: ends[1] + 1 }
-  cuts.extend([ends[0], ends[1], period.end, log.period().start])
+  cuts.extend([ends[0], ends[1], period.end, log.period.start])
   cuts.sort()
   cuts.dedup()
 

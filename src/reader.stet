@@ -12,32 +12,53 @@ pub type ValveLog {
   pub readonly timeline: Timeline,
   pub readonly damage: List<Damage>,
 
-  // In order, the time of each record that was used, of the start of each unknown stretch, and of
-  // the log's end.
-  pub readonly times: List<Int>,
+  // The time that the log covers. That includes every sound record, which is one that can be
+  // decoded, and at least a millisecond for any damage at either end.
+  pub readonly period: Span,
+
+  // The time of each record that was used, in order.
+  pub readonly record_times: List<Int>,
+
+  // The millisecond after each of those records that's followed by damage, or is the last. The
+  // valves are unknown from then until the next snapshot.
+  pub readonly lapses: List<Int>,
 }
 
-// The time that the log covers. That includes every sound record, which is one that can be decoded,
-// and at least a millisecond for any damage at either end.
-pub fn ValveLog.period(self) -> Span { Span { start: @times[0], end: @times[@times.size - 1] + 1 } }
-
-// Whether `times` is in order, and misses no change of state within the log.
-pub spec fn ValveLog.lists_every_change(self) -> Bool {
-  @times.size > 0
-    and are_rising(@times)
-    and changes_only_at(@timeline, @times, @times[@times.size - 1])
-}
-
-spec fn are_rising(times: [Int]) -> Bool {
-  every j in 0..times.size {
-    every i in 0..j { times[i] < times[j] }
+// Returns the span's first and last times, and each record and lapse between them, in order.
+pub fn ValveLog.times_in(self, span: Span) -> List<Int> {
+  require span.start < span.end
+  claim every j in 0..result.size {
+    every i in 0..j { result[i] < result[j] }
   }
+
+  claim every time: Int {
+    result.has(time)
+      == (span.has(time)
+        and (time == span.start
+          or time == span.end - 1
+          or @record_times.has(time)
+          or @lapses.has(time)))
+  }
+
+  var listed: List<Int> = [span.start]
+  listed.append(@record_times.filter(time => span.has(time)))
+  listed.append(@lapses.filter(time => span.has(time)))
+  listed.push(span.end - 1)
+  listed.sort()
+  listed.dedup()
+  listed
 }
 
-// Whether, up to `last`, no valve changes or becomes unknown except at one of the times.
-spec fn changes_only_at(timeline: Timeline, times: [Int], last: Int) -> Bool {
+pub spec fn ValveLog.lists_every_change(self) -> Bool {
+  changes_only_at(@timeline, @record_times, @lapses)
+}
+
+// Whether no valve changes or becomes unknown except at a record or a lapse.
+spec fn changes_only_at(timeline: Timeline, record_times: [Int], lapses: [Int]) -> Bool {
   every valve: Size, earlier: Int, later: Int {
-    if earlier <= later <= last and every time in times { not (earlier < time <= later) } {
+    if earlier <= later
+        and every time in record_times { not (earlier < time <= later) }
+        and every time in lapses { not (earlier < time <= later) } {
       timeline.state_at(valve, earlier) == timeline.state_at(valve, later)
     }
   }
@@ -56,55 +77,51 @@ pub fn read(bytes: [u8]) -> ValveLog {
     }
   }
 
-  // A damaged log never passes for a whole one, and a whole one has a time for each record.
+  // A damaged log never passes for a whole one. A whole one uses every record, runs from the first
+  // to the last, and has no lapse within that.
   claim if succeeds { result.damage.is_empty() == is_whole(log) }
-  claim if succeeds and is_whole(log) { are_times_of(result.times, log) }
+  claim if succeeds and is_whole(log) {
+    are_times_of(result.record_times, log)
+      and has_record_at(log, result.period.start)
+      and has_record_at(log, result.period.end - 1)
+      and result.lapses == [result.period.end]
+  }
+
   claim if succeeds { result.lists_every_change() }
 
   // The log covers every sound record, used or not, and ends within a millisecond of one each way.
+  claim if succeeds { are_within(log, result.period) }
   claim if succeeds {
-    are_within(log, result.times[0], result.times[result.times.size - 1])
+    has_record_at(log, result.period.start) or has_record_at(log, result.period.start + 1)
   }
 
   claim if succeeds {
-    has_record_at(log, result.times[0]) or has_record_at(log, result.times[0] + 1)
-  }
-
-  claim if succeeds {
-    last = result.times[result.times.size - 1]
-    has_record_at(log, last) or has_record_at(log, last - 1)
+    has_record_at(log, result.period.end - 1) or has_record_at(log, result.period.end - 2)
   }
 
   spec frames = bytes.parts(0xc0)
-  var reader = Reader.new(), offset = 0, earliest = max_time + 1, latest = -1
+  var reader = Reader.new(), offset = 0
   for frame in bytes.split(records.frame_end) {
     invariant _rest.remaining() == frames[frames.size - _rest.remaining().size..]
     invariant reader.log == meaning.decoded(frames[..frames.size - _rest.remaining().size])
     invariant reader.agrees_with_log() and reader.has_noted_damage()
-    invariant reader.has_noted_changes()
-    invariant are_within(reader.log, earliest, latest) and reader.is_within(earliest, latest)
-    invariant (earliest == max_time + 1 and latest == -1)
-      or (has_record_at(reader.log, earliest) and has_record_at(reader.log, latest))
+    invariant reader.has_noted_changes() and reader.has_noted_ends()
 
-    if not frame.is_empty() {
-      decoded = records.decode(frame)
-      reader.add(offset, decoded)
-      if decoded is some(record) {
-        earliest = min(earliest, record.time)
-        latest = max(latest, record.time)
-      }
-    }
-
+    if not frame.is_empty() { reader.add(offset, records.decode(frame)) }
     offset += frame.size + 1
   }
 
-  reader.finish(earliest, latest)
+  reader.finish()
 }
 
 type Reader {
   timeline: Timeline,
   damage: List<Damage> = [],
-  times: List<Int> = [],
+  record_times: List<Int> = [],
+  lapses: List<Int> = [],
+
+  // The shortest span that has every sound record so far, used or not.
+  sound: Span? = none,
 
   // The time of the last record that was used, or -1 before the first.
   last_time: Int = -1,
@@ -140,26 +157,23 @@ spec fn Reader.agrees_with_log(self) -> Bool {
 
 spec fn Reader.has_noted_damage(self) -> Bool {
   (@damage.is_empty() and @damage_offset is none) == is_whole(@log)
-    and if is_whole(@log) { are_times_of(@times, @log) }
-}
-
-spec fn Reader.has_noted_changes(self) -> Bool {
-  are_rising(@times)
-    and changes_only_at(@timeline, @times, @last_time)
-    and (@last_time >= 0 or @timeline.valve_count() == 0)
-    and (@times.last() else -1) == @last_time
-    and (@last_time >= 0 or @times.is_empty())
-    and if @damage_offset is none {
-      every valve: Size, time: Int {
-        if time > @last_time {
-          @timeline.state_at(valve, time) == @timeline.state_at(valve, @last_time)
-        }
-      }
+    and if is_whole(@log) {
+      are_times_of(@record_times, @log)
+        and @lapses.is_empty()
+        and if @sound is some(span) { span.end == @last_time + 1 }
     }
 }
 
-spec fn Reader.is_within(self, first: Int, last: Int) -> Bool {
-  every time in @times { first <= time <= last }
+spec fn Reader.has_noted_changes(self) -> Bool {
+  changes_only_at(@timeline, @record_times, @lapses)
+}
+
+spec fn Reader.has_noted_ends(self) -> Bool {
+  span = @sound else return @record_times.is_empty() and every entry in @log { entry is none }
+  are_within(@log, span)
+    and has_record_at(@log, span.start)
+    and has_record_at(@log, span.end - 1)
+    and every time in @record_times { span.has(time) }
 }
 
 pub spec fn are_times_of(times: [Int], log: [Record?]) -> Bool {
@@ -167,9 +181,9 @@ pub spec fn are_times_of(times: [Int], log: [Record?]) -> Bool {
     and every i, entry in log { entry is some(record) and record.time == times[i] }
 }
 
-pub spec fn are_within(log: [Record?], first: Int, last: Int) -> Bool {
+pub spec fn are_within(log: [Record?], span: Span) -> Bool {
   every entry in log {
-    if entry is some(record) { first <= record.time <= last }
+    if entry is some(record) { span.has(record.time) }
   }
 }
 
@@ -193,9 +207,12 @@ fn Reader.add(edit self, offset: Size, decoded: Record?) {
   claim if before.agrees_with_log() { @agrees_with_log() }
   claim if before.agrees_with_log() and before.has_noted_damage() { @has_noted_damage() }
   claim if before.has_noted_changes() { @has_noted_changes() }
+  claim if before.has_noted_ends() { @has_noted_ends() }
 
   @log = proof_only(@log + [decoded])
-  if decoded is not some(record) or not @can_follow(record) {
+  record = decoded else return @note_damage(offset)
+  @sound = (@sound else Span.at(record.time)).widened_to(record.time)
+  if not @can_follow(record) {
     @note_damage(offset)
     return
   }
@@ -212,31 +229,44 @@ fn Reader.add(edit self, offset: Size, decoded: Record?) {
     }
   }
 
-  @times.push(record.time)
+  @record_times.push(record.time)
   @last_time = record.time
   @next_sequence = record.sequence +% 1
 }
 
 fn Reader.note_damage(edit self, offset: Size) {
   if @damage_offset is not none { return }
-  forget_from(edit @timeline, @last_time + 1)
+  @lapse()
   @damage_offset = offset
 }
 
 fn Reader.end_damage(edit self, next_snapshot: Time?) {
   offset = @damage_offset.take() else return
-  last_good = Time.of(@last_time)
-  @damage.push(Damage { offset, last_good, next_snapshot })
-
-  // Two records that are a millisecond apart leave no time unknown between them.
-  if last_good is some(time) and next_snapshot != time + 1 { @times.push(time + 1) }
+  @damage.push(Damage { offset, last_good: Time.of(@last_time), next_snapshot })
 }
 
-// `earliest` and `latest` are the extremes among the times of all the sound records.
-fn Reader.finish(take self, earliest: Int, latest: Int) -> ValveLog {
-  claim if succeeds and (old self).has_noted_changes() and (old self).is_within(earliest, latest) {
-    earliest - 1 <= result.times[0] <= earliest
-      and latest <= result.times[result.times.size - 1] <= latest + 1
+// Makes the valves unknown after the last record that was used, if there has been one.
+fn Reader.lapse(edit self) {
+  if @timeline.valve_count() == 0 { return }
+  forget_from(edit @timeline, @last_time + 1)
+  @lapses.push(@last_time + 1)
+}
+
+// Damage before the first good record, or after the last, takes up the millisecond next to it.
+fn Reader.period(self) -> Span {
+  (first, last) = (@record_times[0], @record_times[@record_times.size - 1])
+  starts_damaged = @damage.first() is some(run) and run.last_good is none
+  var period = @sound else panic("a record that was used is sound")
+  if starts_damaged { period = period.widened_to(first - 1) }
+  if @damage_offset is not none { period = period.widened_to(last + 1) }
+  period
+}
+
+fn Reader.finish(take self) -> ValveLog {
+  claim if succeeds and (old self).has_noted_ends() {
+    old @sound is some(span)
+      and span.start - 1 <= result.period.start <= span.start
+      and span.end <= result.period.end <= span.end + 1
   }
 
   claim if succeeds and (old self).has_noted_changes() { result.lists_every_change() }
@@ -253,20 +283,17 @@ fn Reader.finish(take self, earliest: Int, latest: Int) -> ValveLog {
   }
 
   if @timeline.valve_count() == 0 { fail NoSnapshot {} }
-  @end_damage(none)
-
-  // The log is widened to take in the records that couldn't be used.
-  starts_damaged = @damage.first() is some(run) and run.last_good is none
-  start = if starts_damaged { min(earliest, @times[0] - 1) } else { earliest }
-  if start < @times[0] { @times.insert(0, start) }
-  if latest > @times[@times.size - 1] {
-    if @times.last() == @last_time and latest > @last_time + 1 { @times.push(@last_time + 1) }
-    @times.push(latest)
-  }
+  period = @period()
 
   // A log that was cut between two records looks whole, so nothing is known after its last one.
-  forget_from(edit @timeline, @last_time + 1)
-  ValveLog { timeline: take @timeline, damage: take @damage, times: take @times }
+  if @damage_offset is none { @lapse() } else { @end_damage(none) }
+  ValveLog {
+    timeline: take @timeline,
+    damage: take @damage,
+    period,
+    record_times: take @record_times,
+    lapses: take @lapses,
+  }
 }
 
 fn forget_from(edit timeline: Timeline, start: Int) {

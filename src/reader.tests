@@ -8,6 +8,8 @@ fn states(symbols: Str) -> List<State> {
 
 fn states_of(each_scan: Scan) -> List<State> { each_scan.is_open.map(is_open => State.of(is_open)) }
 
+fn all_times(log: ValveLog) -> List<Int> { log.times_in(log.period) }
+
 test "on an intact log, every state matches the old reader's" (history: History) {
   bytes = joined(history.frames())
   log = read(bytes)
@@ -15,7 +17,8 @@ test "on an intact log, every state matches the old reader's" (history: History)
   while old_reader.read() is some(next) { old_scans.push(next) }
 
   expect log.damage == []
-  expect log.times == old_scans.map(each_scan => Int(each_scan.time))
+  expect log.record_times == old_scans.map(each_scan => Int(each_scan.time))
+  expect all_times(log) == log.record_times
   for index, old_scan in old_scans {
     end = old_scans.get(index + 1)?.time else (old_scan.time + 1)
     expect log.timeline.states_at(old_scan.time) == states_of(old_scan)
@@ -71,13 +74,14 @@ test "damage leaves the valves unknown until the next snapshot, and every other 
     }
   }
 
-  // The listed damage is just where the valves are unknown, and `times` has every change.
-  expect log.times == log.times.sorted() and Set.of(log.times).size == log.times.size
-  for time in log.period().start..log.period().end {
+  // The listed damage is just where the valves are unknown, and the times have every change.
+  listed = all_times(log)
+  expect listed == listed.sorted() and Set.of(listed).size == listed.size
+  for time in log.period.start..log.period.end {
     is_listed =
       log.damage.any(run => (run.last_good else -2) < time < (run.next_snapshot else max_time))
     expect is_listed == (log.timeline.state_at(0, time) == :unknown)
-    expect log.times.has(time) or log.timeline.states_at(time) == log.timeline.states_at(time - 1)
+    expect listed.has(time) or log.timeline.states_at(time) == log.timeline.states_at(time - 1)
   }
 }
 
@@ -99,20 +103,20 @@ test "a log is just wide enough for its sound records, and lists where each unkn
   if log.damage.any(run => run.next_snapshot is none) { covered.push(used[used.size - 1] + 1) }
   covered.sort()
   (first, last) = (covered[0], covered[covered.size - 1])
-  expect log.period() == Span { start: first, end: last + 1 }
+  expect log.period == Span { start: first, end: last + 1 }
 
   var expected = List<Int>()
   for time in first..=last {
     is_listed = if log.timeline.state_at(0, time) == :unknown {
       time == first or time == last or log.timeline.state_at(0, time - 1) != :unknown
     } else {
-      log.times.has(time) and sound.has(time)
+      log.record_times.has(time) and sound.has(time)
     }
 
     if is_listed { expected.push(time) }
   }
 
-  expect log.times == expected
+  expect all_times(log) == expected
 }
 
 fn six_frames() -> List<List<u8>> {
@@ -124,21 +128,21 @@ test "damage is listed with its place and the times around it" {
   frames = six_frames()
   middle = read(joined([frames[0], frames[2], frames[3]]))
   expect middle.damage == [Damage { offset: frames[0].size + 1, last_good: 10, next_snapshot: 40 }]
-  expect middle.times == [10, 11, 40]
+  expect all_times(middle) == [10, 11, 40]
 
   start = read(joined(frames[1..]))
   expect start.damage == [Damage { offset: 1, last_good: none, next_snapshot: 40 }]
-  expect start.period() == Span { start: 20, end: 61 }
+  expect start.period == Span { start: 20, end: 61 }
 
   end = read(frames[0] + frames[1][..5])
   expect end.damage == [Damage { offset: frames[0].size + 1, last_good: 10, next_snapshot: none }]
-  expect end.period() == Span { start: 10, end: 12 }
+  expect end.period == Span { start: 10, end: 12 }
 }
 
 test "noise between records a millisecond apart leaves no time unknown" {
   frames = frames_of([scan(1, "0"), scan(2, "1")], 1)
   log = read(concat([frames[0], "noise", frames[1]]))
-  expect log.damage.size == 1 and log.times == [1, 2]
+  expect log.damage.size == 1 and all_times(log) == [1, 2]
   expect log.timeline.states_at(1) == states("0") and log.timeline.states_at(2) == states("1")
 }
 
@@ -154,7 +158,7 @@ test "a record that doesn't fit its place in the log counts as damaged" {
 
   bytes = joined([frames[0], frames[1], misfit, frames[2], frames[3]])
   log = read(bytes)
-  expect log.times == [10, 20, 21, 40]
+  expect all_times(log) == [10, 20, 21, 40]
   expect log.timeline.states_at(20) == states("10")
   expect log.timeline.states_at(39) == states("??")
   expect log.timeline.states_at(40) == states("01")

@@ -53,7 +53,12 @@ test "a time between milliseconds is refused, however many digits it takes" {
 // The milliseconds from `start` up to `end`, which is left out.
 pub data Span { start: Int, end: Int }
 
+pub fn Span.at(ms: Int) -> Span { Span { start: ms, end: ms + 1 } }
 pub fn Span.has(self, ms: Int) -> Bool { @start <= ms < @end }
+
+pub fn Span.widened_to(self, ms: Int) -> Span {
+  Span { start: min(@start, ms), end: max(@end, ms + 1) }
+}
 
 // How many milliseconds from `start` up to `end` pass the test.
 pub spec fn time_where(start: Int, end: Int, passes: fn(Int) -> Bool) -> Int {
