@@ -1,5 +1,5 @@
 import random
-import ./samples { History, Pick, forged, frames_of, joined, scan }
+import ./samples { History, Pick, broken_off, forged, frames_of, joined, scan }
 import ./times { max_time }
 
 test "the readers agree on an intact log" (history: History) {
@@ -104,8 +104,8 @@ test "it's noticed if only one reader stops, or if they stop at different places
   endings: List<(List<u8>, Finding)> = [
     (frames[1], :scan(2, [:open])),
     ([], :end),
-    (frames[1][..9], :damage(offset)),
-    (concat([[0xc0], frames[1][..9]]), :damage(offset + 1)),
+    (broken_off(frames[1]), :damage(offset)),
+    (concat([[0xc0], broken_off(frames[1])]), :damage(offset + 1)),
   ]
 
   for (old_ending, old_reader) in endings {

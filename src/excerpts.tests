@@ -1,5 +1,5 @@
 import ./packing
-import ./samples { History, ShortInterval, frames_of, joined, read_all, scan }
+import ./samples { History, ShortInterval, broken_off, frames_of, joined, read_all, scan }
 import ./times { max_time }
 
 // There are snapshots at 10, 40 and 70.
@@ -50,7 +50,7 @@ test "damage is refused if it reaches into the excerpt, even by a millisecond" {
 
 test "damage at a log's ends isn't copied" {
   frames = seven_frames()
-  log = reader.read(joined(frames[1..5]) + frames[5][..9])
+  log = reader.read(joined(frames[1..5]) + broken_off(frames[5]))
   expect cut(log, 19, 50, 2) fails :outside_log(19)
   expect cut(log, 20, 50, 2) fails :unknown_valves(20)
   expect cut(log, 38, 50, 2) fails :unknown_valves(38)
@@ -67,7 +67,8 @@ test "noise that leaves no time unknown is left behind" {
   expect cut(log, 1, 2, 1) == joined(frames)
 }
 
-// The ticket's rule, a millisecond at a time, from the scans that were really taken.
+// The model. It goes through the scans that were really taken, a millisecond at a time, and keeps
+// the two ends and each scan between them.
 fn true_excerpt(scans: [Scan], first: Time, last: Time) -> List<Scan> {
   var expected = List<Scan>()
   for time in first..=last {
@@ -110,7 +111,9 @@ test "an excerpt is what pack writes from the true scans, unless damage hides so
 
   // The first record is spared, so that there's always a snapshot to read.
   for index in lost.first_items(2) {
-    if frames.size > 1 { frames[1 + Int(index) % (frames.size - 1)].truncate(9) }
+    if frames.size == 1 { break }
+    edit frame = frames[1 + Int(index) % (frames.size - 1)]
+    frame = broken_off(frame)
   }
 
   damaged = reader.read(joined(frames))

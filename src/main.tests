@@ -3,7 +3,7 @@ import random
 import server/scenarios { CommandResult, read_file, read_file_bytes, run_command, write_file }
 import ./labs { Inquiry, Leak, Wait, random_lab }
 import ./legacy { Legacy }
-import ./samples { ShortInterval, frames_of, joined, scan }
+import ./samples { ShortInterval, broken_off, frames_of, joined, scan }
 
 fn with_tool(scene: fn()) { scenarios.run(main, autostart: false, scene) }
 
@@ -78,7 +78,7 @@ fn with_logs(scene: fn()) {
   frames = frames_of(scans, 3)
   with_tool(() => {
     write_file("log", joined(frames))
-    write_file("damaged", joined([frames[0], frames[1][..9], frames[2], frames[3]]))
+    write_file("damaged", joined([frames[0], broken_off(frames[1]), frames[2], frames[3]]))
     write_file("lab", lab)
     scene()
   })
@@ -1311,7 +1311,7 @@ fn write_log(edit inquiry: Inquiry, snapshot_every: ShortInterval, start: Size =
   scans = List.filled_by(inquiry.rows.size, time => scan(start + time, inquiry.rows[time]))
   var frames = frames_of(scans, snapshot_every), is_lost = false
   for time, edit row in inquiry.rows {
-    if row.has('?') { frames[time].truncate(9) }
+    if row.has('?') { frames[time] = broken_off(frames[time]) }
     is_lost = row.has('?') or (is_lost and time % snapshot_every != 0)
     if is_lost { row = "???????" }
   }

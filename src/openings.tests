@@ -3,7 +3,7 @@ import time as calendar
 import ./labs { Inquiry, random_lab }
 import ./reader
 import ./report
-import ./samples { ShortInterval, frames_of, joined, scan }
+import ./samples { ShortInterval, broken_off, frames_of, joined, scan }
 
 const lab = """
   tank dewar
@@ -20,7 +20,7 @@ const lab = """
 fn openings_in(rows: [(Int, Str)], since: Int? = none, until: Int? = none) -> List<Opening> {
   var frames = frames_of(rows.map(((time, row)) => scan(time, row)), 1)
   for index, (_, row) in rows {
-    if row == "???" { frames[index].truncate(9) }
+    if row == "???" { frames[index] = broken_off(frames[index]) }
   }
 
   log = reader.read(joined(frames))
@@ -120,7 +120,7 @@ fn damage(edit frames: List<List<u8>>, edit rng: random.Rng) {
   for _ in 0..rng.below(4) {
     (one, other) = (rng.below(frames.size), rng.below(frames.size))
     match rng.below(4) {
-      0 => frames[one].truncate(9)
+      0 => frames[one] = broken_off(frames[one])
       1 => _ = frames.remove(one)
       2 => frames.insert(other, copy frames[one])
       else => frames.swap(one, other)
@@ -232,7 +232,7 @@ test "whatever the damage, the totals bound the time that tanks really drained" 
   }
 }
 
-// The model, which follows the ticket's words. It's given the valves' states and the routes, and
+// The model, which follows README.md's words. It's given the valves' states and the routes, and
 // finds when tanks drain by flooding the lab.
 data Entry { is_routine: Bool, start: Int, lengths: [Int; 3], text: Text }
 

@@ -1,5 +1,5 @@
 import ./legacy { OldReader, Scan }
-import ./samples { History, Pick, forged, frames_of, joined, scan }
+import ./samples { History, Pick, broken_off, forged, frames_of, joined, read_all, scan }
 
 // Reads digits as `scan` does, and `?` as unknown.
 fn states(symbols: Str) -> List<State> {
@@ -13,8 +13,7 @@ fn all_times(log: ValveLog) -> List<Int> { log.times_in(log.period) }
 test "on an intact log, every state matches the old reader's" (history: History) {
   bytes = joined(history.frames())
   log = read(bytes)
-  var old_reader = OldReader.open(bytes), old_scans = List<Scan>()
-  while old_reader.read() is some(next) { old_scans.push(next) }
+  old_scans = read_all(bytes)
 
   expect log.damage == []
   expect log.record_times == old_scans.map(each_scan => Int(each_scan.time))
@@ -134,7 +133,7 @@ test "damage is listed with its place and the times around it" {
   expect start.damage == [Damage { offset: 1, last_good: none, next_snapshot: 40 }]
   expect start.period == Span { start: 20, end: 61 }
 
-  end = read(frames[0] + frames[1][..5])
+  end = read(frames[0] + broken_off(frames[1]))
   expect end.damage == [Damage { offset: frames[0].size + 1, last_good: 10, next_snapshot: none }]
   expect end.period == Span { start: 10, end: 12 }
 }

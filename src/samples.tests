@@ -15,6 +15,13 @@ pub fn frames_of(scans: [Scan], snapshot_every: SnapshotInterval) -> List<List<u
 
 pub fn joined(frames: [List<u8>]) -> List<u8> { frames.flat_map(frame => frame) }
 
+// A frame that breaks off partway through its record's time. What's left is too short for any
+// record, and it isn't empty, so a reader finds damage there and not just a missing record.
+pub fn broken_off(frame: [u8]) -> List<u8> {
+  (frame_end, kind, sequence, half_the_time) = (1, 1, 4, 3)
+  copy frame[..frame_end + kind + sequence + half_the_time]
+}
+
 // Reads a log from end to end with the old reader, and fails if that stops at damage.
 pub fn read_all(log: [u8]) -> List<Scan> {
   var reader = OldReader.open(log), scans = List<Scan>()
@@ -57,6 +64,6 @@ pub fn History.jumbled(self, picks: [Pick]) -> List<u8> {
   frames = @frames()
   joined(picks.map(pick => match pick {
     :sound(index) => frames[Int(index) % frames.size]
-    :garbled => frames[0][..9]
+    :garbled => broken_off(frames[0])
   }))
 }
