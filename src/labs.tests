@@ -1,58 +1,63 @@
 // Generated labs, and a model of where their gas can go. It uses none of the program's code.
 import random
 
-// Places 0 and 3 are tanks, 1 and 2 are pipes, and 4 and 5 are vents. Each is named by its number.
-// Each valve has one end at a place from 0 to 3, and the other `distance` places further on.
-pub data Lab { valves: [(Inner, Distance); 7], moments: Moments }
-pub type Inner = Int where 0 <= it <= 3
-pub type Distance = Int where 1 <= it <= 5
-pub type Moments = List<Instant> where 1 <= it.size <= 16
-pub type Instant = flip(ValveIndex) | flip_two(ValveIndex, ValveIndex) | snapshot(u8) | damage
-pub type ValveIndex = Int where 0 <= it <= 6
-
+// Each place is named by its number. The vents come last.
 pub const kinds: List<Text> = ["tank", "pipe", "pipe", "tank", "vent", "vent"]
+const place_count = 6
+const inner_count = 4
+pub const valve_count = 7
+
+pub fn is_vent(place: Size) -> Bool { kinds[place] == "vent" }
+
+// Each valve has one end at a place that isn't a vent, and the other `distance` places further on.
+pub data Lab { valves: [(Inner, Distance); valve_count] }
+pub type Inner = Int where 0 <= it < inner_count
+pub type Distance = Int where 1 <= it < place_count
 
 pub fn Lab.ends(self, valve: Size) -> (Int, Int) {
   (one_end, distance) = @valves[valve]
-  (one_end, (one_end + distance) % 6)
+  (one_end, (one_end + distance) % place_count)
 }
 
-// Each row has a symbol for each valve, and lasts for one millisecond.
-pub fn Lab.rows(self) -> List<Text> {
-  var bits = u8(0), rows = List<Text>()
-  for moment in @moments {
+pub fn Lab.is_outlet(self, valve: Size) -> Bool { is_vent(@ends(valve).1) }
+
+// Generated numbers lean toward the ends of their ranges, which seldom makes a winding route.
+fn random_lab(edit rng: random.Rng) -> Lab {
+  var lab = Lab { valves: [(0, 1); valve_count] }
+  for edit valve in lab.valves { valve = (rng.below(inner_count), 1 + rng.below(2)) }
+  lab
+}
+
+// What a test generates, in place of rows.
+pub type Moments = List<Instant> where 1 <= it.size <= 16
+pub type Instant = flip(ValveIndex) | flip_two(ValveIndex, ValveIndex) | snapshot(u8) | damage
+pub type ValveIndex = Int where 0 <= it < valve_count
+
+pub const unknown_row = "???????"
+
+fn row_of(bits: Int) -> Text { bits.to_radix(2, valve_count) }
+
+pub fn rows_of(moments: [Instant]) -> List<Text> {
+  var bits = 0, rows = List<Text>()
+  for moment in moments {
     match moment {
-      :flip(valve) => bits ^= u8(1) << valve
-      :flip_two(one, other) => bits ^= (u8(1) << one) | (u8(1) << other)
-      :snapshot(all_bits) => bits = all_bits
+      :flip(valve) => bits ^= 1 << valve
+      :flip_two(one, other) => bits ^= (1 << one) | (1 << other)
+      :snapshot(all_bits) => bits = Int(all_bits) % (1 << valve_count)
       :damage => {}
     }
 
-    rows.push(if moment is :damage { "???????" } else { (bits & 0x7f).to_radix(2, 7) })
+    rows.push(if moment is :damage { unknown_row } else { row_of(bits) })
   }
 
   rows
 }
 
-// Generated numbers lean toward the ends of their ranges, which seldom makes a winding route.
-pub fn random_lab(seed: u64) -> Lab {
-  var rng = random.new(seed), lab = Lab { valves: [(0, 1); 7], moments: [:snapshot(0)] }
-  for edit valve in lab.valves { valve = (rng.below(4), 1 + rng.below(2)) }
-  for _ in 1..16 {
-    lab.moments.push(match rng.below(12) {
-      0 => :damage
-      1..=4 => :snapshot(u8(rng.below(256) & rng.below(256)))
-      5..=7 => :flip_two(rng.below(7), rng.below(7))
-      else => :flip(rng.below(7))
-    })
-  }
-
-  lab
-}
-
 // A search of a lab: what its diagram lists, in order, which tanks are followed, and for how long.
 pub data Inquiry {
   lab: Lab,
+
+  // Each row has a symbol for each valve, and lasts for one millisecond.
   rows: List<Text>,
   places: List<Size> = [0, 1, 2, 3, 4, 5],
   valves: List<Size> = [0, 1, 2, 3, 4, 5, 6],
@@ -61,8 +66,25 @@ pub data Inquiry {
   end: Int,
 }
 
-pub fn Lab.plain_inquiry(self) -> Inquiry {
-  Inquiry { lab: self, rows: @rows(), end: @moments.size }
+// Follows the first tank through all the rows.
+pub fn Inquiry.new(lab: Lab, take rows: List<Text>) -> Inquiry {
+  Inquiry { lab, end: rows.size, rows }
+}
+
+// A short log, in which several valves often change at once.
+pub fn busy_inquiry(seed: u64) -> Inquiry {
+  var rng = random.new(seed), moments: List<Instant> = [:snapshot(0)]
+  lab = random_lab(edit rng)
+  for _ in 1..16 {
+    moments.push(match rng.below(12) {
+      0 => :damage
+      1..=4 => :snapshot(u8(rng.below(256) & rng.below(256)))
+      5..=7 => :flip_two(rng.below(valve_count), rng.below(valve_count))
+      else => :flip(rng.below(valve_count))
+    })
+  }
+
+  Inquiry(lab, rows_of(moments))
 }
 
 // A long log of a lab whose places are mostly in a row. Few valves are open at once, and the tank's
@@ -70,41 +92,43 @@ pub fn Lab.plain_inquiry(self) -> Inquiry {
 pub fn winding_inquiry(seed: u64, length: Size) -> Inquiry {
   var rng = random.new(seed), rows = List<Text>()
   spare = (1 + rng.below(3), 1 + rng.below(2))
-  lab = Lab { valves: [(0, 1), (1, 1), (2, 1), (1, 3), (2, 2), (3, 2), spare], moments: [:damage] }
+  lab = Lab { valves: [(0, 1), (1, 1), (2, 1), (1, 3), (2, 2), (3, 2), spare] }
+  first_valve = 1 << (valve_count - 1)
   for _ in 0..length {
     one = [1, 1, 1, 2, 2, 2, 3, 4, 5, 6][rng.below(10)]
     other = if rng.below(8) == 0 { 1 + rng.below(6) } else { one }
     rows.push(match rng.below(30) {
-      0 => "???????"
-      1..=2 => "1000000"
-      else => ((0x40 >> one) | (0x40 >> other)).to_radix(2, 7)
+      0 => unknown_row
+      1..=2 => row_of(first_valve)
+      else => row_of((first_valve >> one) | (first_valve >> other))
     })
   }
 
-  Inquiry { lab, rows, end: rows.size }
+  Inquiry(lab, rows)
 }
 
 // One valve changes in each record. Some labs keep most of their valves closed, and so have few
 // loops.
 pub fn one_change_at_a_time(seed: u64) -> Inquiry {
-  var rng = random.new(~seed), bits = 0, rows = List<Text>()
+  var rng = random.new(seed), bits = 0, rows = List<Text>()
+  lab = random_lab(edit rng)
   most_open = 2 + rng.below(6)
   while rows.size < 60 {
-    next = bits ^ (1 << rng.below(7))
-    if next.to_radix(2, 7).count("1") > most_open { continue }
+    next = bits ^ (1 << rng.below(valve_count))
+    if row_of(next).count("1") > most_open { continue }
     bits = next
-    rows.push(if rng.below(40) == 0 { "???????" } else { bits.to_radix(2, 7) })
+    rows.push(if rng.below(40) == 0 { unknown_row } else { row_of(bits) })
   }
 
-  Inquiry { lab: random_lab(seed), rows, end: rows.size }
+  Inquiry(lab, rows)
 }
 
 // The diagram is shuffled and may leave valves out, and the period may go outside the log.
-pub fn Lab.random_inquiry(self, seed: u64) -> Inquiry {
-  var rng = random.new(seed), inquiry = @plain_inquiry()
+pub fn Inquiry.varied(self, seed: u64) -> Inquiry {
+  var rng = random.new(seed), inquiry = copy self
   rng.shuffle(edit inquiry.places)
   rng.shuffle(edit inquiry.valves)
-  inquiry.valves.truncate(if rng.below(2) == 0 { 7 } else { rng.below(7) })
+  inquiry.valves.truncate(if rng.below(2) == 0 { valve_count } else { rng.below(valve_count) })
   inquiry.tanks = match rng.below(4) {
     0 => [0]
     1 => [3]
@@ -137,16 +161,16 @@ pub fn Inquiry.symbol_at(self, valve: Size, time: Int) -> u8 {
 // The model. It releases gas from the tank at one time, and floods the lab with it at each later
 // one. Returns each time and outlet at which that gas gets out.
 fn Inquiry.escapes(self, tank: Size, released_at: Int, passable: Str) -> Set<(Int, Int)> {
-  var has_gas = [false; 6], escapes = Set<(Int, Int)>()
+  var has_gas = [false; place_count], escapes = Set<(Int, Int)>()
   for time in released_at..@end {
     // The tank is only a source at first. Gas that leaves it later is a later release.
     has_gas[tank] = time == released_at
-    for _round in 0..6 {
+    for _round in 0..place_count {
       for valve in @valves {
         (a, b) = @lab.ends(valve)
         for (source, target) in [(a, b), (b, a)] {
           if not has_gas[source] or not passable.has(@symbol_at(valve, time)) { continue }
-          if target >= 4 { escapes.add((time, valve)) } else { has_gas[target] = true }
+          if is_vent(target) { escapes.add((time, valve)) } else { has_gas[target] = true }
         }
       }
     }
@@ -157,13 +181,13 @@ fn Inquiry.escapes(self, tank: Size, released_at: Int, passable: Str) -> Set<(In
 
 // The places that gas from this one can get to at one time, vents included, in the diagram's order.
 pub fn Inquiry.reach(self, origin: Size, time: Int, passable: Str = "1?") -> List<Size> {
-  var has_gas = [false; 6]
+  var has_gas = [false; place_count]
   has_gas[origin] = true
-  for _round in 0..6 {
+  for _round in 0..place_count {
     for valve in @valves.filter(valve => passable.has(@symbol_at(valve, time))) {
       (a, b) = @lab.ends(valve)
       for (source, target) in [(a, b), (b, a)] {
-        if has_gas[source] and source < 4 { has_gas[target] = true }
+        if has_gas[source] and not is_vent(source) { has_gas[target] = true }
       }
     }
   }
@@ -176,7 +200,7 @@ pub fn Inquiry.outlets(self, origin: Size, time: Int, passable: Str) -> List<Siz
   reached = @reach(origin, time, passable)
   @valves.filter(valve => {
     (inner, outer) = @lab.ends(valve)
-    outer >= 4 and reached.has(inner) and passable.has(@symbol_at(valve, time))
+    is_vent(outer) and reached.has(inner) and passable.has(@symbol_at(valve, time))
   })
 }
 
@@ -191,9 +215,9 @@ data Whereabouts {
 }
 
 fn Inquiry.whereabouts(self, tank: Size, passable: Str) -> Whereabouts {
-  var is_vented = [false; 6], gas = Whereabouts {}
+  var is_vented = [false; place_count], gas = Whereabouts {}
   for time in @start..@end {
-    for place in 0..4 {
+    for place in 0..inner_count {
       if gas.held.has((time - 1, place)) and not is_vented[place] {
         for outlet in @outlets(place, time, passable) { gas.dumps.add((time, outlet)) }
       }

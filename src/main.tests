@@ -1,7 +1,7 @@
 // These tests run the real main, and the real C code, on a simulated machine.
 import random
 import server/scenarios { CommandResult, read_file, read_file_bytes, run_command, write_file }
-import ./labs { Inquiry, Leak, Wait, random_lab }
+import ./labs { Inquiry, Leak, Wait, busy_inquiry }
 import ./legacy { Legacy }
 import ./samples { ShortInterval, broken_off, frames_of, joined, scan }
 
@@ -1313,10 +1313,10 @@ fn write_log(edit inquiry: Inquiry, snapshot_every: ShortInterval, start: Size =
   for time, edit row in inquiry.rows {
     if row.has('?') { frames[time] = broken_off(frames[time]) }
     is_lost = row.has('?') or (is_lost and time % snapshot_every != 0)
-    if is_lost { row = "???????" }
+    if is_lost { row = labs.unknown_row }
   }
 
-  for _ in 0..start { inquiry.rows.insert(0, "???????") }
+  for _ in 0..start { inquiry.rows.insert(0, labs.unknown_row) }
   write_file("log", joined(frames))
 }
 
@@ -1357,7 +1357,7 @@ fn follow_printed(text: Str, inquiry: Inquiry) -> Leak {
     for hop in words[1..].chunks(2) {
       name = hop[0].trim_prefix("-[v").trim_suffix("]->")
       (valve, target) = (number_in(name.trim_suffix("?")), number_in(hop[1]))
-      expect inquiry.valves.has(valve) and labs.kinds[place] != "vent"
+      expect inquiry.valves.has(valve) and not labs.is_vent(place)
       expect [(place, target), (target, place)].has(inquiry.lab.ends(valve))
       for time in start..end {
         expect inquiry.symbol_at(valve, time) == if name.has('?') { '?' } else { '1' }
@@ -1372,7 +1372,7 @@ fn follow_printed(text: Str, inquiry: Inquiry) -> Leak {
   manner = if stages.size == 1 { "directly" } else { "in {stages.size} stages" }
   doubt = if is_all_open { "" } else { ", if the valves marked ? were open" }
   expect lines[0] == "{tank} to {place}, {manner}{doubt}"
-  expect labs.kinds[place] == "vent" and wait == ""
+  expect labs.is_vent(place) and wait == ""
   Leak { tank, leaves: stages[0], waits, outlet, vents: stages[stages.size - 1], is_all_open }
 }
 
@@ -1399,10 +1399,10 @@ test "all that routes prints is true of the lab, and it misses no way out" (
   snapshot_every: ShortInterval,
 ) with scenarios {
   with_tool(() => {
-    var inquiry = random_lab(lab_seed).random_inquiry(seed)
+    var inquiry = busy_inquiry(lab_seed).varied(seed)
     write_log(edit inquiry, snapshot_every)
     write_file("lab", inquiry.plumbing())
-    is_damaged = inquiry.rows.has("???????")
+    is_damaged = inquiry.rows.has(labs.unknown_row)
     (since, until) = (times.format(inquiry.start), times.format(inquiry.end - 1))
 
     searched = Inquiry { ..inquiry, start: 0 }
@@ -1426,11 +1426,11 @@ test "any period shows each loss that the whole log shows in it, and no route th
   snapshot_every: ShortInterval,
 ) with scenarios {
   with_tool(() => {
-    var whole = random_lab(lab_seed).random_inquiry(seed)
+    var whole = busy_inquiry(lab_seed).varied(seed)
     whole.start = 3
     write_log(edit whole, snapshot_every, whole.start)
     write_file("lab", whole.plumbing())
-    is_damaged = whole.rows[whole.start..].has("???????")
+    is_damaged = whole.rows[whole.start..].has(labs.unknown_row)
     (count, routes) = run_routes(whole, "", is_damaged)
     last = count.words().list()[3].trim_suffix(":")
     whole.end = 1 + (times.parse(last) else panic("{count}"))
@@ -1463,7 +1463,7 @@ test "connections prints the groups that a flood of the lab finds" (
   snapshot_every: ShortInterval,
 ) with scenarios {
   with_tool(() => {
-    var inquiry = random_lab(lab_seed).random_inquiry(seed)
+    var inquiry = busy_inquiry(lab_seed).varied(seed)
     write_log(edit inquiry, snapshot_every)
     write_file("lab", inquiry.plumbing())
 
@@ -1473,10 +1473,10 @@ test "connections prints the groups that a flood of the lab finds" (
       lines.push("The valves are unknown, so this is what may be connected.")
     }
 
-    for origin in inquiry.places.filter(place => labs.kinds[place] != "vent") {
+    for origin in inquiry.places.filter(place => not labs.is_vent(place)) {
       reach = inquiry.reach(origin, time)
-      members = reach.filter(place => labs.kinds[place] != "vent").map(place => "{place}")
-      vents = reach.filter(place => labs.kinds[place] == "vent").map(place => "{place}")
+      members = reach.filter(place => not labs.is_vent(place)).map(place => "{place}")
+      vents = reach.filter(place => labs.is_vent(place)).map(place => "{place}")
       outlet = if vents.is_empty() { "not vented" } else { "open to {vents.join(", ")}" }
       lines.push_unique("{members.join(", ")}: {outlet}")
     }

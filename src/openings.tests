@@ -1,6 +1,6 @@
 import random
 import time as calendar
-import ./labs { Inquiry, random_lab }
+import ./labs { Inquiry, busy_inquiry }
 import ./reader
 import ./report
 import ./samples { ShortInterval, broken_off, frames_of, joined, scan }
@@ -131,7 +131,7 @@ fn damage(edit frames: List<List<u8>>, edit rng: random.Rng) {
 // Returns none if the damage leaves no snapshot.
 fn random_trial(seed: u64, snapshot_every: ShortInterval) -> Trial? {
   var rng = random.new(seed)
-  inquiry = random_lab(~seed).random_inquiry(seed ^ 1)
+  inquiry = busy_inquiry(~seed).varied(seed ^ 1)
 
   // The first row is true before the log, and the last one after it. The gaps between records often
   // add up to a limit, or miss it by a millisecond.
@@ -150,7 +150,7 @@ fn random_trial(seed: u64, snapshot_every: ShortInterval) -> Trial? {
   var text = inquiry.plumbing(), limits = Map<Size, Int>()
   for valve in inquiry.valves {
     seconds = rng.below(4)
-    if inquiry.lab.ends(valve).1 < 4 or seconds == 0 { continue }
+    if not inquiry.lab.is_outlet(valve) or seconds == 0 { continue }
     text.add("routine v{valve} {seconds}\n")
     limits[valve] = seconds * 1000
   }
@@ -167,7 +167,7 @@ fn random_trial(seed: u64, snapshot_every: ShortInterval) -> Trial? {
   cuts.sort()
   cuts.dedup()
 
-  plumbing = diagram.parse(text, 7)
+  plumbing = diagram.parse(text, labs.valve_count)
   lost =
     losses.find(plumbing, log, inquiry.tanks.filter_map(tank => inquiry.places.find(tank)), period)
   found = find(plumbing, log.timeline, lost, period)

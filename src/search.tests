@@ -1,4 +1,6 @@
-import ./labs { Inquiry, Lab, Leak, Wait, one_change_at_a_time, random_lab, winding_inquiry }
+import ./labs {
+  Inquiry, Lab, Leak, Moments, Wait, busy_inquiry, one_change_at_a_time, winding_inquiry,
+}
 
 // Each row has a symbol for each valve, and lasts for one millisecond. As in a log, nothing is
 // known after the last.
@@ -143,7 +145,7 @@ test "a valve is read by its number in the log, and not by its place in the diag
 // `more_places` comes last in the diagram.
 fn routes_of(inquiry: Inquiry, more_places: Str = "") -> List<Route> {
   find_routes(
-    diagram.parse(inquiry.plumbing() + more_places, 7),
+    diagram.parse(inquiry.plumbing() + more_places, labs.valve_count),
     timeline_of(inquiry.rows.map(row => row[..])),
     inquiry.tanks.filter_map(tank => inquiry.places.find(tank)),
     Span { start: inquiry.start, end: inquiry.end },
@@ -174,15 +176,16 @@ fn leaks_of(inquiry: Inquiry) -> List<Leak> {
 
 fn expect_matches_model(inquiry: Inquiry) { inquiry.expect_leaks(leaks_of(inquiry)) }
 
-test "the routes match a flood of the lab from every time" (lab: Lab, seed: u64) {
-  expect_matches_model(lab.plain_inquiry())
-  expect_matches_model(lab.random_inquiry(seed))
+test "the routes match a flood of the lab from every time" (lab: Lab, moments: Moments, seed: u64) {
+  inquiry = Inquiry(lab, labs.rows_of(moments))
+  expect_matches_model(inquiry)
+  expect_matches_model(inquiry.varied(seed))
 }
 
 test "the routes match a flood in busy labs too" (lab_seed: u64, seed: u64) {
-  lab = random_lab(lab_seed)
-  expect_matches_model(lab.plain_inquiry())
-  expect_matches_model(lab.random_inquiry(seed))
+  inquiry = busy_inquiry(lab_seed)
+  expect_matches_model(inquiry)
+  expect_matches_model(inquiry.varied(seed))
 }
 
 test "the routes match a flood when gas goes a long way" (seed: u64) {
@@ -194,7 +197,7 @@ test "the routes match a flood when gas goes a long way" (seed: u64) {
 }
 
 test "a place that joins nothing changes no route" (seed: u64) {
-  for inquiry in [winding_inquiry(seed, 300), random_lab(seed).random_inquiry(seed)] {
+  for inquiry in [winding_inquiry(seed, 300), busy_inquiry(seed).varied(seed)] {
     for more_places in ["pipe a", "tank a\nvent b\npipe c"] {
       expect routes_of(inquiry, more_places) == routes_of(inquiry)
     }
@@ -210,7 +213,8 @@ test "a valve that flaps between the tank and a dead end changes no route" (seed
       row.add(if row.has('?') { "?" } else { "{time % 2}" })
     }
 
-    flapping = diagram.parse(inquiry.plumbing() + "pipe end\nvalve 7 flap 0 end", 8)
+    flap = labs.valve_count
+    flapping = diagram.parse(inquiry.plumbing() + "pipe end\nvalve {flap} flap 0 end", flap + 1)
     period = Span { start: 0, end: rows.size }
     expect find_routes(flapping, timeline_of(rows.map(row => row[..])), [0], period)
       == routes_of(inquiry)
