@@ -2,7 +2,7 @@
 import random
 import server/scenarios { CommandResult, read_file, read_file_bytes, run_command, write_file }
 import ./labs { Inquiry, Leak, Wait, busy_inquiry }
-import ./legacy { Legacy }
+import ./legacy { Legacy, SnapshotInterval }
 import ./samples { ShortInterval, broken_off, frames_of, joined, scan }
 
 fn with_tool(scene: fn()) { scenarios.run(main, autostart: false, scene) }
@@ -11,6 +11,73 @@ fn refusal(message: Str) -> CommandResult {
   CommandResult { exit_code: 2, stderr: "valvelog: {message}\n" }
 }
 
+fn damage_warning(log: Str, offset: Size, when: Str) -> Text {
+  "valvelog: {log}: a record is damaged or missing at byte {offset}, "
+    + "so the valves are unknown {when}\n"
+}
+
+fn outside_log_warning(time: Str) -> Text {
+  "valvelog: {time} is outside the log, so the valves are unknown\n"
+}
+
+const outside_search_warning =
+  "valvelog: the search goes outside the log, where the valves are unknown\n"
+
+// A scan is written as a row, such as "09:05 0110" or "09:05:30.250 0110". That's a time on this
+// day, and a digit for each valve.
+const day = "2027-01-08"
+
+// Milliseconds into the day, as in 09:05:30.250.
+fn time_of_day(ms: Int) -> Text { times.format(ms).trim_prefix("1970-01-01T").trim_suffix("Z") }
+
+fn row_at(ms: Int, bits: Str) -> Text { "{time_of_day(ms)} {bits}" }
+
+// Seconds into the day, as the program prints them.
+fn at(seconds: Int) -> Text { "{day}T{time_of_day(seconds * 1000)}Z" }
+
+// The rows as `pack` reads them.
+fn scan_lines(rows: [Text]) -> Text {
+  rows
+    .map(row => {
+      (time, some(bits)) = row.cut(' ') else panic("{row}")
+      if time.count(":") == 1 { "{day}T{time}:00Z {bits}" } else { "{day}T{time}Z {bits}" }
+    })
+    .join("\n")
+}
+
+// The rows as the C writer writes them, without the program's help.
+fn frames_for(rows: [Text], snapshot_every: SnapshotInterval) -> List<List<u8>> {
+  scans = scan_lines(rows).lines().map(line => {
+    (time, some(bits)) = line.cut(' ') else panic("{line}")
+    scan(times.parse(time) else panic("{line}"), bits)
+  })
+
+  frames_of(scans, snapshot_every)
+}
+
+fn pack_rows(log: Str, rows: [Text], snapshot_every: SnapshotInterval = 100) {
+  expect run_command("pack - {log} --snapshot-every {snapshot_every}", input: scan_lines(rows))
+    == CommandResult {}
+}
+
+// Runs the scene with the diagram in the file `lab`, and the rows packed in `log`.
+fn with_lab(plumbing: Str, rows: [Text], snapshot_every: SnapshotInterval = 100, scene: fn()) {
+  with_tool(() => {
+    write_file("lab", plumbing)
+    pack_rows("log", rows, snapshot_every)
+    scene()
+  })
+}
+
+// The first line that `routes` prints, and the text of each route.
+data PrintedRoutes { first_line: Text, routes: List<Text> }
+
+fn printed_routes(ran: CommandResult) -> PrintedRoutes {
+  parts = ran.stdout.trim_end().split_text("\n\n").map(part => copy part)
+  PrintedRoutes { first_line: parts[0], routes: parts[1..] }
+}
+
+// The text and the times are spelled out, since reading one as the other is what's tested.
 test "pack writes a log from a file or from standard input" with scenarios {
   text = "1970-01-01T00:00:01Z 01\n1970-01-01T00:00:02Z 11\n"
   scans = [scan(1000, "01"), scan(2000, "11")]
@@ -26,7 +93,7 @@ test "pack writes a log from a file or from standard input" with scenarios {
 test "pack never replaces a log" with scenarios {
   with_tool(() => {
     write_file("log", "evidence")
-    expect run_command("pack - log", input: "1970-01-01T00:00:01Z 01")
+    expect run_command("pack - log", input: scan_lines(["09:00 01"]))
       == CommandResult { exit_code: 3, stderr: "valvelog: log: it already exists\n" }
     expect read_file("log") == "evidence"
   })
@@ -34,22 +101,22 @@ test "pack never replaces a log" with scenarios {
 
 test "of two packs at once, only one writes the log" with scenarios {
   with_tool(() => {
-    write_file("one", "1970-01-01T00:00:01Z 01")
-    write_file("other", "1970-01-01T00:00:01Z 10")
+    write_file("one", scan_lines(["09:00 01"]))
+    write_file("other", scan_lines(["09:00 10"]))
     scenarios.check_concurrent("pack one log", "pack other log")
   })
 }
 
 test "whatever fails, pack leaves a whole log or none" with scenarios {
   with_tool(() => {
-    write_file("scans", "1970-01-01T00:00:01Z 01\n1970-01-01T00:00:02Z 11")
+    write_file("scans", scan_lines(["09:00 01", "09:05 11"]))
     scenarios.check_all_or_nothing("pack scans log", reads: ["states log"])
   })
 }
 
 test "pack writes nothing if its input is wrong" with scenarios {
   with_tool(() => {
-    expect run_command("pack - log", input: "1970-01-01T00:00:01Z 01\n1970-01-01T00:00:01Z 11")
+    expect run_command("pack - log", input: scan_lines(["09:00 01", "09:00 11"]))
       == refusal("-: line 2: the time isn't later than the one before")
     expect run_command("pack - log") == refusal("-: it has no scans")
     expect run_command("pack - log", input: [0xff]) == refusal("-: it isn't UTF-8 text")
@@ -58,10 +125,7 @@ test "pack writes nothing if its input is wrong" with scenarios {
   })
 }
 
-// The tests' times are seconds into 1970.
-fn at(seconds: Int) -> Text { times.format(seconds * 1000) }
-
-const lab = """
+const short_lab = """
   tank dewar
   pipe line
   vent roof
@@ -71,63 +135,59 @@ const lab = """
   valve 2 top-up spare line
   """
 
-// Writes `log`, which has a snapshot at seconds 1 and 4, and `damaged`, which lacks the record
-// at 2.
-fn with_logs(scene: fn()) {
-  scans = [scan(1000, "100"), scan(2000, "000"), scan(3000, "010"), scan(4000, "011")]
-  frames = frames_of(scans, 3)
-  with_tool(() => {
-    write_file("log", joined(frames))
-    write_file("damaged", joined([frames[0], broken_off(frames[1]), frames[2], frames[3]]))
-    write_file("lab", lab)
+// Writes `lab` and `log`, which has a snapshot at seconds 1 and 4. `damaged` is the same log with
+// the record at 2 broken off.
+fn with_short_logs(scene: fn()) {
+  rows: List<Text> = ["00:00:01 100", "00:00:02 000", "00:00:03 010", "00:00:04 011"]
+  var frames = frames_for(rows, snapshot_every: 3)
+  frames[1] = broken_off(frames[1])
+  with_lab(short_lab, rows, snapshot_every: 3, () => {
+    write_file("damaged", joined(frames))
     scene()
   })
 }
 
+// What a command that reads `damaged` ends with.
 fn damaged_result(take stdout: Text) -> CommandResult {
-  stderr = "valvelog: damaged: a record is damaged or missing at byte 21, "
-    + "so the valves are unknown after {at(1)} until {at(4)}\n"
+  stderr = damage_warning("damaged", 21, "after {at(1)} until {at(4)}")
   CommandResult { exit_code: 1, stdout, stderr }
 }
 
 test "states prints every record, or one time" with scenarios {
-  with_logs(() => {
+  with_short_logs(() => {
     expect run_command("states log")
       == CommandResult { stdout: "{at(1)} 100\n{at(2)} 000\n{at(3)} 010\n{at(4)} 011\n" }
-    expect run_command("states log --at 1970-01-01T01:00:03.5+01:00")
-      == CommandResult { stdout: "1970-01-01T00:00:03.500Z 010\n" }
+    expect run_command("states log --at 2027-01-08T01:00:03.5+01:00")
+      == CommandResult { stdout: "2027-01-08T00:00:03.500Z 010\n" }
     for outside in [at(0), at(5)] {
-      expect run_command("states log --at {outside}") == CommandResult {
-        stdout: "{outside} ???\n",
-        stderr: "valvelog: {outside} is outside the log, so the valves are unknown\n",
-      }
+      expect run_command("states log --at {outside}")
+        == CommandResult { stdout: "{outside} ???\n", stderr: outside_log_warning(outside) }
     }
   })
 }
 
 test "states goes on past damage, and exits with 1" with scenarios {
-  with_logs(() => {
+  with_short_logs(() => {
     expect run_command("states damaged")
-      == damaged_result("{at(1)} 100\n1970-01-01T00:00:01.001Z ???\n{at(4)} 011\n")
+      == damaged_result("{at(1)} 100\n2027-01-08T00:00:01.001Z ???\n{at(4)} 011\n")
   })
 }
 
 test "each run of damage gets its own warning" with scenarios {
-  frames = frames_of(List.filled_by(5, second => scan(second * 1000, "1")), 1)
+  frames = frames_for(List.filled_by(5, second => row_at(second * 1000, "1")), snapshot_every: 1)
   with_tool(() => {
     write_file("log", joined([frames[0], frames[2], frames[4]]))
-    warning = "valvelog: log: a record is damaged or missing at byte"
     expect run_command("states log --at {at(2)}") == CommandResult {
       exit_code: 1,
       stdout: "{at(2)} 1\n",
-      stderr: "{warning} 21, so the valves are unknown after {at(0)} until {at(2)}\n"
-        + "{warning} 41, so the valves are unknown after {at(2)} until {at(4)}\n",
+      stderr: damage_warning("log", 21, "after {at(0)} until {at(2)}")
+        + damage_warning("log", 41, "after {at(2)} until {at(4)}"),
     }
   })
 }
 
 test "changes lists the valves that differ, or might" with scenarios {
-  with_logs(() => {
+  with_short_logs(() => {
     expect run_command("changes log {at(1)} {at(3)}")
       == CommandResult { stdout: "valve 0: open -> closed\nvalve 1: closed -> open\n" }
     expect run_command("changes log {at(1)} {at(1)}")
@@ -142,9 +202,9 @@ test "changes lists the valves that differ, or might" with scenarios {
 }
 
 test "a log or a time that can't be read is refused" with scenarios {
-  with_logs(() => {
+  with_short_logs(() => {
     expect run_command("states nothing") == refusal("nothing: no such file or folder")
-    for text in ["not a log", "2027-01-08T08:00:00Z 00000\n"] {
+    for text in ["not a log", scan_lines(["08:00 00000"])] {
       write_file("notes", text)
       expect run_command("states notes")
         == refusal("notes: it has no readable snapshot, so no valve's state is known")
@@ -156,7 +216,7 @@ test "a log or a time that can't be read is refused" with scenarios {
 }
 
 test "compare checks the new reader against the old one" with scenarios {
-  with_logs(() => {
+  with_short_logs(() => {
     expect run_command("compare log")
       == CommandResult { stdout: "The readers agree on the whole log, which has 4 records.\n" }
     expect run_command("compare damaged") == damaged_result(
@@ -167,18 +227,19 @@ test "compare checks the new reader against the old one" with scenarios {
 
 // No log is known to make the readers differ, so the old one is made to give a wrong answer.
 test "compare exits with 4 if the readers differ, even if the log is damaged" with scenarios {
-  with_logs(() => {
+  with_short_logs(() => {
     stdout = "The readers differ after 0 records.\nold: {at(1)} 101\nnew: {at(1)} 100\n"
-    Legacy.read.answer_next(scan(1000, "101"))
+    wrong = scan(times.parse(at(1)) else panic("it's a time"), "101")
+    Legacy.read.answer_next(wrong)
     expect run_command("compare log") == CommandResult { exit_code: 4, stdout }
-    Legacy.read.answer_next(scan(1000, "101"))
+    Legacy.read.answer_next(wrong)
     expect run_command("compare damaged")
       == CommandResult { ..damaged_result(stdout), exit_code: 4 }
   })
 }
 
 test "connections lists each group, and whether it's vented" with scenarios {
-  with_logs(() => {
+  with_short_logs(() => {
     expect run_command("connections log lab {at(1)}")
       == CommandResult { stdout: "dewar, line: not vented\nspare: not vented\n" }
     expect run_command("connections log lab {at(4)}")
@@ -190,8 +251,8 @@ test "connections lists each group, and whether it's vented" with scenarios {
 }
 
 test "a wrong diagram is refused, and an incomplete one gets a warning" with scenarios {
-  with_logs(() => {
-    write_file("wrong", "{lab}\nvalve 3 drain line roof")
+  with_short_logs(() => {
+    write_file("wrong", "{short_lab}\nvalve 3 drain line roof")
     expect run_command("connections log wrong {at(1)}")
       == refusal("wrong: line 8: the log's valves are numbered from 0 to 2")
     write_file("empty", "")
@@ -206,9 +267,9 @@ test "a wrong diagram is refused, and an incomplete one gets a warning" with sce
 }
 
 test "routes and connections check routine lines, and otherwise ignore them" with scenarios {
-  with_logs(() => {
-    write_file("routine", "{lab}\nroutine relief 60")
-    write_file("wrong", "{lab}\nroutine fill 60")
+  with_short_logs(() => {
+    write_file("routine", "{short_lab}\nroutine relief 60")
+    write_file("wrong", "{short_lab}\nroutine fill 60")
     for (command, time) in [("routes", ""), ("connections", at(4))] {
       expect run_command("{command} log routine {time}") == run_command("{command} log lab {time}")
       expect run_command("{command} log wrong {time}")
@@ -218,7 +279,7 @@ test "routes and connections check routine lines, and otherwise ignore them" wit
 }
 
 test "routes reports staged and direct routes" with scenarios {
-  with_logs(() => {
+  with_short_logs(() => {
     expect run_command("routes log lab") == CommandResult {
       stdout: """
         From {at(1)} through {at(4)}: 2 routes through open valves, and 0 through unknown ones.
@@ -237,20 +298,20 @@ test "routes reports staged and direct routes" with scenarios {
 }
 
 test "routes marks the valves that damage leaves unknown" with scenarios {
-  with_logs(() => {
+  with_short_logs(() => {
     expect run_command("routes damaged lab --tank dewar") == damaged_result("""
       From {at(1)} through {at(4)}: 1 route through open valves, and 2 through unknown ones.
 
       dewar to roof, directly, if the valves marked ? were open
-        from 1970-01-01T00:00:01.001Z to {at(4)}: dewar -[fill?]-> line -[relief?]-> roof
+        from 2027-01-08T00:00:01.001Z to {at(4)}: dewar -[fill?]-> line -[relief?]-> roof
 
       dewar to roof, in 2 stages
-        from the start to 1970-01-01T00:00:01.001Z: dewar -[fill]-> line
+        from the start to 2027-01-08T00:00:01.001Z: dewar -[fill]-> line
           waits in line for 2.999s
         from {at(4)} to the end: line -[relief]-> roof
 
       dewar to roof, in 2 stages, if the valves marked ? were open
-        from 1970-01-01T00:00:01.001Z to {at(4)}: dewar -[fill?]-> line
+        from 2027-01-08T00:00:01.001Z to {at(4)}: dewar -[fill?]-> line
         from {at(4)} to the end: line -[relief]-> roof
 
       """)
@@ -258,7 +319,7 @@ test "routes marks the valves that damage leaves unknown" with scenarios {
 }
 
 test "routes keeps to the period that's asked for, including both of its ends" with scenarios {
-  with_logs(() => {
+  with_short_logs(() => {
     expect run_command("routes log lab --since {at(2)} --until {at(3)}") == CommandResult {
       stdout: """
         From {at(2)} through {at(3)}: 1 route through open valves, and 0 through unknown ones.
@@ -274,51 +335,34 @@ test "routes keeps to the period that's asked for, including both of its ends" w
     expect run_command("routes log lab --until {at(3)}").stdout.contains(": 1 route through open")
     beyond = run_command("routes log lab --since {at(5)} --until {at(6)}")
     expect beyond.stdout.contains(": 0 routes through open valves, and 2 through unknown ones.")
-    expect beyond.stderr
-      == "valvelog: the search goes outside the log, where the valves are unknown\n"
+    expect beyond.stderr == outside_search_warning
     expect run_command("routes log lab --since {at(0)}").stderr == beyond.stderr
     expect run_command("routes log lab --until {at(5)}").stderr == beyond.stderr
   })
 }
 
 // A day on which two pipes are filled at 09:05. `line` is vented at 09:12, and `spare` at 22:00.
-fn with_day(scene: fn()) {
-  with_tool(() => {
-    write_file(
-      "lab",
-      """
-        tank dewar
-        pipe line
-        pipe spare
-        vent roof
-        valve 0 fill dewar line
-        valve 1 purge line roof
-        valve 2 store dewar spare
-        valve 3 dump spare roof
-        """,
-    )
-    write_file(
-      "scans",
-      """
-        2027-01-08T09:00:00Z 0000
-        2027-01-08T09:05:00Z 1010
-        2027-01-08T09:10:00Z 0000
-        2027-01-08T09:12:00Z 0100
-        2027-01-08T09:13:00Z 0000
-        2027-01-08T22:00:00Z 0001
-        2027-01-08T22:30:00Z 0000
-        2027-01-08T23:00:00Z 1100
-        2027-01-08T23:30:00Z 0000
-        2027-01-08T23:45:00Z 0000
-        """,
-    )
-    expect run_command("pack scans log") == CommandResult {}
-    scene()
-  })
+fn with_two_sealed_pipes(scene: fn()) {
+  plumbing = """
+    tank dewar
+    pipe line
+    pipe spare
+    vent roof
+    valve 0 fill dewar line
+    valve 1 purge line roof
+    valve 2 store dewar spare
+    valve 3 dump spare roof
+    """
+  rows: List<Text> = [
+    "09:00 0000", "09:05 1010", "09:10 0000", "09:12 0100", "09:13 0000",
+    "22:00 0001", "22:30 0000", "23:00 1100", "23:30 0000", "23:45 0000",
+  ]
+
+  with_lab(plumbing, rows, scene: scene)
 }
 
 test "--since shows the loss of gas that left its tank earlier" with scenarios {
-  with_day(() => {
+  with_two_sealed_pipes(() => {
     expect run_command("routes log lab --since 2027-01-08T21:00:00Z --until 2027-01-08T22:45:00Z")
       == CommandResult {
         stdout: """
@@ -351,7 +395,7 @@ test "--since shows the loss of gas that left its tank earlier" with scenarios {
 }
 
 test "--since keeps a route until its last stage is over" with scenarios {
-  with_day(() => {
+  with_two_sealed_pipes(() => {
     expect run_command(
       "routes log lab --since 2027-01-08T09:12:59.999Z --until 2027-01-08T22:00:00Z"
     )
@@ -385,7 +429,7 @@ test "--since keeps a route until its last stage is over" with scenarios {
 }
 
 test "--since doesn't cut a stage short" with scenarios {
-  with_day(() => {
+  with_two_sealed_pipes(() => {
     expect run_command("routes log lab --since 2027-01-08T23:10:00Z") == CommandResult {
       stdout: """
         From 2027-01-08T23:10:00.000Z through 2027-01-08T23:45:00.000Z: 1 route through open valves, and 0 through unknown ones.
@@ -398,10 +442,8 @@ test "--since doesn't cut a stage short" with scenarios {
   })
 }
 
-const outside_warning = "valvelog: the search goes outside the log, where the valves are unknown\n"
-
 test "after the log's end, gas is still followed from the log's start" with scenarios {
-  with_day(() => {
+  with_two_sealed_pipes(() => {
     expect run_command("routes log lab --since 2027-01-09T01:00:00Z --until 2027-01-09T02:00:00Z")
       == CommandResult {
         stdout: """
@@ -414,13 +456,13 @@ test "after the log's end, gas is still followed from the log's start" with scen
             from 2027-01-08T23:45:00.001Z to the end: dewar -[store?]-> spare -[dump?]-> roof
 
           """,
-        stderr: outside_warning,
+        stderr: outside_search_warning,
       }
   })
 }
 
 test "before the log's start, gas is followed from --since" with scenarios {
-  with_day(() => {
+  with_two_sealed_pipes(() => {
     expect run_command("routes log lab --since 2027-01-08T08:00:00Z --until 2027-01-08T09:04:00Z")
       == CommandResult {
         stdout: """
@@ -433,14 +475,14 @@ test "before the log's start, gas is followed from --since" with scenarios {
             from the start to 2027-01-08T09:00:00.000Z: dewar -[store?]-> spare -[dump?]-> roof
 
           """,
-        stderr: outside_warning,
+        stderr: outside_search_warning,
       }
   })
 }
 
 test "both counts of routes group their digits" with scenarios {
   // The valve is open at every even millisecond, and each record between those is lost.
-  frames = frames_of(List.filled_by(2001, time => scan(time, "1")), 1)
+  frames = frames_for(List.filled_by(2001, ms => row_at(ms, "1")), snapshot_every: 1)
   with_tool(() => {
     write_file("log", joined(List.filled_by(1001, n => frames[2 * n])))
     write_file("lab", "tank dewar\nvent roof\nvalve 0 relief dewar roof")
@@ -450,7 +492,7 @@ test "both counts of routes group their digits" with scenarios {
 }
 
 test "routes refuses an empty period, and a place that isn't a tank" with scenarios {
-  with_logs(() => {
+  with_short_logs(() => {
     expect run_command("routes log lab --since {at(5)}")
       == refusal("the search would start at {at(5)}, and end earlier, at {at(4)}")
     expect run_command("routes log lab --tank line")
@@ -459,7 +501,7 @@ test "routes refuses an empty period, and a place that isn't a tank" with scenar
 }
 
 test "routes follows the tank that's named" with scenarios {
-  with_logs(() => {
+  with_short_logs(() => {
     expect run_command("routes log lab --tank spare") == CommandResult {
       stdout: """
         From {at(1)} through {at(4)}: 1 route through open valves, and 0 through unknown ones.
@@ -473,13 +515,15 @@ test "routes follows the tank that's named" with scenarios {
 }
 
 test "each wait runs from the end of the stage just before it" with scenarios {
-  rows = [(1, "1000"), (2, "0000"), (4, "0100"), (7, "0000"), (12, "0010"), (20, "0001")]
+  rows: List<Text> = [
+    "00:00:01 1000", "00:00:02 0000", "00:00:04 0100", "00:00:07 0000", "00:00:12 0010",
+    "00:00:20 0001",
+  ]
+
   chain = "tank t\npipe p\npipe q\npipe r\nvent v\n"
     + "valve 0 a t p\nvalve 1 b p q\nvalve 2 c q r\nvalve 3 d r v"
 
-  with_tool(() => {
-    write_file("log", joined(frames_of(rows.map(((second, row)) => scan(second * 1000, row)), 9)))
-    write_file("lab", chain)
+  with_lab(chain, rows, scene: () => {
     expect run_command("routes log lab") == CommandResult {
       stdout: """
         From {at(1)} through {at(20)}: 1 route through open valves, and 0 through unknown ones.
@@ -497,53 +541,32 @@ test "each wait runs from the end of the stage just before it" with scenarios {
   })
 }
 
+const purges_lab = """
+  routine purge 60  # after each fill
+  tank dewar
+  tank cryostat
+  pipe line
+  pipe header
+  vent roof
+  valve 3 relief header roof
+  valve 0 fill dewar line
+  valve 1 purge roof line
+  valve 2 boil-off cryostat header
+  valve 4 inlet line cryostat
+  routine relief 30
+  """
+
 // A day of purges, some of them too long, on which the relief valve is left open at 22:00.
 fn with_purges(scene: fn()) {
-  plumbing = """
-    routine purge 60  # after each fill
-    tank dewar
-    tank cryostat
-    pipe line
-    pipe header
-    vent roof
-    valve 3 relief header roof
-    valve 0 fill dewar line
-    valve 1 purge roof line
-    valve 2 boil-off cryostat header
-    valve 4 inlet line cryostat
-    routine relief 30
-    """
-  scans = """
-    2027-01-08T08:00:00Z 00000
-    2027-01-08T08:30:00Z 01000
-    2027-01-08T08:35:00Z 00000
-    2027-01-08T09:00:00Z 10001
-    2027-01-08T09:30:00Z 00000
-    2027-01-08T09:32:00Z 01000
-    2027-01-08T09:33:00Z 00000
-    2027-01-08T11:00:00Z 10000
-    2027-01-08T11:10:00Z 00000
-    2027-01-08T11:12:00Z 01000
-    2027-01-08T11:13:00.001Z 00000
-    2027-01-08T14:00:00Z 11000
-    2027-01-08T14:10:00Z 01000
-    2027-01-08T14:20:00Z 00000
-    2027-01-08T16:00:00Z 11000
-    2027-01-08T16:00:45Z 00000
-    2027-01-08T21:00:00Z 00100
-    2027-01-08T22:00:00Z 00110
-    2027-01-08T22:30:00Z 10111
-    2027-01-08T23:00:00Z 00110
-    2027-01-08T23:30:00Z 00000
-    2027-01-08T23:44:40Z 01000
-    2027-01-08T23:45:00Z 01000
-    """
+  rows: List<Text> = [
+    "08:00 00000", "08:30 01000", "08:35 00000", "09:00 10001", "09:30 00000",
+    "09:32 01000", "09:33 00000", "11:00 10000", "11:10 00000", "11:12 01000",
+    "11:13:00.001 00000", "14:00 11000", "14:10 01000", "14:20 00000", "16:00 11000",
+    "16:00:45 00000", "21:00 00100", "22:00 00110", "22:30 10111", "23:00 00110",
+    "23:30 00000", "23:44:40 01000", "23:45 01000",
+  ]
 
-  with_tool(() => {
-    write_file("lab", plumbing)
-    expect run_command("pack - log", input: scans) == CommandResult {}
-    scene()
-  })
+  with_lab(purges_lab, rows, scene: scene)
 }
 
 test "openings lists the worst first, and sets the routine ones aside" with scenarios {
@@ -641,7 +664,7 @@ test "openings runs on past the log's end, where the outlets are unknown" with s
             purge: 1 opening (0 routine), open 20.001s, draining 0s, unknown 29m59.999s
 
           """,
-        stderr: outside_warning,
+        stderr: outside_search_warning,
       }
   })
 }
@@ -675,29 +698,14 @@ test "routes still lists a routine opening's route" with scenarios {
 
 test "openings refuses a routine line for a valve that isn't an outlet" with scenarios {
   with_purges(() => {
-    write_file(
-      "wrong",
-      """
-        tank dewar
-        tank cryostat
-        pipe line
-        pipe header
-        vent roof
-        valve 3 relief header roof
-        valve 0 fill dewar line
-        valve 1 purge roof line
-        valve 2 boil-off cryostat header
-        valve 4 inlet line cryostat
-        routine fill 60
-        """,
-    )
+    write_file("wrong", "{purges_lab}\nroutine fill 60")
     expect run_command("openings log wrong")
-      == refusal("wrong: line 11: fill isn't an outlet, since neither of its ends is a vent")
+      == refusal("wrong: line 13: fill isn't an outlet, since neither of its ends is a vent")
   })
 }
 
 test "openings has the refusals, warnings and exit codes of routes" with scenarios {
-  with_logs(() => {
+  with_short_logs(() => {
     write_file("partial", "tank dewar\nvent roof\nvalve 1 relief dewar roof")
     for arguments in [
       "damaged lab",
@@ -719,10 +727,9 @@ test "openings has the refusals, warnings and exit codes of routes" with scenari
 test "the counts of openings group their digits" with scenarios {
   // Every other opening lasts for two seconds, and the rest for one.
   cycle: List<Str> = ["0", "1", "0", "1", "1"]
-  scans = List.filled_by(5001, second => scan(second * 1000, cycle[second % 5]))
-  with_tool(() => {
-    write_file("log", joined(frames_of(scans, 100)))
-    write_file("lab", "tank dewar\nvent roof\nvalve 0 relief dewar roof\nroutine relief 1")
+  rows = List.filled_by(5001, second => row_at(second * 1000, cycle[second % 5]))
+  plumbing = "tank dewar\nvent roof\nvalve 0 relief dewar roof\nroutine relief 1"
+  with_lab(plumbing, rows, scene: () => {
     stdout = run_command("openings log lab").stdout
     expect stdout.lines()[0]
       == "From {at(0)} through {at(5000)}: 1,000 openings to look into, and 1,000 routine."
@@ -731,28 +738,21 @@ test "the counts of openings group their digits" with scenarios {
   })
 }
 
-// A day whose log has a snapshot in every third record, and a record at 22:30 with no change.
-fn with_day_log(scene: fn()) {
-  scans = """
-    2027-01-08T08:00:00Z 0000
-    2027-01-08T09:00:00Z 1000
-    2027-01-08T09:30:00Z 0000
-    2027-01-08T21:00:00Z 0010
-    2027-01-08T22:00:00Z 0011
-    2027-01-08T22:30:00Z 0011
-    2027-01-08T23:00:00.001Z 0110
-    2027-01-08T23:45:00Z 0000
-    """
+// Writes `day.log`, which has a snapshot in every third record, and one at 22:30 with no change.
+fn with_night_to_copy(scene: fn()) {
+  rows: List<Text> = [
+    "08:00 0000", "09:00 1000", "09:30 0000", "21:00 0010", "22:00 0011",
+    "22:30 0011", "23:00:00.001 0110", "23:45 0000",
+  ]
 
   with_tool(() => {
-    write_file("scans.txt", scans)
-    expect run_command("pack scans.txt day.log --snapshot-every 3") == CommandResult {}
+    pack_rows("day.log", rows, snapshot_every: 3)
     scene()
   })
 }
 
 test "excerpt copies one night, as a log that both readers read" with scenarios {
-  with_day_log(() => {
+  with_night_to_copy(() => {
     expect run_command("excerpt day.log 2027-01-08T21:15:00Z 2027-01-08T23:00:00Z night.log")
       == CommandResult {}
     expect run_command("states night.log") == CommandResult {
@@ -771,34 +771,28 @@ test "excerpt copies one night, as a log that both readers read" with scenarios 
 }
 
 test "excerpt can start and end on a record, and takes --snapshot-every" with scenarios {
-  scans = """
-    2027-01-08T22:30:00.000Z 0011
-    2027-01-08T23:00:00.001Z 0110
-    2027-01-08T23:45:00.000Z 0000
-
-    """
-
-  with_day_log(() => {
+  rows: List<Text> = ["22:30:00.000 0011", "23:00:00.001 0110", "23:45:00.000 0000"]
+  with_night_to_copy(() => {
     expect run_command(
       "excerpt day.log 2027-01-08T22:30:00Z 2027-01-08T23:45:00Z late.log --snapshot-every 2"
     ) == CommandResult {}
-    expect run_command("states late.log") == CommandResult { stdout: scans }
-    expect run_command("pack - packed.log --snapshot-every 2", input: scans) == CommandResult {}
+    expect run_command("states late.log") == CommandResult { stdout: "{scan_lines(rows)}\n" }
+    pack_rows("packed.log", rows, snapshot_every: 2)
     expect read_file_bytes("late.log") == read_file_bytes("packed.log")
   })
 }
 
 test "excerpt spaces its snapshots as pack does, whatever its log did" with scenarios {
-  scans = List.filled_by(250, second => scan(second * 1000, "{second % 2}"))
+  rows = List.filled_by(250, second => row_at(second * 1000, "{second % 2}"))
   with_tool(() => {
-    write_file("log", joined(frames_of(scans, 7)))
+    pack_rows("log", rows, snapshot_every: 7)
     expect run_command("excerpt log {at(5)} {at(249)} new") == CommandResult {}
-    expect read_file_bytes("new") == joined(frames_of(scans[5..], 100))
+    expect read_file_bytes("new") == joined(frames_for(rows[5..], snapshot_every: 100))
   })
 }
 
 test "excerpt refuses times outside the log or out of order, and writes nothing" with scenarios {
-  with_day_log(() => {
+  with_night_to_copy(() => {
     expect run_command("excerpt day.log 2027-01-08T22:00:00Z 2027-01-08T23:45:00.001Z past.log")
       == refusal("2027-01-08T23:45:00.001Z is outside the log")
     expect run_command("excerpt day.log 2027-01-08T07:59:59.999Z 2027-01-08T22:00:00Z early.log")
@@ -813,7 +807,7 @@ test "excerpt refuses times outside the log or out of order, and writes nothing"
 }
 
 test "excerpt refuses a log that can't be read, as the other commands do" with scenarios {
-  with_logs(() => {
+  with_short_logs(() => {
     for name in ["nothing", "lab"] {
       ran = run_command("excerpt {name} {at(1)} {at(1)} new")
       expect ran == run_command("states {name}") and ran.exit_code == 2
@@ -823,18 +817,18 @@ test "excerpt refuses a log that can't be read, as the other commands do" with s
 }
 
 test "excerpt warns of damage elsewhere in the log, and exits with 1" with scenarios {
-  with_logs(() => {
+  with_short_logs(() => {
     expect run_command("excerpt damaged {at(4)} {at(4)} new") == damaged_result("")
-    expect read_file_bytes("new") == joined(frames_of([scan(4000, "011")], 100))
+    expect read_file_bytes("new") == joined(frames_for(["00:00:04 011"], snapshot_every: 100))
   })
 }
 
 test "excerpt refuses to copy across damage, and writes nothing" with scenarios {
-  with_logs(() => {
+  with_short_logs(() => {
     expect run_command("excerpt damaged {at(1)} {at(4)} new") == CommandResult {
       exit_code: 2,
       stderr: damaged_result("").stderr
-        + "valvelog: damage leaves the valves unknown at 1970-01-01T00:00:01.001Z, "
+        + "valvelog: damage leaves the valves unknown at 2027-01-08T00:00:01.001Z, "
         + "so that time can't be copied\n",
     }
 
@@ -843,7 +837,7 @@ test "excerpt refuses to copy across damage, and writes nothing" with scenarios 
 }
 
 test "excerpt never replaces a log, even its own" with scenarios {
-  with_logs(() => {
+  with_short_logs(() => {
     for name in ["log", "damaged"] {
       before = read_file_bytes(name)
       expect run_command("excerpt log {at(2)} {at(3)} {name}")
@@ -856,42 +850,28 @@ test "excerpt never replaces a log, even its own" with scenarios {
 }
 
 test "of two excerpts at once, only one writes the log" with scenarios {
-  with_logs(() => {
+  with_short_logs(() => {
     scenarios.check_concurrent("excerpt log {at(1)} {at(2)} new", "excerpt log {at(3)} {at(4)} new")
   })
 }
 
 test "whatever fails, excerpt leaves a whole log or none" with scenarios {
-  with_logs(() => {
+  with_short_logs(() => {
     scenarios.check_all_or_nothing("excerpt log {at(2)} {at(4)} new", reads: ["states new"])
   })
 }
 
-const example_lab = embed "../example/lab.txt"
-
-// Writes the example lab, and `log`. Each row is a time of day and the valves, as in "09:05 0110".
-fn with_example_lab(rows: [Str], options: Str, scene: fn()) {
-  with_tool(() => {
-    write_file("lab", example_lab)
-    pack_rows("log {options}", rows)
-    scene()
-  })
-}
-
-fn pack_rows(arguments: Str, rows: [Str]) {
-  scans = rows.map(row => "2027-01-08T{row.replace(" ", ":00Z ")}\n")
-  expect run_command("pack - {arguments}", input: scans.join("")) == CommandResult {}
-}
+const example_lab: Str = embed "../example/lab.txt"
 
 // The dewar fills the bag at 09:05. The transfer line is purged, filled and purged again. At 09:50
 // the bag's gas is let back into it, and at 22:00 that's purged too.
 fn with_gas_let_back(scene: fn()) {
-  rows: List<Str> = [
+  rows: List<Text> = [
     "09:00 000000", "09:05 111100", "09:10 000000", "09:20 011010", "09:30 100000",
     "09:40 000010", "09:50 011100", "10:00 000000", "22:00 000010", "23:00 000000",
   ]
 
-  with_example_lab(rows, "--snapshot-every 2", scene)
+  with_lab(example_lab, rows, snapshot_every: 2, scene)
 }
 
 test "a second --tank is followed as well as the first" with scenarios {
@@ -935,10 +915,6 @@ fn run_for_tanks(command: Str, names: [Text]) -> CommandResult {
   run_command("{command} log lab {names.map(name => "--tank {name}").join(" ")}")
 }
 
-fn printed_routes(ran: CommandResult) -> List<Text> {
-  ran.stdout.trim_end().split_text("\n\n").map(part => copy part).split_off(1)
-}
-
 test "every name after a --tank counts, once, in whatever order they come" (
   first: NameIndex,
   rest: List<NameIndex>,
@@ -954,8 +930,9 @@ test "every name after a --tank counts, once, in whatever order they come" (
 
     named = names.filter(name => tanks.has(name))
     if named.is_empty() { return }
-    expect printed_routes(run_for_tanks("routes", named))
-      == printed_routes(run_for_tanks("routes", [])).filter(text => tanks.has(text.cut(' ').0))
+    expect printed_routes(run_for_tanks("routes", named)).routes
+      == printed_routes(run_for_tanks("routes", [])).routes
+        .filter(text => tanks.has(text.cut(' ').0))
     for command in ["routes", "openings"] {
       expect run_for_tanks(command, named) == run_for_tanks(command, tanks)
       expect run_for_tanks(command, named + place_names[..3]) == run_for_tanks(command, [])
@@ -969,14 +946,12 @@ fn overwrite_byte(name: Str, offset: Size) {
   write_file(name, bytes)
 }
 
-fn damage_warning(offset: Size, when: Str) -> Text {
-  "valvelog: log: a record is damaged or missing at byte {offset}, so the valves are unknown {when}\n"
-}
-
 test "after damage, a log lasts until its last sound record" with scenarios {
-  rows: List<Str> = ["09:00 000000", "09:05 000001", "09:10 000000", "22:00 100010", "23:00 000000"]
-  stderr = damage_warning(21, "after 2027-01-08T09:00:00.000Z to the end")
-  with_example_lab(rows, "", () => {
+  rows: List<Text> = [
+    "09:00 000000", "09:05 000001", "09:10 000000", "22:00 100010", "23:00 000000",
+  ]
+  stderr = damage_warning("log", 21, "after 2027-01-08T09:00:00.000Z to the end")
+  with_lab(example_lab, rows, scene: () => {
     overwrite_byte("log", 25)
     expect run_command("openings log lab") == CommandResult {
       exit_code: 1,
@@ -1026,8 +1001,8 @@ test "after damage, a log lasts until its last sound record" with scenarios {
 }
 
 test "if its first snapshot is damaged, a log starts at its first sound record" with scenarios {
-  rows: List<Str> = ["09:00 000000", "09:05 100010", "10:05 000000", "11:00 000000"]
-  with_example_lab(rows, "--snapshot-every 3", () => {
+  rows: List<Text> = ["09:00 000000", "09:05 100010", "10:05 000000", "11:00 000000"]
+  with_lab(example_lab, rows, snapshot_every: 3, () => {
     overwrite_byte("log", 5)
     expect run_command("states log").stdout
       == "2027-01-08T09:05:00.000Z ??????\n2027-01-08T11:00:00.000Z 000000\n"
@@ -1037,7 +1012,7 @@ test "if its first snapshot is damaged, a log starts at its first sound record" 
 }
 
 test "two logs that are joined in the wrong order cover the time of both" with scenarios {
-  with_example_lab(["21:00 000000", "22:00 000000"], "", () => {
+  with_lab(example_lab, ["21:00 000000", "22:00 000000"], scene: () => {
     pack_rows("morning", ["09:00 000000", "09:05 100010", "10:05 000000"])
     write_file("log", joined(["log", "morning"].filter_map(name => read_file_bytes(name))))
     expect run_command("states log").stdout == """
@@ -1052,7 +1027,7 @@ test "two logs that are joined in the wrong order cover the time of both" with s
     expect run_command("compare log") == CommandResult {
       exit_code: 1,
       stdout: "The readers agree on 2 records, up to the damage at byte 38 that stops the old one.\n",
-      stderr: damage_warning(38, "after 2027-01-08T22:00:00.000Z to the end"),
+      stderr: damage_warning("log", 38, "after 2027-01-08T22:00:00.000Z to the end"),
     }
   })
 }
@@ -1129,16 +1104,12 @@ fn with_header(scene: fn()) {
     valve 3 purge header roof
     valve 4 relief header roof
     """
-  rows: List<Str> = [
+  rows: List<Text> = [
     "08:00 00000", "09:00 10000", "09:10 01000", "09:20 00010", "09:30 00000", "11:00 00101",
     "11:10 00000", "12:00 10000", "12:10 01010", "12:20 01110", "12:30 00000", "13:00 00000",
   ]
 
-  with_tool(() => {
-    write_file("lab", plumbing)
-    pack_rows("log", rows)
-    scene()
-  })
+  with_lab(plumbing, rows, scene: scene)
 }
 
 test "the pipe that held the gas is named, after the one that was emptied" with scenarios {
@@ -1192,7 +1163,7 @@ fn with_bypass(scene: fn()) {
     valve 3 link line spare
     valve 4 dump spare yard
     """
-  rows: List<Str> = [
+  rows: List<Text> = [
     "08:00 00000", "09:00 10000", "09:05 10100", "09:10 11100", "09:20 01100", "09:30 01000",
     "09:40 00000", "10:00 00010", "10:10 00000", "10:20 00100", "10:30 00000", "11:00 00010",
     "11:10 00000", "11:20 00001", "11:30 00000", "12:00 00010", "12:10 00000", "12:20 00100",
@@ -1200,11 +1171,7 @@ fn with_bypass(scene: fn()) {
     "14:10 00000", "15:00 00000",
   ]
 
-  with_tool(() => {
-    write_file("lab", plumbing)
-    pack_rows("log", rows)
-    scene()
-  })
+  with_lab(plumbing, rows, scene: scene)
 }
 
 test "a bypass that takes over gets a route of its own" with scenarios {
@@ -1298,16 +1265,14 @@ test "changes compares two times, whatever happened between them" with scenarios
 test "the valves are unknown from a millisecond after the last record" with scenarios {
   with_bypass(() => {
     after = "2027-01-08T15:00:00.001Z"
-    expect run_command("states log --at {after}") == CommandResult {
-      stdout: "{after} ?????\n",
-      stderr: "valvelog: {after} is outside the log, so the valves are unknown\n",
-    }
+    expect run_command("states log --at {after}")
+      == CommandResult { stdout: "{after} ?????\n", stderr: outside_log_warning(after) }
   })
 }
 
 // Writes the inquiry's log with the C writer, and cuts the record of each row that's unknown. The
 // rows from there to the next snapshot become unknown too, and all are moved to begin at `start`.
-fn write_log(edit inquiry: Inquiry, snapshot_every: ShortInterval, start: Size = 0) {
+fn write_generated_log(edit inquiry: Inquiry, snapshot_every: ShortInterval, start: Size = 0) {
   scans = List.filled_by(inquiry.rows.size, time => scan(start + time, inquiry.rows[time]))
   var frames = frames_of(scans, snapshot_every), is_lost = false
   for time, edit row in inquiry.rows {
@@ -1376,14 +1341,12 @@ fn follow_printed(text: Str, inquiry: Inquiry) -> Leak {
   Leak { tank, leaves: stages[0], waits, outlet, vents: stages[stages.size - 1], is_all_open }
 }
 
-// Runs `routes` for the inquiry's tanks. Returns the first line, and the text of each route.
-fn run_routes(inquiry: Inquiry, options: Str, is_damaged: Bool) -> (Text, List<Text>) {
+// Runs `routes` for the inquiry's tanks.
+fn run_routes(inquiry: Inquiry, options: Str, is_damaged: Bool) -> PrintedRoutes {
   only = if inquiry.tanks is [tank] { "--tank {tank}" } else { "" }
   ran = run_command("routes log lab {options} {only}")
   expect ran.exit_code == if is_damaged { 1 } else { 0 }
-
-  parts = ran.stdout.trim_end().split_text("\n\n").map(part => copy part)
-  (parts[0], copy parts[1..])
+  printed_routes(ran)
 }
 
 fn first_line(inquiry: Inquiry, leaks: [Leak]) -> Text {
@@ -1400,19 +1363,20 @@ test "all that routes prints is true of the lab, and it misses no way out" (
 ) with scenarios {
   with_tool(() => {
     var inquiry = busy_inquiry(lab_seed).varied(seed)
-    write_log(edit inquiry, snapshot_every)
+    write_generated_log(edit inquiry, snapshot_every)
     write_file("lab", inquiry.plumbing())
     is_damaged = inquiry.rows.has(labs.unknown_row)
     (since, until) = (times.format(inquiry.start), times.format(inquiry.end - 1))
 
     searched = Inquiry { ..inquiry, start: 0 }
-    (count, routes) = run_routes(inquiry, "--until {until}", is_damaged)
+    PrintedRoutes { first_line: count, routes } = run_routes(inquiry, "--until {until}", is_damaged)
     leaks = routes.map(text => follow_printed(text, searched))
     searched.expect_leaks(leaks)
     expect count == first_line(searched, leaks)
 
     // All that --since does is to leave out the routes whose last stage is over.
-    (kept_count, kept) = run_routes(inquiry, "--since {since} --until {until}", is_damaged)
+    PrintedRoutes { first_line: kept_count, routes: kept } =
+      run_routes(inquiry, "--since {since} --until {until}", is_damaged)
     kept_leaks = kept.map(text => follow_printed(text, searched))
     searched.expect_none_missed(kept_leaks, since: inquiry.start)
     expect kept == routes.filter(text => follow_printed(text, searched).vents.1 > inquiry.start)
@@ -1428,10 +1392,10 @@ test "any period shows each loss that the whole log shows in it, and no route th
   with_tool(() => {
     var whole = busy_inquiry(lab_seed).varied(seed)
     whole.start = 3
-    write_log(edit whole, snapshot_every, whole.start)
+    write_generated_log(edit whole, snapshot_every, whole.start)
     write_file("lab", whole.plumbing())
     is_damaged = whole.rows[whole.start..].has(labs.unknown_row)
-    (count, routes) = run_routes(whole, "", is_damaged)
+    PrintedRoutes { first_line: count, routes } = run_routes(whole, "", is_damaged)
     last = count.words().list()[3].trim_suffix(":")
     whole.end = 1 + (times.parse(last) else panic("{count}"))
     losses = routes.map(text => follow_printed(text, whole))
@@ -1442,7 +1406,8 @@ test "any period shows each loss that the whole log shows in it, and no route th
     (since, until) = (min(one, other), max(one, other))
     options = "--since {times.format(since)} --until {times.format(until)}"
     searched = Inquiry { ..whole, start: min(whole.start, since), end: until + 1 }
-    listed = run_routes(whole, options, is_damaged).1.map(text => follow_printed(text, searched))
+    listed =
+      run_routes(whole, options, is_damaged).routes.map(text => follow_printed(text, searched))
 
     for leak in listed { expect leak.vents.0 <= until and since < leak.vents.1 }
     for loss in losses {
@@ -1464,7 +1429,7 @@ test "connections prints the groups that a flood of the lab finds" (
 ) with scenarios {
   with_tool(() => {
     var inquiry = busy_inquiry(lab_seed).varied(seed)
-    write_log(edit inquiry, snapshot_every)
+    write_generated_log(edit inquiry, snapshot_every)
     write_file("lab", inquiry.plumbing())
 
     time = inquiry.start
