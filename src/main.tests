@@ -1,26 +1,31 @@
-// These tests run the real main, and the real C code, on a simulated machine.
+// The helpers of the tests in commands/, which run the real main, and the real C code, on a
+// simulated machine.
 import random
-import server/scenarios { CommandResult, read_file, read_file_bytes, run_command, write_file }
+import server/scenarios { CommandResult, read_file_bytes, run_command, write_file }
 import ./labs { Inquiry, Leak, Wait, busy_inquiry }
-import ./legacy { Legacy, SnapshotInterval }
+import ./legacy { SnapshotInterval }
 import ./samples { ShortInterval, broken_off, frames_of, joined, scan }
+import ./commands/fixtures {
+  damaged_result, example_lab, purges_lab, that_night, with_bypass, with_gas_let_back, with_purges,
+  with_short_logs,
+}
 
-fn with_tool(scene: fn()) { scenarios.run(main, autostart: false, scene) }
+pub fn with_tool(scene: fn()) { scenarios.run(main, autostart: false, scene) }
 
-fn refusal(message: Str) -> CommandResult {
+pub fn refusal(message: Str) -> CommandResult {
   CommandResult { exit_code: 2, stderr: "valvelog: {message}\n" }
 }
 
-fn damage_warning(log: Str, offset: Size, when: Str) -> Text {
+pub fn damage_warning(log: Str, offset: Size, when: Str) -> Text {
   "valvelog: {log}: a record is damaged or missing at byte {offset}, "
     + "so the valves are unknown {when}\n"
 }
 
-fn outside_log_warning(time: Str) -> Text {
+pub fn outside_log_warning(time: Str) -> Text {
   "valvelog: {time} is outside the log, so the valves are unknown\n"
 }
 
-const outside_search_warning =
+pub const outside_search_warning =
   "valvelog: the search goes outside the log, where the valves are unknown\n"
 
 // A scan is written as a row, such as "09:05 0110" or "09:05:30.250 0110". That's a time on this
@@ -30,13 +35,13 @@ const day = "2027-01-08"
 // Milliseconds into the day, as in 09:05:30.250.
 fn time_of_day(ms: Int) -> Text { times.format(ms).trim_prefix("1970-01-01T").trim_suffix("Z") }
 
-fn row_at(ms: Int, bits: Str) -> Text { "{time_of_day(ms)} {bits}" }
+pub fn row_at(ms: Int, bits: Str) -> Text { "{time_of_day(ms)} {bits}" }
 
 // Seconds into the day, as the program prints them.
-fn at(seconds: Int) -> Text { "{day}T{time_of_day(seconds * 1000)}Z" }
+pub fn at(seconds: Int) -> Text { "{day}T{time_of_day(seconds * 1000)}Z" }
 
 // The rows as `pack` reads them.
-fn scan_lines(rows: [Text]) -> Text {
+pub fn scan_lines(rows: [Text]) -> Text {
   rows
     .map(row => {
       (time, some(bits)) = row.cut(' ') else panic("{row}")
@@ -46,7 +51,7 @@ fn scan_lines(rows: [Text]) -> Text {
 }
 
 // The rows as the C writer writes them, without the program's help.
-fn frames_for(rows: [Text], snapshot_every: SnapshotInterval) -> List<List<u8>> {
+pub fn frames_for(rows: [Text], snapshot_every: SnapshotInterval) -> List<List<u8>> {
   scans = scan_lines(rows).lines().map(line => {
     (time, some(bits)) = line.cut(' ') else panic("{line}")
     scan(times.parse(time) else panic("{line}"), bits)
@@ -55,13 +60,13 @@ fn frames_for(rows: [Text], snapshot_every: SnapshotInterval) -> List<List<u8>> 
   frames_of(scans, snapshot_every)
 }
 
-fn pack_rows(log: Str, rows: [Text], snapshot_every: SnapshotInterval = 100) {
+pub fn pack_rows(log: Str, rows: [Text], snapshot_every: SnapshotInterval = 100) {
   expect run_command("pack - {log} --snapshot-every {snapshot_every}", input: scan_lines(rows))
     == CommandResult {}
 }
 
 // Runs the scene with the diagram in the file `lab`, and the rows packed in `log`.
-fn with_lab(plumbing: Str, rows: [Text], snapshot_every: SnapshotInterval = 100, scene: fn()) {
+pub fn with_lab(plumbing: Str, rows: [Text], snapshot_every: SnapshotInterval = 100, scene: fn()) {
   with_tool(() => {
     write_file("lab", plumbing)
     pack_rows("log", rows, snapshot_every)
@@ -70,100 +75,11 @@ fn with_lab(plumbing: Str, rows: [Text], snapshot_every: SnapshotInterval = 100,
 }
 
 // The first line that `routes` prints, and the text of each route.
-data PrintedRoutes { first_line: Text, routes: List<Text> }
+pub data PrintedRoutes { first_line: Text, routes: List<Text> }
 
-fn printed_routes(ran: CommandResult) -> PrintedRoutes {
+pub fn printed_routes(ran: CommandResult) -> PrintedRoutes {
   parts = ran.stdout.trim_end().split_text("\n\n").map(part => copy part)
   PrintedRoutes { first_line: parts[0], routes: parts[1..] }
-}
-
-// The text and the times are spelled out, since reading one as the other is what's tested.
-test "pack writes a log from a file or from standard input" with scenarios {
-  text = "1970-01-01T00:00:01Z 01\n1970-01-01T00:00:02Z 11\n"
-  scans = [scan(1000, "01"), scan(2000, "11")]
-  with_tool(() => {
-    write_file("scans", text)
-    expect run_command("pack scans a") == CommandResult {}
-    expect read_file_bytes("a") == joined(frames_of(scans, 100))
-    expect run_command("pack - b --snapshot-every 1", input: text) == CommandResult {}
-    expect read_file_bytes("b") == joined(frames_of(scans, 1))
-  })
-}
-
-test "pack never replaces a log" with scenarios {
-  with_tool(() => {
-    write_file("log", "evidence")
-    expect run_command("pack - log", input: scan_lines(["09:00 01"]))
-      == CommandResult { exit_code: 3, stderr: "valvelog: log: it already exists\n" }
-    expect read_file("log") == "evidence"
-  })
-}
-
-test "of two packs at once, only one writes the log" with scenarios {
-  with_tool(() => {
-    write_file("one", scan_lines(["09:00 01"]))
-    write_file("other", scan_lines(["09:00 10"]))
-    scenarios.check_concurrent("pack one log", "pack other log")
-  })
-}
-
-test "whatever fails, pack leaves a whole log or none" with scenarios {
-  with_tool(() => {
-    write_file("scans", scan_lines(["09:00 01", "09:05 11"]))
-    scenarios.check_all_or_nothing("pack scans log", reads: ["states log"])
-  })
-}
-
-test "pack writes nothing if its input is wrong" with scenarios {
-  with_tool(() => {
-    expect run_command("pack - log", input: scan_lines(["09:00 01", "09:00 11"]))
-      == refusal("-: line 2: the time isn't later than the one before")
-    expect run_command("pack - log") == refusal("-: it has no scans")
-    expect run_command("pack - log", input: [0xff]) == refusal("-: it isn't UTF-8 text")
-    expect run_command("pack scans log") == refusal("scans: no such file or folder")
-    expect read_file("log") is none
-  })
-}
-
-const short_lab = """
-  tank dewar
-  pipe line
-  vent roof
-  tank spare
-  valve 0 fill dewar line
-  valve 1 relief line roof
-  valve 2 top-up spare line
-  """
-
-// Writes `lab` and `log`, which has a snapshot at seconds 1 and 4. `damaged` is the same log with
-// the record at 2 broken off.
-fn with_short_logs(scene: fn()) {
-  rows: List<Text> = ["00:00:01 100", "00:00:02 000", "00:00:03 010", "00:00:04 011"]
-  var frames = frames_for(rows, snapshot_every: 3)
-  frames[1] = broken_off(frames[1])
-  with_lab(short_lab, rows, snapshot_every: 3, () => {
-    write_file("damaged", joined(frames))
-    scene()
-  })
-}
-
-// What a command that reads `damaged` ends with.
-fn damaged_result(take stdout: Text) -> CommandResult {
-  stderr = damage_warning("damaged", 21, "after {at(1)} until {at(4)}")
-  CommandResult { exit_code: 1, stdout, stderr }
-}
-
-test "states prints every record, or one time" with scenarios {
-  with_short_logs(() => {
-    expect run_command("states log")
-      == CommandResult { stdout: "{at(1)} 100\n{at(2)} 000\n{at(3)} 010\n{at(4)} 011\n" }
-    expect run_command("states log --at 2027-01-08T01:00:03.5+01:00")
-      == CommandResult { stdout: "2027-01-08T00:00:03.500Z 010\n" }
-    for outside in [at(0), at(5)] {
-      expect run_command("states log --at {outside}")
-        == CommandResult { stdout: "{outside} ???\n", stderr: outside_log_warning(outside) }
-    }
-  })
 }
 
 test "states goes on past damage, and exits with 1" with scenarios {
@@ -182,98 +98,6 @@ test "each run of damage gets its own warning" with scenarios {
       stdout: "{at(2)} 1\n",
       stderr: damage_warning("log", 21, "after {at(0)} until {at(2)}")
         + damage_warning("log", 41, "after {at(2)} until {at(4)}"),
-    }
-  })
-}
-
-test "changes lists the valves that differ, or might" with scenarios {
-  with_short_logs(() => {
-    expect run_command("changes log {at(1)} {at(3)}")
-      == CommandResult { stdout: "valve 0: open -> closed\nvalve 1: closed -> open\n" }
-    expect run_command("changes log {at(1)} {at(1)}")
-      == CommandResult { stdout: "No valve differs.\n" }
-    expect run_command("changes damaged {at(1)} {at(2)}") == damaged_result(
-      "valve 0: open -> unknown\nvalve 1: closed -> unknown\nvalve 2: closed -> unknown\n"
-    )
-    expect run_command("changes damaged {at(2)} {at(3)}") == damaged_result(
-      "valve 0: unknown -> unknown\nvalve 1: unknown -> unknown\nvalve 2: unknown -> unknown\n"
-    )
-  })
-}
-
-test "a log or a time that can't be read is refused" with scenarios {
-  with_short_logs(() => {
-    expect run_command("states nothing") == refusal("nothing: no such file or folder")
-    for text in ["not a log", scan_lines(["08:00 00000"])] {
-      write_file("notes", text)
-      expect run_command("states notes")
-        == refusal("notes: it has no readable snapshot, so no valve's state is known")
-    }
-
-    late = run_command("states log --at noon")
-    expect late.exit_code == 2 and late.stderr.contains("--at must be a time from 1970 on")
-  })
-}
-
-test "compare checks the new reader against the old one" with scenarios {
-  with_short_logs(() => {
-    expect run_command("compare log")
-      == CommandResult { stdout: "The readers agree on the whole log, which has 4 records.\n" }
-    expect run_command("compare damaged") == damaged_result(
-      "The readers agree on 1 record, up to the damage at byte 21 that stops the old one.\n"
-    )
-  })
-}
-
-// No log is known to make the readers differ, so the old one is made to give a wrong answer.
-test "compare exits with 4 if the readers differ, even if the log is damaged" with scenarios {
-  with_short_logs(() => {
-    stdout = "The readers differ after 0 records.\nold: {at(1)} 101\nnew: {at(1)} 100\n"
-    wrong = scan(times.parse(at(1)) else panic("it's a time"), "101")
-    Legacy.read.answer_next(wrong)
-    expect run_command("compare log") == CommandResult { exit_code: 4, stdout }
-    Legacy.read.answer_next(wrong)
-    expect run_command("compare damaged")
-      == CommandResult { ..damaged_result(stdout), exit_code: 4 }
-  })
-}
-
-test "connections lists each group, and whether it's vented" with scenarios {
-  with_short_logs(() => {
-    expect run_command("connections log lab {at(1)}")
-      == CommandResult { stdout: "dewar, line: not vented\nspare: not vented\n" }
-    expect run_command("connections log lab {at(4)}")
-      == CommandResult { stdout: "dewar: not vented\nline, spare: open to roof\n" }
-    expect run_command("connections damaged lab {at(3)}") == damaged_result(
-      "The valves are unknown, so this is what may be connected.\ndewar, line, spare: open to roof\n"
-    )
-  })
-}
-
-test "a wrong diagram is refused, and an incomplete one gets a warning" with scenarios {
-  with_short_logs(() => {
-    write_file("wrong", "{short_lab}\nvalve 3 drain line roof")
-    expect run_command("connections log wrong {at(1)}")
-      == refusal("wrong: line 8: the log's valves are numbered from 0 to 2")
-    write_file("empty", "")
-    expect run_command("connections log empty {at(1)}") == refusal("empty: it has no tank")
-
-    write_file("partial", "\u{feff}tank dewar\nvent roof\nvalve 1 relief dewar roof")
-    expect run_command("connections log partial {at(3)}") == CommandResult {
-      stdout: "dewar: open to roof\n",
-      stderr: "valvelog: partial: it leaves out these valves, which are ignored: 0, 2\n",
-    }
-  })
-}
-
-test "routes and connections check routine lines, and otherwise ignore them" with scenarios {
-  with_short_logs(() => {
-    write_file("routine", "{short_lab}\nroutine relief 60")
-    write_file("wrong", "{short_lab}\nroutine fill 60")
-    for (command, time) in [("routes", ""), ("connections", at(4))] {
-      expect run_command("{command} log routine {time}") == run_command("{command} log lab {time}")
-      expect run_command("{command} log wrong {time}")
-        == refusal("wrong: line 8: fill isn't an outlet, since neither of its ends is a vent")
     }
   })
 }
@@ -541,34 +365,6 @@ test "each wait runs from the end of the stage just before it" with scenarios {
   })
 }
 
-const purges_lab = """
-  routine purge 60  # after each fill
-  tank dewar
-  tank cryostat
-  pipe line
-  pipe header
-  vent roof
-  valve 3 relief header roof
-  valve 0 fill dewar line
-  valve 1 purge roof line
-  valve 2 boil-off cryostat header
-  valve 4 inlet line cryostat
-  routine relief 30
-  """
-
-// A day of purges, some of them too long, on which the relief valve is left open at 22:00.
-fn with_purges(scene: fn()) {
-  rows: List<Text> = [
-    "08:00 00000", "08:30 01000", "08:35 00000", "09:00 10001", "09:30 00000",
-    "09:32 01000", "09:33 00000", "11:00 10000", "11:10 00000", "11:12 01000",
-    "11:13:00.001 00000", "14:00 11000", "14:10 01000", "14:20 00000", "16:00 11000",
-    "16:00:45 00000", "21:00 00100", "22:00 00110", "22:30 10111", "23:00 00110",
-    "23:30 00000", "23:44:40 01000", "23:45 01000",
-  ]
-
-  with_lab(purges_lab, rows, scene: scene)
-}
-
 test "openings lists the worst first, and sets the routine ones aside" with scenarios {
   with_purges(() => {
     expect run_command("openings log lab") == CommandResult {
@@ -738,142 +534,6 @@ test "the counts of openings group their digits" with scenarios {
   })
 }
 
-// Writes `day.log`, which has a snapshot in every third record, and one at 22:30 with no change.
-fn with_night_to_copy(scene: fn()) {
-  rows: List<Text> = [
-    "08:00 0000", "09:00 1000", "09:30 0000", "21:00 0010", "22:00 0011",
-    "22:30 0011", "23:00:00.001 0110", "23:45 0000",
-  ]
-
-  with_tool(() => {
-    pack_rows("day.log", rows, snapshot_every: 3)
-    scene()
-  })
-}
-
-test "excerpt copies one night, as a log that both readers read" with scenarios {
-  with_night_to_copy(() => {
-    expect run_command("excerpt day.log 2027-01-08T21:15:00Z 2027-01-08T23:00:00Z night.log")
-      == CommandResult {}
-    expect run_command("states night.log") == CommandResult {
-      stdout: """
-        2027-01-08T21:15:00.000Z 0010
-        2027-01-08T22:00:00.000Z 0011
-        2027-01-08T22:30:00.000Z 0011
-        2027-01-08T23:00:00.000Z 0011
-
-        """,
-    }
-
-    expect run_command("compare night.log")
-      == CommandResult { stdout: "The readers agree on the whole log, which has 4 records.\n" }
-  })
-}
-
-test "excerpt can start and end on a record, and takes --snapshot-every" with scenarios {
-  rows: List<Text> = ["22:30:00.000 0011", "23:00:00.001 0110", "23:45:00.000 0000"]
-  with_night_to_copy(() => {
-    expect run_command(
-      "excerpt day.log 2027-01-08T22:30:00Z 2027-01-08T23:45:00Z late.log --snapshot-every 2"
-    ) == CommandResult {}
-    expect run_command("states late.log") == CommandResult { stdout: "{scan_lines(rows)}\n" }
-    pack_rows("packed.log", rows, snapshot_every: 2)
-    expect read_file_bytes("late.log") == read_file_bytes("packed.log")
-  })
-}
-
-test "excerpt spaces its snapshots as pack does, whatever its log did" with scenarios {
-  rows = List.filled_by(250, second => row_at(second * 1000, "{second % 2}"))
-  with_tool(() => {
-    pack_rows("log", rows, snapshot_every: 7)
-    expect run_command("excerpt log {at(5)} {at(249)} new") == CommandResult {}
-    expect read_file_bytes("new") == joined(frames_for(rows[5..], snapshot_every: 100))
-  })
-}
-
-test "excerpt refuses times outside the log or out of order, and writes nothing" with scenarios {
-  with_night_to_copy(() => {
-    expect run_command("excerpt day.log 2027-01-08T22:00:00Z 2027-01-08T23:45:00.001Z past.log")
-      == refusal("2027-01-08T23:45:00.001Z is outside the log")
-    expect run_command("excerpt day.log 2027-01-08T07:59:59.999Z 2027-01-08T22:00:00Z early.log")
-      == refusal("2027-01-08T07:59:59.999Z is outside the log")
-    expect run_command("excerpt day.log 2027-01-08T22:00:00.001Z 2027-01-08T22:00:00Z backward.log")
-      == refusal(
-        "the excerpt would start at 2027-01-08T22:00:00.001Z, "
-          + "and end earlier, at 2027-01-08T22:00:00.000Z"
-      )
-    for name in ["past.log", "early.log", "backward.log"] { expect read_file(name) is none }
-  })
-}
-
-test "excerpt refuses a log that can't be read, as the other commands do" with scenarios {
-  with_short_logs(() => {
-    for name in ["nothing", "lab"] {
-      ran = run_command("excerpt {name} {at(1)} {at(1)} new")
-      expect ran == run_command("states {name}") and ran.exit_code == 2
-      expect read_file("new") is none
-    }
-  })
-}
-
-test "excerpt warns of damage elsewhere in the log, and exits with 1" with scenarios {
-  with_short_logs(() => {
-    expect run_command("excerpt damaged {at(4)} {at(4)} new") == damaged_result("")
-    expect read_file_bytes("new") == joined(frames_for(["00:00:04 011"], snapshot_every: 100))
-  })
-}
-
-test "excerpt refuses to copy across damage, and writes nothing" with scenarios {
-  with_short_logs(() => {
-    expect run_command("excerpt damaged {at(1)} {at(4)} new") == CommandResult {
-      exit_code: 2,
-      stderr: damaged_result("").stderr
-        + "valvelog: damage leaves the valves unknown at 2027-01-08T00:00:01.001Z, "
-        + "so that time can't be copied\n",
-    }
-
-    expect read_file("new") is none
-  })
-}
-
-test "excerpt never replaces a log, even its own" with scenarios {
-  with_short_logs(() => {
-    for name in ["log", "damaged"] {
-      before = read_file_bytes(name)
-      expect run_command("excerpt log {at(2)} {at(3)} {name}")
-        == CommandResult { exit_code: 3, stderr: "valvelog: {name}: it already exists\n" }
-      expect read_file_bytes(name) == before
-    }
-
-    expect run_command("excerpt damaged {at(4)} {at(4)} log").exit_code == 3
-  })
-}
-
-test "of two excerpts at once, only one writes the log" with scenarios {
-  with_short_logs(() => {
-    scenarios.check_concurrent("excerpt log {at(1)} {at(2)} new", "excerpt log {at(3)} {at(4)} new")
-  })
-}
-
-test "whatever fails, excerpt leaves a whole log or none" with scenarios {
-  with_short_logs(() => {
-    scenarios.check_all_or_nothing("excerpt log {at(2)} {at(4)} new", reads: ["states new"])
-  })
-}
-
-const example_lab: Str = embed "../example/lab.txt"
-
-// The dewar fills the bag at 09:05. The transfer line is purged, filled and purged again. At 09:50
-// the bag's gas is let back into it, and at 22:00 that's purged too.
-fn with_gas_let_back(scene: fn()) {
-  rows: List<Text> = [
-    "09:00 000000", "09:05 111100", "09:10 000000", "09:20 011010", "09:30 100000",
-    "09:40 000010", "09:50 011100", "10:00 000000", "22:00 000010", "23:00 000000",
-  ]
-
-  with_lab(example_lab, rows, snapshot_every: 2, scene)
-}
-
 test "a second --tank is followed as well as the first" with scenarios {
   with_gas_let_back(() => {
     expect run_command("openings log lab --tank bag --tank cryostat --tank bag") == CommandResult {
@@ -1032,8 +692,6 @@ test "two logs that are joined in the wrong order cover the time of both" with s
   })
 }
 
-const that_night = "--since 2027-01-08T21:00:00Z"
-
 test "after damage, the loss of gas that came back from the bag is reported" with scenarios {
   with_gas_let_back(() => {
     overwrite_byte("log", 25)
@@ -1148,32 +806,6 @@ test "gas that's let into a line which is draining its tank gets no route" with 
   })
 }
 
-// The line is filled and purged from 09:05, and a bypass takes over from `fill` on the way. What's
-// left at 09:40 is then passed to and fro between `line` and `spare`, which are vented in turn.
-fn with_bypass(scene: fn()) {
-  plumbing = """
-    tank dewar
-    pipe line
-    pipe spare
-    vent roof
-    vent yard
-    valve 0 fill dewar line
-    valve 1 bypass dewar line
-    valve 2 purge line roof
-    valve 3 link line spare
-    valve 4 dump spare yard
-    """
-  rows: List<Text> = [
-    "08:00 00000", "09:00 10000", "09:05 10100", "09:10 11100", "09:20 01100", "09:30 01000",
-    "09:40 00000", "10:00 00010", "10:10 00000", "10:20 00100", "10:30 00000", "11:00 00010",
-    "11:10 00000", "11:20 00001", "11:30 00000", "12:00 00010", "12:10 00000", "12:20 00100",
-    "12:30 00000", "13:00 00010", "13:10 00000", "13:20 00001", "13:30 00000", "14:00 00100",
-    "14:10 00000", "15:00 00000",
-  ]
-
-  with_lab(plumbing, rows, scene: scene)
-}
-
 test "a bypass that takes over gets a route of its own" with scenarios {
   with_bypass(() => {
     expect run_command("routes log lab --until 2027-01-08T09:35:00Z") == CommandResult {
@@ -1238,35 +870,6 @@ test "a second --until replaces the first" with scenarios {
 
           """,
       }
-  })
-}
-
-test "connections takes a time in any zone, and names a place once if two valves join it"
-    with scenarios {
-  with_bypass(() => {
-    expect run_command("connections log lab 2027-01-08T10:10:00+01:00")
-      == CommandResult { stdout: "dewar, line: open to roof\nspare: not vented\n" }
-  })
-}
-
-test "changes compares two times, whatever happened between them" with scenarios {
-  with_bypass(() => {
-    expect run_command("changes log 2027-01-08T09:20:00Z 2027-01-08T11:00:00Z") == CommandResult {
-      stdout: """
-        valve 1: open -> closed
-        valve 2: open -> closed
-        valve 3: closed -> open
-
-        """,
-    }
-  })
-}
-
-test "the valves are unknown from a millisecond after the last record" with scenarios {
-  with_bypass(() => {
-    after = "2027-01-08T15:00:00.001Z"
-    expect run_command("states log --at {after}")
-      == CommandResult { stdout: "{after} ?????\n", stderr: outside_log_warning(after) }
   })
 }
 
