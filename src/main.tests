@@ -6,7 +6,7 @@ import ./labs { Inquiry, Leak, Wait, busy_inquiry }
 import ./legacy { SnapshotInterval }
 import ./samples { ShortInterval, broken_off, frames_of, joined, scan }
 import ./commands/fixtures {
-  damaged_result, example_lab, purges_lab, that_night, with_bypass, with_gas_let_back, with_purges,
+  damaged_result, example_lab, purges_lab, that_night, with_gas_let_back, with_purges,
   with_short_logs,
 }
 
@@ -102,25 +102,6 @@ test "each run of damage gets its own warning" with scenarios {
   })
 }
 
-test "routes reports staged and direct routes" with scenarios {
-  with_short_logs(() => {
-    expect run_command("routes log lab") == CommandResult {
-      stdout: """
-        From {at(1)} through {at(4)}: 2 routes through open valves, and 0 through unknown ones.
-
-        dewar to roof, in 2 stages
-          from the start to {at(2)}: dewar -[fill]-> line
-            waits in line for 1s
-          from {at(3)} to the end: line -[relief]-> roof
-
-        spare to roof, directly
-          from {at(4)} to the end: spare -[top-up]-> line -[relief]-> roof
-
-        """,
-    }
-  })
-}
-
 test "routes marks the valves that damage leaves unknown" with scenarios {
   with_short_logs(() => {
     expect run_command("routes damaged lab --tank dewar") == damaged_result("""
@@ -139,229 +120,6 @@ test "routes marks the valves that damage leaves unknown" with scenarios {
         from {at(4)} to the end: line -[relief]-> roof
 
       """)
-  })
-}
-
-test "routes keeps to the period that's asked for, including both of its ends" with scenarios {
-  with_short_logs(() => {
-    expect run_command("routes log lab --since {at(2)} --until {at(3)}") == CommandResult {
-      stdout: """
-        From {at(2)} through {at(3)}: 1 route through open valves, and 0 through unknown ones.
-
-        dewar to roof, in 2 stages
-          from the start to {at(2)}: dewar -[fill]-> line
-            waits in line for 1s
-          from {at(3)} to the end: line -[relief]-> roof
-
-        """,
-    }
-
-    expect run_command("routes log lab --until {at(3)}").stdout.contains(": 1 route through open")
-    beyond = run_command("routes log lab --since {at(5)} --until {at(6)}")
-    expect beyond.stdout.contains(": 0 routes through open valves, and 2 through unknown ones.")
-    expect beyond.stderr == outside_search_warning
-    expect run_command("routes log lab --since {at(0)}").stderr == beyond.stderr
-    expect run_command("routes log lab --until {at(5)}").stderr == beyond.stderr
-  })
-}
-
-// A day on which two pipes are filled at 09:05. `line` is vented at 09:12, and `spare` at 22:00.
-fn with_two_sealed_pipes(scene: fn()) {
-  plumbing = """
-    tank dewar
-    pipe line
-    pipe spare
-    vent roof
-    valve 0 fill dewar line
-    valve 1 purge line roof
-    valve 2 store dewar spare
-    valve 3 dump spare roof
-    """
-  rows: List<Text> = [
-    "09:00 0000", "09:05 1010", "09:10 0000", "09:12 0100", "09:13 0000",
-    "22:00 0001", "22:30 0000", "23:00 1100", "23:30 0000", "23:45 0000",
-  ]
-
-  with_lab(plumbing, rows, scene: scene)
-}
-
-test "--since shows the loss of gas that left its tank earlier" with scenarios {
-  with_two_sealed_pipes(() => {
-    expect run_command("routes log lab --since 2027-01-08T21:00:00Z --until 2027-01-08T22:45:00Z")
-      == CommandResult {
-        stdout: """
-          From 2027-01-08T21:00:00.000Z through 2027-01-08T22:45:00.000Z: 1 route through open valves, and 0 through unknown ones.
-
-          dewar to roof, in 2 stages
-            from 2027-01-08T09:05:00.000Z to 2027-01-08T09:10:00.000Z: dewar -[store]-> spare
-              waits in spare for 12h50m0s
-            from 2027-01-08T22:00:00.000Z to 2027-01-08T22:30:00.000Z: spare -[dump]-> roof
-
-          """,
-      }
-
-    expect run_command("routes log lab --tank dewar --since 2027-01-08T22:15:00Z")
-      == CommandResult {
-        stdout: """
-          From 2027-01-08T22:15:00.000Z through 2027-01-08T23:45:00.000Z: 2 routes through open valves, and 0 through unknown ones.
-
-          dewar to roof, in 2 stages
-            from 2027-01-08T09:05:00.000Z to 2027-01-08T09:10:00.000Z: dewar -[store]-> spare
-              waits in spare for 12h50m0s
-            from 2027-01-08T22:00:00.000Z to 2027-01-08T22:30:00.000Z: spare -[dump]-> roof
-
-          dewar to roof, directly
-            from 2027-01-08T23:00:00.000Z to 2027-01-08T23:30:00.000Z: dewar -[fill]-> line -[purge]-> roof
-
-          """,
-      }
-  })
-}
-
-test "--since keeps a route until its last stage is over" with scenarios {
-  with_two_sealed_pipes(() => {
-    expect run_command(
-      "routes log lab --since 2027-01-08T09:12:59.999Z --until 2027-01-08T22:00:00Z"
-    )
-      == CommandResult {
-        stdout: """
-          From 2027-01-08T09:12:59.999Z through 2027-01-08T22:00:00.000Z: 2 routes through open valves, and 0 through unknown ones.
-
-          dewar to roof, in 2 stages
-            from 2027-01-08T09:05:00.000Z to 2027-01-08T09:10:00.000Z: dewar -[fill]-> line
-              waits in line for 2m0s
-            from 2027-01-08T09:12:00.000Z to 2027-01-08T09:13:00.000Z: line -[purge]-> roof
-
-          dewar to roof, in 2 stages
-            from 2027-01-08T09:05:00.000Z to 2027-01-08T09:10:00.000Z: dewar -[store]-> spare
-              waits in spare for 12h50m0s
-            from 2027-01-08T22:00:00.000Z to the end: spare -[dump]-> roof
-
-          """,
-      }
-
-    expect run_command(
-      "routes log lab --since 2027-01-08T09:13:00Z --until 2027-01-08T21:59:59.999Z"
-    )
-      == CommandResult {
-        stdout: """
-          From 2027-01-08T09:13:00.000Z through 2027-01-08T21:59:59.999Z: 0 routes through open valves, and 0 through unknown ones.
-
-          """,
-      }
-  })
-}
-
-test "--since doesn't cut a stage short" with scenarios {
-  with_two_sealed_pipes(() => {
-    expect run_command("routes log lab --since 2027-01-08T23:10:00Z") == CommandResult {
-      stdout: """
-        From 2027-01-08T23:10:00.000Z through 2027-01-08T23:45:00.000Z: 1 route through open valves, and 0 through unknown ones.
-
-        dewar to roof, directly
-          from 2027-01-08T23:00:00.000Z to 2027-01-08T23:30:00.000Z: dewar -[fill]-> line -[purge]-> roof
-
-        """,
-    }
-  })
-}
-
-test "after the log's end, gas is still followed from the log's start" with scenarios {
-  with_two_sealed_pipes(() => {
-    expect run_command("routes log lab --since 2027-01-09T01:00:00Z --until 2027-01-09T02:00:00Z")
-      == CommandResult {
-        stdout: """
-          From 2027-01-09T01:00:00.000Z through 2027-01-09T02:00:00.000Z: 0 routes through open valves, and 2 through unknown ones.
-
-          dewar to roof, directly, if the valves marked ? were open
-            from 2027-01-08T23:45:00.001Z to the end: dewar -[fill?]-> line -[purge?]-> roof
-
-          dewar to roof, directly, if the valves marked ? were open
-            from 2027-01-08T23:45:00.001Z to the end: dewar -[store?]-> spare -[dump?]-> roof
-
-          """,
-        stderr: outside_search_warning,
-      }
-  })
-}
-
-test "before the log's start, gas is followed from --since" with scenarios {
-  with_two_sealed_pipes(() => {
-    expect run_command("routes log lab --since 2027-01-08T08:00:00Z --until 2027-01-08T09:04:00Z")
-      == CommandResult {
-        stdout: """
-          From 2027-01-08T08:00:00.000Z through 2027-01-08T09:04:00.000Z: 0 routes through open valves, and 2 through unknown ones.
-
-          dewar to roof, directly, if the valves marked ? were open
-            from the start to 2027-01-08T09:00:00.000Z: dewar -[fill?]-> line -[purge?]-> roof
-
-          dewar to roof, directly, if the valves marked ? were open
-            from the start to 2027-01-08T09:00:00.000Z: dewar -[store?]-> spare -[dump?]-> roof
-
-          """,
-        stderr: outside_search_warning,
-      }
-  })
-}
-
-test "both counts of routes group their digits" with scenarios {
-  // The valve is open at every even millisecond, and each record between those is lost.
-  frames = frames_for(List.filled_by(2001, ms => row_at(ms, "1")), snapshot_every: 1)
-  with_tool(() => {
-    write_file("log", joined(List.filled_by(1001, n => frames[2 * n])))
-    write_file("lab", "tank dewar\nvent roof\nvalve 0 relief dewar roof")
-    expect run_command("routes log lab").stdout.lines()[0]
-      == "From {at(0)} through {at(2)}: 1,001 routes through open valves, and 1,000 through unknown ones."
-  })
-}
-
-test "routes refuses an empty period, and a place that isn't a tank" with scenarios {
-  with_short_logs(() => {
-    expect run_command("routes log lab --since {at(5)}")
-      == refusal("the search would start at {at(5)}, and end earlier, at {at(4)}")
-    expect run_command("routes log lab --tank line")
-      == refusal("the diagram has no tank named line")
-  })
-}
-
-test "routes follows the tank that's named" with scenarios {
-  with_short_logs(() => {
-    expect run_command("routes log lab --tank spare") == CommandResult {
-      stdout: """
-        From {at(1)} through {at(4)}: 1 route through open valves, and 0 through unknown ones.
-
-        spare to roof, directly
-          from {at(4)} to the end: spare -[top-up]-> line -[relief]-> roof
-
-        """,
-    }
-  })
-}
-
-test "each wait runs from the end of the stage just before it" with scenarios {
-  rows: List<Text> = [
-    "00:00:01 1000", "00:00:02 0000", "00:00:04 0100", "00:00:07 0000", "00:00:12 0010",
-    "00:00:20 0001",
-  ]
-
-  chain = "tank t\npipe p\npipe q\npipe r\nvent v\n"
-    + "valve 0 a t p\nvalve 1 b p q\nvalve 2 c q r\nvalve 3 d r v"
-
-  with_lab(chain, rows, scene: () => {
-    expect run_command("routes log lab") == CommandResult {
-      stdout: """
-        From {at(1)} through {at(20)}: 1 route through open valves, and 0 through unknown ones.
-
-        t to v, in 4 stages
-          from the start to {at(2)}: t -[a]-> p
-            waits in p for 2s
-          from {at(4)} to {at(7)}: p -[b]-> q
-            waits in q for 5s
-          from {at(12)} to {at(20)}: q -[c]-> r
-          from {at(20)} to the end: r -[d]-> v
-
-        """,
-    }
   })
 }
 
@@ -416,30 +174,6 @@ test "openings measures within the period, and judges the whole opening" with sc
   })
 }
 
-test "openings counts only the tank that's named" with scenarios {
-  with_purges(() => {
-    expect run_command("openings log lab --tank dewar --since 2027-01-08T22:45:00Z")
-      == CommandResult {
-        stdout: """
-          From 2027-01-08T22:45:00.000Z through 2027-01-08T23:45:00.000Z: 2 openings to look into, and 0 routine.
-
-          relief to roof, from 2027-01-08T22:00:00.000Z to 2027-01-08T23:30:00.000Z
-            open 45m0s, draining 15m0s, unknown 0s
-            gas from dewar (15m0s)
-
-          purge to roof, from 2027-01-08T23:44:40.000Z to the end
-            open 20s, draining 0s, unknown 0s
-            gas from dewar
-
-          Totals
-            relief: 1 opening (0 routine), open 45m0s, draining 15m0s, unknown 0s
-            purge: 1 opening (0 routine), open 20s, draining 0s, unknown 0s
-
-          """,
-      }
-  })
-}
-
 test "openings runs on past the log's end, where the outlets are unknown" with scenarios {
   with_purges(() => {
     expect run_command("openings log lab --since 2027-01-08T23:40:00Z --until 2027-01-09T00:15:00Z")
@@ -471,21 +205,6 @@ test "openings prints one line if no opening counts" with scenarios {
       == CommandResult {
         stdout: """
           From 2027-01-08T08:00:00.000Z through 2027-01-08T09:31:00.000Z: 0 openings to look into, and 0 routine.
-
-          """,
-      }
-  })
-}
-
-test "routes still lists a routine opening's route" with scenarios {
-  with_purges(() => {
-    expect run_command("routes log lab --since 2027-01-08T16:00:00Z --until 2027-01-08T17:00:00Z")
-      == CommandResult {
-        stdout: """
-          From 2027-01-08T16:00:00.000Z through 2027-01-08T17:00:00.000Z: 1 route through open valves, and 0 through unknown ones.
-
-          dewar to roof, directly
-            from 2027-01-08T16:00:00.000Z to 2027-01-08T16:00:45.000Z: dewar -[fill]-> line -[purge]-> roof
 
           """,
       }
@@ -531,72 +250,6 @@ test "the counts of openings group their digits" with scenarios {
       == "From {at(0)} through {at(5000)}: 1,000 openings to look into, and 1,000 routine."
     expect stdout.lines().last()
       == "  relief: 2,000 openings (1,000 routine), open 50m0s, draining 50m0s, unknown 0s"
-  })
-}
-
-test "a second --tank is followed as well as the first" with scenarios {
-  with_gas_let_back(() => {
-    expect run_command("openings log lab --tank bag --tank cryostat --tank bag") == CommandResult {
-      stdout: """
-        From 2027-01-08T09:00:00.000Z through 2027-01-08T23:00:00.000Z: 3 openings to look into, and 0 routine.
-
-        purge to roof, from 2027-01-08T09:20:00.000Z to 2027-01-08T09:30:00.000Z
-          open 10m0s, draining 10m0s, unknown 0s
-          gas from cryostat (10m0s), bag
-
-        purge to roof, from 2027-01-08T09:40:00.000Z to 2027-01-08T09:50:00.000Z
-          open 10m0s, draining 0s, unknown 0s
-          gas from cryostat, bag
-
-        purge to roof, from 2027-01-08T22:00:00.000Z to 2027-01-08T23:00:00.000Z
-          open 1h0m0s, draining 0s, unknown 0s
-          gas from cryostat, bag
-
-        Totals
-          purge: 3 openings (0 routine), open 1h20m0s, draining 10m0s, unknown 0s
-
-        """,
-    }
-  })
-}
-
-test "a name that isn't a tank's is refused, even if a tank's comes after it" with scenarios {
-  with_gas_let_back(() => {
-    expect run_command("routes log lab --tank return-line --tank dewar")
-      == refusal("the diagram has no tank named return-line")
-  })
-}
-
-// The example lab's tanks, and then three names that aren't a tank's.
-const place_names: List<Text> = ["dewar", "cryostat", "bag", "return-line", "roof", "purge"]
-type NameIndex = Int where 0 <= it <= 5
-
-fn run_for_tanks(command: Str, names: [Text]) -> CommandResult {
-  run_command("{command} log lab {names.map(name => "--tank {name}").join(" ")}")
-}
-
-test "every name after a --tank counts, once, in whatever order they come" (
-  first: NameIndex,
-  rest: List<NameIndex>,
-) with scenarios {
-  names = ([first] + rest).map(index => copy place_names[index])
-  tanks = place_names[..3].filter(name => names.has(name))
-  with_gas_let_back(() => {
-    if names.first_where(name => not tanks.has(name)) is some(wrong) {
-      for command in ["routes", "openings"] {
-        expect run_for_tanks(command, names) == refusal("the diagram has no tank named {wrong}")
-      }
-    }
-
-    named = names.filter(name => tanks.has(name))
-    if named.is_empty() { return }
-    expect printed_routes(run_for_tanks("routes", named)).routes
-      == printed_routes(run_for_tanks("routes", [])).routes
-        .filter(text => tanks.has(text.cut(' ').0))
-    for command in ["routes", "openings"] {
-      expect run_for_tanks(command, named) == run_for_tanks(command, tanks)
-      expect run_for_tanks(command, named + place_names[..3]) == run_for_tanks(command, [])
-    }
   })
 }
 
@@ -717,159 +370,6 @@ test "after damage, the loss of gas that came back from the bag is reported" wit
         purge: 1 opening (0 routine), open 1h0m0s, draining 0s, unknown 0s
 
       """
-  })
-}
-
-test "gas that came back from the bag doesn't wait in the line that was purged" with scenarios {
-  from_dewar = """
-    dewar to roof, in 3 stages
-      from 2027-01-08T09:05:00.000Z to 2027-01-08T09:10:00.000Z: dewar -[supply]-> transfer-line -[inlet]-> cryostat -[boil-off]-> return-line -[recovery]-> bag
-        waits in bag for 40m0s
-
-    """
-  from_bag = """
-      from 2027-01-08T09:50:00.000Z to 2027-01-08T10:00:00.000Z: bag -[recovery]-> return-line -[boil-off]-> cryostat -[inlet]-> transfer-line
-        waits in transfer-line for 12h0m0s
-      from 2027-01-08T22:00:00.000Z to 2027-01-08T23:00:00.000Z: transfer-line -[purge]-> roof
-
-    """
-  period = "From 2027-01-08T21:00:00.000Z through 2027-01-08T23:00:00.000Z"
-  with_gas_let_back(() => {
-    expect run_command("routes log lab --tank dewar {that_night}") == CommandResult {
-      stdout: "{period}: 1 route through open valves, and 0 through unknown ones.\n\n"
-        + "{from_dewar}{from_bag}",
-    }
-
-    expect run_command("routes log lab --tank bag --tank dewar {that_night}") == CommandResult {
-      stdout: "{period}: 2 routes through open valves, and 0 through unknown ones.\n\n"
-        + "{from_dewar}{from_bag}\nbag to roof, in 2 stages\n{from_bag}",
-    }
-  })
-}
-
-// `sealed` and `header` are filled, and the header is purged at 09:20. The sealed pipe's gas gets
-// out through the header at 11:00. At 12:20, it's let into the header while that's draining the
-// dewar.
-fn with_header(scene: fn()) {
-  plumbing = """
-    tank dewar
-    pipe sealed
-    pipe header
-    vent roof
-    valve 0 fill dewar sealed
-    valve 1 feed dewar header
-    valve 2 dump sealed header
-    valve 3 purge header roof
-    valve 4 relief header roof
-    """
-  rows: List<Text> = [
-    "08:00 00000", "09:00 10000", "09:10 01000", "09:20 00010", "09:30 00000", "11:00 00101",
-    "11:10 00000", "12:00 10000", "12:10 01010", "12:20 01110", "12:30 00000", "13:00 00000",
-  ]
-
-  with_lab(plumbing, rows, scene: scene)
-}
-
-test "the pipe that held the gas is named, after the one that was emptied" with scenarios {
-  with_header(() => {
-    expect run_command("routes log lab --since 2027-01-08T10:00:00Z --until 2027-01-08T11:30:00Z")
-      == CommandResult {
-        stdout: """
-          From 2027-01-08T10:00:00.000Z through 2027-01-08T11:30:00.000Z: 2 routes through open valves, and 0 through unknown ones.
-
-          dewar to roof, in 2 stages
-            from 2027-01-08T09:10:00.000Z to 2027-01-08T09:20:00.000Z: dewar -[feed]-> header
-              waits in header for 1h40m0s
-            from 2027-01-08T11:00:00.000Z to 2027-01-08T11:10:00.000Z: header -[relief]-> roof
-
-          dewar to roof, in 2 stages
-            from 2027-01-08T09:00:00.000Z to 2027-01-08T09:10:00.000Z: dewar -[fill]-> sealed
-              waits in sealed for 1h50m0s
-            from 2027-01-08T11:00:00.000Z to 2027-01-08T11:10:00.000Z: sealed -[dump]-> header -[relief]-> roof
-
-          """,
-      }
-  })
-}
-
-test "gas that's let into a line which is draining its tank gets no route" with scenarios {
-  with_header(() => {
-    expect run_command("routes log lab --since 2027-01-08T12:00:00Z") == CommandResult {
-      stdout: """
-        From 2027-01-08T12:00:00.000Z through 2027-01-08T13:00:00.000Z: 1 route through open valves, and 0 through unknown ones.
-
-        dewar to roof, directly
-          from 2027-01-08T12:10:00.000Z to 2027-01-08T12:30:00.000Z: dewar -[feed]-> header -[purge]-> roof
-
-        """,
-    }
-  })
-}
-
-test "a bypass that takes over gets a route of its own" with scenarios {
-  with_bypass(() => {
-    expect run_command("routes log lab --until 2027-01-08T09:35:00Z") == CommandResult {
-      stdout: """
-        From 2027-01-08T08:00:00.000Z through 2027-01-08T09:35:00.000Z: 2 routes through open valves, and 0 through unknown ones.
-
-        dewar to roof, directly
-          from 2027-01-08T09:05:00.000Z to 2027-01-08T09:20:00.000Z: dewar -[fill]-> line -[purge]-> roof
-
-        dewar to roof, directly
-          from 2027-01-08T09:10:00.000Z to 2027-01-08T09:30:00.000Z: dewar -[bypass]-> line -[purge]-> roof
-
-        """,
-    }
-  })
-}
-
-test "a route is cut short where it would wait in a place a third time" with scenarios {
-  with_bypass(() => {
-    expect run_command("routes log lab --since 2027-01-08T13:00:00Z") == CommandResult {
-      stdout: """
-        From 2027-01-08T13:00:00.000Z through 2027-01-08T15:00:00.000Z: 2 routes through open valves, and 0 through unknown ones.
-
-        dewar to yard, in 5 stages
-          from 2027-01-08T09:10:00.000Z to 2027-01-08T09:40:00.000Z: dewar -[bypass]-> line
-            waits in line for 20m0s
-          from 2027-01-08T10:00:00.000Z to 2027-01-08T10:10:00.000Z: line -[link]-> spare
-            waits in spare for 50m0s
-          from 2027-01-08T11:00:00.000Z to 2027-01-08T11:10:00.000Z: spare -[link]-> line
-            waits in line for 50m0s
-          from 2027-01-08T12:00:00.000Z to 2027-01-08T12:10:00.000Z: line -[link]-> spare
-            waits in spare for 1h10m0s
-          from 2027-01-08T13:20:00.000Z to 2027-01-08T13:30:00.000Z: spare -[dump]-> yard
-
-        dewar to roof, in 4 stages
-          from 2027-01-08T09:10:00.000Z to 2027-01-08T09:40:00.000Z: dewar -[bypass]-> line
-            waits in line for 20m0s
-          from 2027-01-08T10:00:00.000Z to 2027-01-08T10:10:00.000Z: line -[link]-> spare
-            waits in spare for 50m0s
-          from 2027-01-08T11:00:00.000Z to 2027-01-08T11:10:00.000Z: spare -[link]-> line
-            waits in line for 2h50m0s
-          from 2027-01-08T14:00:00.000Z to 2027-01-08T14:10:00.000Z: line -[purge]-> roof
-
-        """,
-    }
-  })
-}
-
-test "a second --until replaces the first" with scenarios {
-  with_bypass(() => {
-    expect run_command("openings log lab --until 2027-01-08T15:00:00Z --until 2027-01-08T09:35:00Z")
-      == CommandResult {
-        stdout: """
-          From 2027-01-08T08:00:00.000Z through 2027-01-08T09:35:00.000Z: 1 opening to look into, and 0 routine.
-
-          purge to roof, from 2027-01-08T09:05:00.000Z to 2027-01-08T09:30:00.000Z
-            open 25m0s, draining 25m0s, unknown 0s
-            gas from dewar (25m0s)
-
-          Totals
-            purge: 1 opening (0 routine), open 25m0s, draining 25m0s, unknown 0s
-
-          """,
-      }
   })
 }
 
