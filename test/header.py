@@ -1,11 +1,9 @@
 #!/usr/bin/env python3
 """Times the built program on labs in which 47 dewars share one header."""
-import os
 import random
 import resource
-import subprocess
-from datetime import datetime, timedelta
-from pathlib import Path
+
+from program import run, write_lab, write_scans
 
 DEWARS = 47
 
@@ -13,29 +11,25 @@ DEWARS = 47
 def timed(*arguments):
     """Returns what the program prints, and the processor time that it takes."""
     before = resource.getrusage(resource.RUSAGE_CHILDREN).ru_utime
-    command = [os.environ["PROGRAM"], *arguments]
-    ran = subprocess.run(command, check=True, stdout=subprocess.PIPE, text=True, timeout=120)
-    return ran.stdout, resource.getrusage(resource.RUSAGE_CHILDREN).ru_utime - before
+    printed = run(*arguments, timeout=120)
+    return printed, resource.getrusage(resource.RUSAGE_CHILDREN).ru_utime - before
 
 
-def write_lab():
+def header_lab():
     """Valve 1 is the only outlet. Each dewar has two valves, at the ends of a line of its own."""
     lines = ["tank bag", "pipe header", "vent roof"]
     lines += ["valve 0 recovery header bag", "valve 1 relief header roof"]
     for n in range(DEWARS):
         lines += [f"tank d{n}", f"pipe l{n}"]
         lines += [f"valve {2 + 2 * n} boil{n} d{n} l{n}", f"valve {3 + 2 * n} tie{n} l{n} header"]
-    Path("lab").write_text("\n".join(lines))
+    return lines
 
 
 def search(command, log, rows):
     """Returns what the command prints. It has to take under 12 times as long as packing the log,
     which is a limit that a slower machine meets too."""
-    start = datetime(2027, 1, 1)
-    scans = (f"{(start + timedelta(seconds=n)).isoformat()}Z {row}\n" for n, row in enumerate(rows))
-    Path("scans").write_text("".join(scans))
-    _, packing = timed("pack", "scans", log)
-    printed, searching = timed(command, log, "lab")
+    _, packing = timed("pack", write_scans(log, rows), log)
+    printed, searching = timed(command, log, write_lab(log, header_lab()))
     assert searching < 12 * packing, f"{log}: {command} took {searching:.1f}s, pack {packing:.1f}s"
     return printed
 
@@ -60,7 +54,6 @@ def wandering(count):
         yield "".join(row)
 
 
-write_lab()
 printed = search("routes", "boil", blinking(1_000_000, 2, lambda n: 999_900 <= n < 999_950))
 assert printed.count("to roof, directly\n") == printed.count("to roof") == 48
 

@@ -1,21 +1,12 @@
 #!/usr/bin/env python3
-"""Runs the built program on a long log, and on one with as many valves as the format allows."""
-import os
+"""Runs the built program on long logs, and on ones with as many valves as the format allows."""
 import struct
-import subprocess
 import zlib
-from datetime import datetime, timedelta
 from pathlib import Path
 
+from program import at, run, write_lab, write_scans
 
-def run(*arguments, timeout=None):
-    command = [os.environ["PROGRAM"], *arguments]
-    ran = subprocess.run(command, check=True, stdout=subprocess.PIPE, text=True, timeout=timeout)
-    return ran.stdout
-
-
-def at(second):
-    return (datetime(2027, 1, 1) + timedelta(seconds=second)).isoformat() + ".000Z"
+MAX_VALVES = 65535
 
 
 def expect_whole_copy(log, record_count):
@@ -23,13 +14,20 @@ def expect_whole_copy(log, record_count):
     assert Path(f"{log}-copy").read_bytes() == Path(log).read_bytes()
 
 
-def pack(log, rows):
-    scans = "".join(f"{at(second)} {row}\n" for second, row in enumerate(rows))
-    Path("scans").write_text(scans)
-    run("pack", "scans", log)
-    assert run("states", log) == scans
+def pack_and_read_back(log, rows):
+    """Packs the rows, and checks that `states`, the old reader and `excerpt` get them all back."""
+    scans = write_scans(log, rows)
+    run("pack", scans, log)
+    assert run("states", log) == scans.read_text().replace("Z ", ".000Z ")
     assert f"the whole log, which has {len(rows):,} records" in run("compare", log)
     expect_whole_copy(log, len(rows))
+
+
+def chain(valve_count):
+    """The lines of a diagram in which the valves are in a row, between a tank and the vent."""
+    lines = ["tank p0", f"vent p{valve_count}"]
+    lines += [f"pipe p{n}" for n in range(1, valve_count)]
+    return lines + [f"valve {n} v{n} p{n} p{n + 1}" for n in range(valve_count)]
 
 
 def framed(sequence, kind, body):
@@ -39,54 +37,71 @@ def framed(sequence, kind, body):
     return b"\xc0" + record.replace(b"\xdb", b"\xdb\xdd").replace(b"\xc0", b"\xdb\xdc") + b"\xc0"
 
 
-def write_chain(valve_count):
-    """Writes a diagram in which the valves are in a row, between a tank and the vent."""
-    lines = ["tank p0", f"vent p{valve_count}"]
-    lines += [f"pipe p{n}" for n in range(1, valve_count)]
-    lines += [f"valve {n} v{n} p{n} p{n + 1}" for n in range(valve_count)]
-    Path("lab").write_text("\n".join(lines))
+def check_many_routes(log):
+    """One valve is open at a time, so each sweep along the chain carries gas out in 50 stages."""
+    lab = write_lab(log, chain(50))
+    sweep = ["0" * n + "1" + "0" * (49 - n) for n in range(50)]
+    pack_and_read_back(log, sweep * 2000)
+    assert run("routes", log, lab).count("p0 to p50, in 50 stages\n") == 2000
+    assert run("routes", log, lab, "--since", at(99_999)).count("p0 to p50, in 50 stages\n") == 1
+    assert "v49: 2,000 openings (0 routine), open 33m19s," in run("openings", log, lab)
 
 
-# One valve is open at a time, so each sweep along the row carries gas out in 50 stages.
-write_chain(50)
-sweep = ["0" * n + "1" + "0" * (49 - n) for n in range(50)]
-pack("long", sweep * 2000)
-assert run("routes", "long", "lab").count("p0 to p50, in 50 stages\n") == 2000
-assert run("routes", "long", "lab", "--since", at(99_999)).count("p0 to p50, in 50 stages\n") == 1
-assert "v49: 2,000 openings (0 routine), open 33m19s," in run("openings", "long", "lab")
+def check_longest_stage(log):
+    """The longest chain is filled and sealed before its last valve opens."""
+    lab = write_lab(log, chain(MAX_VALVES))
+    last = MAX_VALVES - 1
+    pack_and_read_back(log, ["1" * last + "0", "0" * MAX_VALVES, "0" * last + "1"])
+    routes = run("routes", log, lab)
+    assert routes.count("]->") == MAX_VALVES and f"waits in p{last} for 1s" in routes
+    assert run("connections", log, lab, at(0)).count("\n") == 1
+    assert run("changes", log, at(0), at(2)).count("\n") == MAX_VALVES
+    assert "gas from p0\n" in run("openings", log, lab)
 
-# The whole row is filled and sealed before its last valve opens.
-write_chain(65535)
-pack("wide", ["1" * 65534 + "0", "0" * 65535, "0" * 65534 + "1"])
-routes = run("routes", "wide", "lab")
-assert routes.count("]->") == 65535 and "waits in p65534 for 1s" in routes
-assert run("connections", "wide", "lab", at(0)).count("\n") == 1
-assert run("changes", "wide", at(0), at(2)).count("\n") == 65535
-assert "gas from p0\n" in run("openings", "wide", "lab")
 
-# Gas is carried along that whole row, one valve at a time. Its scans would take 4 GB, so the records
-# are written here. Reading back the gas's earlier waits at each stage would take half a minute.
-sweep = [(b"S", struct.pack("<H", 65535) + (1).to_bytes(8192, "little"))]
-sweep += [(b"T", struct.pack("<HH", n, n + 1)) for n in range(65534)]
-Path("sweep").write_bytes(b"".join(framed(n, *record) for n, record in enumerate(sweep)))
-assert "p0 to p65535, in 65535 stages\n" in run("routes", "sweep", "lab", timeout=10)
+def check_most_stages(log):
+    """Gas is carried along the longest chain, one valve at a time. Reading back its earlier waits
+    at each stage would take half a minute."""
+    lab = write_lab(log, chain(MAX_VALVES))
 
-# One opening has 50,000 routes, since its outlet stays open while the tank's valve flaps.
-write_chain(2)
-pack("flapping", ["11", "01"] * 50_000)
-assert "v1: 1 opening (0 routine), open 27h46m39s, draining 13h53m20s," in run(
-    "openings", "flapping", "lab"
-)
+    # The scans would take 4 GB, so the records are written here.
+    only_first_open = (1).to_bytes((MAX_VALVES + 7) // 8, "little")
+    records = [(b"S", struct.pack("<H", MAX_VALVES) + only_first_open)]
+    records += [(b"T", struct.pack("<HH", n, n + 1)) for n in range(MAX_VALVES - 1)]
+    Path(log).write_bytes(b"".join(framed(n, *record) for n, record in enumerate(records)))
+    assert f"p0 to p{MAX_VALVES}, in {MAX_VALVES} stages\n" in run("routes", log, lab, timeout=10)
 
-# Every valve is an outlet with a routine line.
-outlets = [f"valve {n} v{n} dewar roof\nroutine v{n} 1\n" for n in range(65535)]
-Path("lab").write_text("tank dewar\nvent roof\n" + "".join(outlets))
-pack("outlets", ["0" * 65535, "1" * 65535, "0" * 65535])
-assert "0 openings to look into, and 65,535 routine" in run("openings", "outlets", "lab")
 
-# A million records are copied whole, and then one night of them.
-Path("scans").write_text("".join(f"{at(n)} {1 << n % 96:096b}\n" for n in range(1_000_000)))
-run("pack", "scans", "million")
-expect_whole_copy("million", 1_000_000)
-run("excerpt", "million", at(500_000), at(529_999), "night")
-assert "the whole log, which has 30,000 records" in run("compare", "night")
+def check_busy_opening(log):
+    """One opening has 50,000 routes, since its outlet stays open while the tank's valve flaps."""
+    lab = write_lab(log, chain(2))
+    pack_and_read_back(log, ["11", "01"] * 50_000)
+    totals = "v1: 1 opening (0 routine), open 27h46m39s, draining 13h53m20s,"
+    assert totals in run("openings", log, lab)
+
+
+def check_most_outlets(log):
+    """Every valve is an outlet with a routine line."""
+    lines = ["tank dewar", "vent roof"]
+    for n in range(MAX_VALVES):
+        lines += [f"valve {n} v{n} dewar roof", f"routine v{n} 1"]
+    lab = write_lab(log, lines)
+    pack_and_read_back(log, ["0" * MAX_VALVES, "1" * MAX_VALVES, "0" * MAX_VALVES])
+    assert f"0 openings to look into, and {MAX_VALVES:,} routine" in run("openings", log, lab)
+
+
+def check_long_excerpts(log):
+    """A million records are copied whole, and then one night of them."""
+    run("pack", write_scans(log, (f"{1 << n % 96:096b}" for n in range(1_000_000))), log)
+    expect_whole_copy(log, 1_000_000)
+    run("excerpt", log, at(500_000), at(529_999), f"{log}-night")
+    assert "the whole log, which has 30,000 records" in run("compare", f"{log}-night")
+
+
+# Each check's files are named after its log.
+check_many_routes("many-routes")
+check_longest_stage("longest-stage")
+check_most_stages("most-stages")
+check_busy_opening("busy-opening")
+check_most_outlets("most-outlets")
+check_long_excerpts("long-excerpts")
