@@ -1,13 +1,62 @@
 # valvelog
 
-Reads a cryogenics lab's packed valve logs, and follows where its helium could have gone. It
-replaces the C reader in legacy/, which stops at the first damaged record. This one marks the valves
-as unknown, and starts again at the next snapshot.
+valvelog helps a cryogenics lab find out where its helium went. It reads the lab's packed log of
+valve states and a diagram of its plumbing, and reports when gas could have got from a tank to a
+vent, even if it waited in a sealed pipe on the way.
 
-## Running it
-You need a C compiler. `stet build` writes tmp/main, which needs tmp/main.foreign beside it.
+It replaces the C reader in legacy/, which stops at the first damaged record. This one marks the
+valves as unknown, and starts again at the next snapshot.
+
+## A first run
+You need Stet and a C compiler. `stet build` writes the program to tmp/main, which needs
+tmp/main.foreign beside it.
+
+A diagram names the lab's tanks, pipes and vents. Each valve's line gives its number in the log, its
+name and the two places that it joins. These are the lines of example/lab.txt, without its comments:
+
+    tank dewar
+    tank cryostat
+    tank bag
+    pipe transfer-line
+    pipe return-line
+    vent roof
+
+    valve 0 supply   dewar         transfer-line
+    valve 1 inlet    transfer-line cryostat
+    valve 2 boil-off cryostat      return-line
+    valve 3 recovery return-line   bag
+    valve 4 purge    transfer-line roof
+    valve 5 relief   return-line   roof
+
+    routine purge 30
+
+A lab already has its logs, but `pack` makes one from text. Each line of that is a scan, which has a
+time and a digit for each valve, starting with valve 0. A 1 means that the valve is open. These are
+the scans in example/scans.txt:
+
+    2027-01-08T09:00:00Z 001100
+    2027-01-08T09:05:00Z 101100  # The transfer line is filled from the dewar,
+    2027-01-08T09:10:00Z 001100  # sealed off,
+    2027-01-08T09:12:00Z 001110  # and purged.
+    2027-01-08T09:13:00Z 001100
+    2027-01-08T10:00:00Z 001100
+
+Start with `openings`, which lists the times when gas could have got out, worst first. The diagram
+says that a purge of up to 30 seconds is routine, but this one took a minute.
 
     $ tmp/main pack example/scans.txt tmp/day.log
+    $ tmp/main openings tmp/day.log example/lab.txt
+    From 2027-01-08T09:00:00.000Z through 2027-01-08T10:00:00.000Z: 1 opening to look into, and 0 routine.
+
+    purge to roof, from 2027-01-08T09:12:00.000Z to 2027-01-08T09:13:00.000Z
+      open 1m0s, draining 0s, unknown 0s
+      gas from dewar
+
+    Totals
+      purge: 1 opening (0 routine), open 1m0s, draining 0s, unknown 0s
+
+Then `routes` shows how the gas got there, and `connections` shows what was joined at the time.
+
     $ tmp/main routes tmp/day.log example/lab.txt
     From 2027-01-08T09:00:00.000Z through 2027-01-08T10:00:00.000Z: 1 route through open valves, and 0 through unknown ones.
 
@@ -20,10 +69,11 @@ You need a C compiler. `stet build` writes tmp/main, which needs tmp/main.foreig
     cryostat, bag, return-line: not vented
     transfer-line: open to roof
 
+## The commands
 | Command | What it does |
 |-|-|
-| `routes LOG DIAGRAM [--tank NAME]... [--since TIME] [--until TIME]` | Lists the routes from tanks to the vent. A valve that was unknown is marked `?`. |
-| `openings LOG DIAGRAM [--tank NAME]... [--since TIME] [--until TIME]` | Lists the vent openings that those routes get out in, worst first, and sets the routine ones aside. |
+| `openings LOG DIAGRAM [--tank NAME]... [--since TIME] [--until TIME]` | Lists the openings in which gas could have got out, worst first, and sets the routine ones aside. |
+| `routes LOG DIAGRAM [--tank NAME]... [--since TIME] [--until TIME]` | Lists the routes from tanks to a vent. A valve that was unknown is marked `?`. |
 | `connections LOG DIAGRAM TIME` | Lists the tanks and pipes that were connected. |
 | `states LOG [--at TIME]` | Prints the valves at each record: 1 open, 0 closed, ? unknown. |
 | `changes LOG BEFORE AFTER` | Lists the valves that differ between two times. |
@@ -31,14 +81,36 @@ You need a C compiler. `stet build` writes tmp/main, which needs tmp/main.foreig
 | `pack SCANS LOG [--snapshot-every N]` | Writes a new log with the C writer. SCANS may be `-`. |
 | `excerpt LOG FIRST LAST NEW [--snapshot-every N]` | Copies the times from FIRST through LAST to a new log, which the old reader can read too. |
 
-`--tank` may be given several times. Each tank that's named is followed once, so naming them all, in
-any order, is the same as naming none. A name that isn't a tank's is refused.
+Times are written as in RFC 3339, and legacy/valvelog.h describes the format of a log.
 
-`--since` and `--until` are both included in the period. `--since` chooses routes by when the gas gets
-out, however long before it left its tank. Gas is followed from the start of the log, or from
-`--since` if that's earlier, and that's what "the start" means in a route. A route is left out if its
-last stage is over by `--since`, so one that ends "to 09:13" is kept at 09:12:59.999 and not at 09:13.
-The rest are printed whole, with their true times. `--until` stops the search, and is "the end".
+The exit code is 0 for success, 1 if the log is damaged (the output is still complete, and standard
+error says where), 2 for bad input, 3 if the output couldn't be written, and 4 if the readers differ.
+A closed pipe, as after `| head`, ends it quietly with 141.
+
+### Openings
+An outlet is a valve that has a vent at one end, and an opening is an unbroken stretch in which it's
+open or unknown. An opening counts only if `routes`, with the same options, lists a route that gets
+out during it. Its times are the true ones, with "the start" and "the end" as in a route. Its lengths
+count only the time between the period's two ends, so 09:00 through 10:00 is 1h0m0s:
+- **open** is the time in which the outlet was known to be open.
+- **draining** is the time in which valves known to be open led from a tank out through it. Time
+  counts once, however many tanks drained. With `--tank`, only the named tanks count.
+- **unknown** is the time in which the outlet was unknown.
+
+The opening with the longest draining plus unknown time comes first. Ties go to the earlier start,
+and then to the diagram's order. "gas from" names the tanks of the opening's routes, each with its
+own draining time unless that's zero. A tank is marked `?` if all its routes there use unknown
+valves.
+
+A line such as `routine purge 30`, anywhere in the diagram, makes an opening of that outlet routine
+if it lasted 30 seconds or less and no part of it is unknown, whether or not a tank drained. An
+outlet may have one such line, for 1 to 86400 whole seconds. The whole opening is judged, even where
+the period cuts it, and one that's open at the log's first or last record is never routine. Routine
+openings aren't listed, but they're in the totals.
+
+### Routes
+A route is a way from a tank to a vent, through valves that were open or unknown. The gas may go in
+several stages, and wait in a pipe or another tank between them.
 
 A place holds a tank's gas until it's open to a vent while it's cut off from that tank. Whenever that
 gas is let out, a route shows it, waiting only in places that held it. If a pipe that was emptied is
@@ -48,48 +120,25 @@ vented again through another outlet, that may get a route as well, which comes f
 there a third time, the stages since the second are left out. So a route's second wait in a place may
 span a time when that place was empty. No other route is cut short.
 
+### Choosing tanks and a period
+`--tank` may be given several times. Each tank that's named is followed once, so naming them all, in
+any order, is the same as naming none. A name that isn't a tank's is refused.
+
+`--since` and `--until` are both included in the period. `--since` chooses routes by when the gas gets
+out, however long before it left its tank. Gas is followed from the start of the log, or from
+`--since` if that's earlier, and that's what "the start" means in a route. A route is left out if its
+last stage is over by `--since`, so one that ends "to 09:13" is kept at 09:12:59.999 and not at 09:13.
+The rest are printed whole, with their true times. `--until` stops the search, and is "the end".
+A second `--since` or `--until` replaces the first.
+
+### Damaged logs
 A damaged log is widened just enough to cover every sound record, which is one that's well formed and
 has a good checksum, even if it can't be used. The valves are unknown in the added time. `states`
 prints a line of `?` where each unknown stretch begins, and its last line is at the log's end.
 
-Times are in RFC 3339. example/lab.txt shows the form of a diagram, and example/scans.txt that of
-scans. legacy/valvelog.h describes the log.
-
-The exit code is 0 for success, 1 if the log is damaged (the output is still complete, and standard
-error says where), 2 for bad input, 3 if the output couldn't be written, and 4 if the readers differ.
-A closed pipe, as after `| head`, ends it quietly with 141.
-
-### Openings
-    $ tmp/main openings tmp/day.log example/lab.txt
-    From 2027-01-08T09:00:00.000Z through 2027-01-08T10:00:00.000Z: 1 opening to look into, and 0 routine.
-
-    purge to roof, from 2027-01-08T09:12:00.000Z to 2027-01-08T09:13:00.000Z
-      open 1m0s, draining 0s, unknown 0s
-      gas from dewar
-
-    Totals
-      purge: 1 opening (0 routine), open 1m0s, draining 0s, unknown 0s
-
-An outlet is a valve to a vent, and an opening is an unbroken stretch in which it's open or unknown.
-It counts only if `routes`, with the same options, lists a route that gets out during it. Its times
-are the true ones, with "the start" and "the end" as in a route. Its lengths count only the time
-between the period's two ends, so 09:00 through 10:00 is 1h0m0s:
-- **open:** the outlet was known to be open.
-- **draining:** valves known to be open led from a tank out through it. Time counts once, however
-  many tanks drained. With `--tank`, only the named tanks count.
-- **unknown:** the outlet was unknown.
-
-The longest draining plus unknown comes first. Ties go to the earlier start, and then to the
-diagram's order. "gas from" names the tanks of the opening's routes, each with its own draining time
-unless that's zero. A tank is marked `?` if all its routes there use unknown valves.
-
-A line such as `routine purge 30`, anywhere in the diagram, makes an opening of that outlet routine
-if it lasted 30 seconds or less and no part of it is unknown, whether or not a tank drained. An
-outlet may have one such line, for 1 to 86400 whole seconds. The whole opening is judged, even where
-the period cuts it, and one that's open at the log's first or last record is never routine. Routine
-openings aren't listed, but they're in the totals.
-
 ### Excerpts
+`excerpt` copies part of a log to a new one, which can be passed on.
+
     $ tmp/main excerpt tmp/day.log 2027-01-08T09:11:00Z 2027-01-08T09:30:00Z tmp/part.log
     $ tmp/main states tmp/part.log
     2027-01-08T09:11:00.000Z 001100
@@ -107,9 +156,15 @@ on a loss, start no later than its route's first stage.
 
 `excerpt` refuses, with exit code 2 and no file written, if FIRST is later than LAST, if either is
 outside the log, or if damage leaves the valves unknown at any time from FIRST through LAST, since a
-log can't record that. If the damage is elsewhere in LOG, it warns, writes NEW and exits with 1.
+log can't record that. If the damage leaves none of that time unknown, it warns, writes NEW and exits
+with 1.
 
-## How sure it is
+## What is proved, and what is only tested
+In short, it's proved that the valves' states are what the log says, that each route goes through
+valves that were open or unknown, in time order, and that the search finds a tank's first loss
+through each outlet. That it finds the later losses too is only tested, and so is the match with the
+old C reader.
+
 The proofs are about calls that return, so they don't rule out a crash. They stop at the valves'
 states, the lists of routes and openings, and an excerpt's scans. Both ends of the program, where it
 reads what you typed and prints the answer, are only tested.
@@ -168,25 +223,26 @@ src/main.stet):
 **Checked by the compiler:** the only way the program writes a file is to create a new one. The C
 code runs in a sandbox, and is given no files.
 
-**Only tested:**
-- The C code. The old reader is run beside the new one on written, damaged and forged logs.
-  `compare` does that for a log of yours.
-- Later losses, the order of the routes, and that they don't repeat each other, against a model that
-  floods generated labs from every time, and follows which pipes still hold gas. The same goes for
-  where a route says that gas waited, and on long logs with damage too.
-- That a place which joins nothing changes no route, and that the quick search for a change of one
-  valve finds the same routes as a flood from the tank.
-- Reading the diagram and the options, working out the period from them, and printing. What `routes`
-  prints is read back and followed through generated labs, valve by valve and wait by wait.
-- Each tank's draining time and mark, the order of ties, and the totals, against a model that floods
-  generated labs. Their logs have records garbled, lost, repeated and reordered, and the time that
-  tanks really drained has to be at least an outlet's total draining, and at most that plus its
-  total unknown.
-- An excerpt's bytes, against what `pack` writes from the true scans of generated logs, whole and
-  damaged. The old reader reads those excerpts back from end to end.
-- Looking up a valve's state at a time, which the proofs share with the code.
-- The exit codes, the warnings, and what `connections`, `states`, `changes`, `compare` and `pack` do
-  beyond reading the log.
+**The rest is only tested:**
+- The C code is tested by running the old reader beside the new one on written, damaged and forged
+  logs. `compare` does that for a log of yours.
+- Later losses, the order of the routes, and that they don't repeat each other are tested against a
+  model that floods generated labs from every time, and follows which pipes still hold gas. The same
+  goes for where a route says that gas waited, and on long logs with damage too.
+- Tests show that a place which joins nothing changes no route, and that the quick search for a
+  change of one valve finds the same routes as a flood from the tank.
+- Reading the diagram and the options, working out the period from them, and printing are tested by
+  running the commands. What `routes` prints is read back and followed through generated labs, valve
+  by valve and wait by wait.
+- Each tank's draining time and mark, the order of ties, and the totals are tested against a model
+  that floods generated labs. Their logs have records garbled, lost, repeated and reordered, and the
+  time that tanks really drained has to be at least an outlet's total draining, and at most that
+  plus its total unknown.
+- An excerpt's bytes are tested against what `pack` writes from the true scans of generated logs,
+  whole and damaged. The old reader reads those excerpts back from end to end.
+- Looking up a valve's state at a time is tested, and the proofs share that with the code.
+- The exit codes and the warnings are tested, and so is what `connections`, `states`, `changes`,
+  `compare` and `pack` do beyond reading the log.
 
 ## Speed
 On a log of a million records and 96 valves, `routes` for one tank and `pack` each took about 1.5
