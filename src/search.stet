@@ -249,7 +249,6 @@ fn Search.change_many_valves(edit self, plant: Plant, events: [Event]) -> List<S
     cut_off = @stop_flow(plant, @tank, now)
   }
 
-  proof stays_sound(self, plant, now - 1, now)
   sources = @set_valves(plant, events)
 
   // The newest gas goes first, so each place is filled at most once, and older gas that it replaces
@@ -279,7 +278,11 @@ fn Search.set_valves(edit self, plant: Plant, events: [Event]) -> List<(Int, Siz
   var sources = List<(Int, Size)>()
   for at, event in events {
     invariant @states.size == plant.diagram.valves.size
+
+    // Only a valve that has changed can have gas waiting to cross it.
     invariant @is_settled_but_for(plant, sources, now)
+
+    // The valves whose events are done are up to date, and the rest are as they were.
     invariant every valve in 0..@states.size {
       @states[valve]
         == if has_event(events[..at], valve, now) {

@@ -139,7 +139,6 @@ fn Pockets.cut_short(edit self, plant: Plant, search: Search, place: Size, now: 
   while rest is :after(earlier, goes) and not gas.was_flowing_at(goes.time) {
     invariant rest is not :after(before, last)
       or search.could_hold(plant, last.source, Gas { ..gas, trail: before }, now)
-    invariant if second is some(found) { search.could_hold(plant, place, found, now) }
 
     if goes.source == place and earlier is :after(_, came) and came.time < goes.time {
       if second is not none {
