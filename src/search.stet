@@ -232,8 +232,11 @@ fn Search.change_one_valve(edit self, plant: Plant, event: Event) -> List<Size> 
   proof stays_sound(self, plant, now - 1, now)
   @states[valve] = state
   if not @is_flowing(@tank) { @start_flow(plant, now) }
-  @spread(plant, ends.one_end, [valve], now)
-  @spread(plant, ends.other_end, [valve], now)
+  if @can_cross(valve) {
+    @spread(plant, ends.one_end, [valve], now)
+    @spread(plant, ends.other_end, [valve], now)
+  }
+
   cut_off
 }
 
